@@ -1,0 +1,61 @@
+// These tests run the real main on a simulated network, disk and clock.
+import server/scenarios { checkpoint, send_sigterm, set_disk_fault, write_bytes }
+
+with scenarios
+
+const office_token = "0123456789abcdef0123456789abcdef"
+
+// Starts the server, with the office signed in on the connection "office".
+fn with_server(scenario: fn()) {
+  settings: List<Text> = ["--listen", "127.0.0.1:8090", "OFFICE_TOKEN={office_token}"]
+  scenarios.run(main, settings: settings, () => {
+    expect send("office", "AUTH {office_token}") == "OK office"
+    scenario()
+  })
+}
+
+// Sends a line on the named connection, which stays open, and returns what comes back.
+fn send(connection: Str, line: Str) -> Text {
+  write_bytes(connection, "{line}\n", 10s).bytes().utf8_lossy().trim_end()
+}
+
+test "nothing runs until a client has signed in" {
+  with_server(() => {
+    for first_line in ["AUTH guess", "PERSON eve arts 9.00"] {
+      reply = write_bytes(first_line, "{first_line}\nPERSON eve arts 9.00\n", 1s)
+      expect reply.bytes() == "ERR token\n" and reply.is_closed()
+    }
+  })
+}
+
+test "a bad argument keeps the connection open, and a line that isn't a command closes it" {
+  with_server(() => {
+    expect send("office", "PERSON pat chemistry 5000") == "ERR syntax"
+    expect send("office", "PERSON pat chemistry 5000.00") == "OK"
+
+    reply = write_bytes("office", "HELLO\nPERSON eve arts 9.00\n", 1s)
+    expect reply.bytes() == "ERR unknown\n" and reply.is_closed()
+  })
+}
+
+test "a line that's too long closes the connection" {
+  with_server(() => { expect send("office", "x".repeat(70_000)) == "ERR too_long" })
+}
+
+test "a command that can't be saved isn't confirmed" {
+  with_server(() => {
+    set_disk_fault(:full)
+    expect send("office", "PERSON pat chemistry 5000.00") == "ERR unavailable"
+    set_disk_fault(:ok)
+    expect send("office", "PERSON pat chemistry 5000.00") == "OK"
+  })
+}
+
+test "a shutdown doesn't wait for an idle client" {
+  with_server(() => {
+    since = checkpoint()
+    send_sigterm()
+    expect since.exit_codes() == [0]
+    expect checkpoint().at - since.at < 1000
+  })
+}

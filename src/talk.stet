@@ -1,0 +1,70 @@
+// Handles one connection. A command gets its reply only once it's safely on disk.
+import error
+import net
+import server/auth_throttle
+import server/config
+import server/listener
+import server/rules
+import ./commands
+import ./protocol
+import ./refusal { Refusal }
+import ./state { database }
+
+const max_sign_in_size = 1 << 10
+const max_line_size = 64 << 10
+
+pub const options: listener.Options = listener.Options {
+  idle_timeout: 5m,
+  request_read_timeout: 30s,
+  shutdown_timeout: 4s,
+  memory_per_connection: 4 * max_line_size,
+}
+
+pub fn handle_connection(edit connection: listener.Connection, office_token: config.Tokens) {
+  converse(edit connection, office_token) catch Refusal(reason) {
+    connection.send("ERR {reason.name}\n")
+  }
+}
+
+// Fails with the refusal that ends the connection.
+fn converse(edit connection: listener.Connection, office_token: config.Tokens) {
+  connection.mark_idle()
+  :sign_in(token) = protocol.parse(connection.read_line(max_sign_in_size)) else fail Refusal.token
+  if auth_throttle.verify_token_text(connection.socket, token, office_token) is not :valid(_) {
+    fail Refusal.token
+  }
+
+  connection.send("OK office\n")
+  loop {
+    connection.mark_idle()
+    line = connection.read_line(max_line_size)
+    reply = respond(line) catch e {
+      match e {
+        Refusal(reason) => if reason.ends_connection() { fail reason } else { "ERR {reason.name}" }
+        error.Error(failure) => {
+          Log.line("can't save a change: {failure}")
+          if failure.had_no_effect() { "ERR unavailable" } else { "ERR uncertain" }
+        }
+      }
+    }
+
+    connection.send("{reply}\n")
+  }
+}
+
+fn respond(line: [u8]) -> Text {
+  match protocol.parse(line) {
+    :sign_in(_) => fail Refusal.unknown
+    :command(command) =>
+      database.change(rules.no_caller(), (state, _) => commands.run(edit state, command))
+  }
+}
+
+// The listener calls this when it ends a connection itself.
+pub fn send_goodbye(socket: net.Conn, reason: listener.EndReason) {
+  match reason {
+    :full => _ = Net.write(socket, "ERR busy\n")
+    :too_long => _ = Net.write(socket, "ERR too_long\n")
+    :draining | :idle | :stopped(_) | :closed | :aborted => {}
+  }
+}
