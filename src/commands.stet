@@ -1,13 +1,27 @@
 // The commands that write. Each edits a draft of the State, which is discarded if the command is
 // refused.
-import ./protocol { Command }
+import ./access { Caller }
+import ./protocol { Command, OfficeCommand }
 import ./state { State }
 
 // Returns the reply.
-pub fn run(edit state: State, command: Command) -> Text {
+pub fn run(edit state: State, caller: Caller, command: Command) -> Text {
+  match command {
+    :office(office_command) => {
+      caller.check_is_office()
+      run_for_office(edit state, office_command)
+    }
+  }
+}
+
+fn run_for_office(edit state: State, command: OfficeCommand) -> Text {
   match command {
     :set_person(name, department, limit, is_buyer) =>
       state.policy.set_person(name, department, limit, is_buyer)
+    :issue_token(name) => {
+      state.policy.check_has_person(name)
+      return "OK {state.tokens.issue(name)}"
+    }
   }
 
   "OK"

@@ -1,5 +1,7 @@
 // These tests run the real main on a simulated network, disk and clock.
-import server/scenarios { checkpoint, send_sigterm, set_disk_fault, write_bytes }
+import server/scenarios {
+  checkpoint, count_writes_containing, send_sigterm, set_disk_fault, write_bytes,
+}
 
 with scenarios
 
@@ -19,12 +21,44 @@ fn send(connection: Str, line: Str) -> Text {
   write_bytes(connection, "{line}\n", 10s).bytes().utf8_lossy().trim_end()
 }
 
+// Has the office issue a token to this person, and signs them in on a connection of the same name.
+fn sign_in(name: Str) -> Text {
+  token: Text = send("office", "TOKEN {name}").trim_prefix("OK ")
+  expect send(name, "AUTH {token}") == "OK person {name}"
+  token
+}
+
 test "nothing runs until a client has signed in" {
   with_server(() => {
     for first_line in ["AUTH guess", "PERSON eve arts 9.00"] {
       reply = write_bytes(first_line, "{first_line}\nPERSON eve arts 9.00\n", 1s)
       expect reply.bytes() == "ERR token\n" and reply.is_closed()
     }
+  })
+}
+
+test "a person can't do the office's work, even if their name is office" {
+  with_server(() => {
+    expect send("office", "TOKEN office") == "ERR no_person"
+    expect send("office", "PERSON office arts 0.00") == "OK"
+    token = send("office", "TOKEN office").trim_prefix("OK ")
+    expect send("impostor", "AUTH {token}") == "OK person office"
+    expect send("impostor", "PERSON office arts 9000.00") == "ERR forbidden"
+    expect send("impostor", "TOKEN office") == "ERR forbidden"
+  })
+}
+
+test "a new token shuts out the old one, even on an open connection, and neither is saved" {
+  with_server(() => {
+    expect send("office", "PERSON pat chemistry 5000.00") == "OK"
+    old_token = sign_in("pat")
+    new_token = send("office", "TOKEN pat").trim_prefix("OK ")
+
+    expect send("pat", "TOKEN pat") == "ERR token"
+    expect send("old", "AUTH {old_token}") == "ERR token"
+    expect send("new", "AUTH {new_token}") == "OK person pat"
+    expect count_writes_containing("chemistry") > 0
+    expect count_writes_containing(old_token) + count_writes_containing(new_token) == 0
   })
 }
 

@@ -5,7 +5,12 @@ import ./values { Limit, Name, Usd }
 pub type Message = sign_in(token: Text) | command(Command)
 
 // A message that changes the stored data.
-pub type Command = | set_person(name: Name, department: Name, limit: Limit, is_buyer: Bool)
+pub type Command = | office(OfficeCommand)
+
+// A command that only the purchasing office may give.
+pub type OfficeCommand =
+  | set_person(name: Name, department: Name, limit: Limit, is_buyer: Bool)
+  | issue_token(name: Name)
 
 pub fn parse(line: [u8]) -> Message {
   text = line.utf8() else fail Refusal.unknown
@@ -13,12 +18,13 @@ pub fn parse(line: [u8]) -> Message {
   arguments = rest else ""
   match verb {
     "AUTH" => :sign_in(only_word(arguments))
-    "PERSON" => :command(parse_person(arguments))
+    "PERSON" => :command(:office(parse_person(arguments)))
+    "TOKEN" => :command(:office(:issue_token(parse_name(only_word(arguments)))))
     else => fail Refusal.unknown
   }
 }
 
-fn parse_person(arguments: Str) -> Command {
+fn parse_person(arguments: Str) -> OfficeCommand {
   (name, department, limit, is_buyer) = match arguments.words().list() {
     [name, department, limit] => (name, department, limit, false)
     [name, department, limit, "buyer"] => (name, department, limit, true)

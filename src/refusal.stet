@@ -1,9 +1,11 @@
 // Why a command was refused. The client is sent `ERR` and the case's name.
 
 pub type Refusal =
-  | unknown  // The line isn't a command.
-  | syntax   // An argument is missing, malformed or out of range.
-  | token    // The client hasn't signed in, or its token isn't valid.
+  | unknown    // The line isn't a command.
+  | syntax     // An argument is missing, malformed or out of range.
+  | token      // The client hasn't signed in, or its token isn't valid.
+  | forbidden  // This client may not do that.
+  | no_person
 
 // A client that sends something other than a command may be speaking another protocol, so its later
 // lines mustn't run.

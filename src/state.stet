@@ -1,9 +1,10 @@
 // The stored data, and the rules that every change to it has to follow.
 import server/saved_state
 import server/store
+import ./access { Tokens }
 import ./policy { Policy }
 
-pub data State { policy: Policy = Policy.new() }
+pub data State { policy: Policy = Policy.new(), tokens: Tokens = Tokens.new() }
 
 pub State is store.Tables
 

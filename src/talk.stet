@@ -5,6 +5,7 @@ import server/auth_throttle
 import server/config
 import server/listener
 import server/rules
+import ./access { Credential }
 import ./commands
 import ./protocol
 import ./refusal { Refusal }
@@ -28,17 +29,11 @@ pub fn handle_connection(edit connection: listener.Connection, office_token: con
 
 // Fails with the refusal that ends the connection.
 fn converse(edit connection: listener.Connection, office_token: config.Tokens) {
-  connection.mark_idle()
-  :sign_in(token) = protocol.parse(connection.read_line(max_sign_in_size)) else fail Refusal.token
-  if auth_throttle.verify_token_text(connection.socket, token, office_token) is not :valid(_) {
-    fail Refusal.token
-  }
-
-  connection.send("OK office\n")
+  credential = sign_in(edit connection, office_token)
   loop {
     connection.mark_idle()
     line = connection.read_line(max_line_size)
-    reply = respond(line) catch e {
+    reply = respond(credential, line) catch e {
       match e {
         Refusal(reason) => if reason.ends_connection() { fail reason } else { "ERR {reason.name}" }
         error.Error(failure) => {
@@ -52,11 +47,33 @@ fn converse(edit connection: listener.Connection, office_token: config.Tokens) {
   }
 }
 
-fn respond(line: [u8]) -> Text {
+fn sign_in(edit connection: listener.Connection, office_token: config.Tokens) -> Credential {
+  connection.mark_idle()
+  :sign_in(token) = protocol.parse(connection.read_line(max_sign_in_size)) else fail Refusal.token
+
+  // A person's token is 16 random bytes, so only the office's needs a limit on guesses.
+  credential: Credential = match auth_throttle.verify_token_text(
+    connection.socket, token, office_token,
+  ) {
+    :valid(_) => :office
+    :invalid | :try_later => :token_hash(access.hash_of(token))
+  }
+
+  connection.send(match database.state().tokens.identify(credential) {
+    :office => "OK office\n"
+    :person(name) => "OK person {name}\n"
+  })
+
+  credential
+}
+
+fn respond(credential: Credential, line: [u8]) -> Text {
   match protocol.parse(line) {
     :sign_in(_) => fail Refusal.unknown
-    :command(command) =>
-      database.change(rules.no_caller(), (state, _) => commands.run(edit state, command))
+    :command(command) => database.change(rules.no_caller(), (state, _) => {
+      caller = state.tokens.identify(credential)
+      commands.run(edit state, caller, command)
+    })
   }
 }
 

@@ -1,0 +1,51 @@
+// Who a client is. The office has one token, from the environment, and issues one to each person.
+import codec
+import sha256
+import server/store
+import ./refusal { Refusal }
+import ./values { Name }
+
+pub type Caller = office | person(Name)
+
+// What a connection proved when it signed in. A token can be replaced while the connection is open,
+// so each command turns this into a Caller afresh.
+pub type Credential = office | token_hash(Text)
+
+data IssuedToken { hash: Text }
+data TokenIndexes { hash: store.Index<Text> }
+
+TokenIndexes is store.Indexes<Name, IssuedToken> {
+  fn add_keys(edit self, _owner: Name, token: IssuedToken) { @hash.add_unique(token.hash) }
+}
+
+// Only hashes are saved, so a copy of the data doesn't let anyone sign in.
+pub type Tokens {
+  issued: store.Table<Name, IssuedToken, store.InMemory, TokenIndexes> = store.Table(),
+}
+
+pub Tokens is store.Tables
+
+pub fn Tokens.new() -> Tokens { Tokens {} }
+
+pub fn hash_of(token: Str) -> Text { codec.hex(sha256.sha256(token)) }
+
+// Returns a new token, which replaces any that the person had.
+pub fn Tokens.issue(edit self, owner: Name) -> Text {
+  token = codec.hex(Random.bytes(16))
+  @issued.put(owner, IssuedToken { hash: hash_of(token) })
+  token
+}
+
+pub fn Tokens.identify(self, credential: Credential) -> Caller {
+  match credential {
+    :office => :office
+    :token_hash(hash) => {
+      (owner, _) = @issued.find(it => it.hash, hash) else fail Refusal.token
+      :person(owner)
+    }
+  }
+}
+
+pub fn Caller.check_is_office(self) {
+  if self is not :office { fail Refusal.forbidden }
+}
