@@ -49,3 +49,7 @@ pub fn Tokens.identify(self, credential: Credential) -> Caller {
 pub fn Caller.check_is_office(self) {
   if self is not :office { fail Refusal.forbidden }
 }
+
+pub fn Caller.check_is_office_or(self, name: Name) {
+  if self is :person(caller) and caller != name { fail Refusal.forbidden }
+}

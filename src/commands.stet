@@ -11,6 +11,11 @@ pub fn run(edit state: State, caller: Caller, command: Command) -> Text {
       caller.check_is_office()
       run_for_office(edit state, office_command)
     }
+    :set_absences(name, absences) => {
+      caller.check_is_office_or(name)
+      state.policy.set_absences(name, absences)
+      "OK"
+    }
   }
 }
 
@@ -18,6 +23,8 @@ fn run_for_office(edit state: State, command: OfficeCommand) -> Text {
   match command {
     :set_person(name, department, limit, is_buyer) =>
       state.policy.set_person(name, department, limit, is_buyer)
+    :set_stand_ins(name, stand_ins) => state.policy.set_stand_ins(name, stand_ins)
+    :set_fund(name, fund) => state.policy.set_fund(name, fund)
     :issue_token(name) => {
       state.policy.check_has_person(name)
       return "OK {state.tokens.issue(name)}"

@@ -1,21 +1,78 @@
-// What the purchasing office supplies: who may sign, and for how much.
+// What decides a request's route: signing limits, each fund's stages, stand-ins and absences.
 import server/store
 import ./refusal { Refusal }
 import ./values { Limit, Name }
 
-pub data Person { department: Name, limit: Limit, is_buyer: Bool }
+// These are generous sizes, which keep rows small.
+const max_listed_people = 20
+const max_stages = 10
+const max_absences = 50
 
-pub type Policy { pub readonly people: store.Table<Name, Person> = store.Table() }
+// People in order of preference.
+pub type Names = List<Name> where it.size <= max_listed_people
+
+// It includes `from`, and doesn't include `until`.
+pub data Absence { from: Moment, until: Moment } where from < until
+
+pub type Absences = List<Absence> where it.size <= max_absences
+
+pub data Person {
+  department: Name,
+  limit: Limit,
+  is_buyer: Bool,
+  stand_ins: Names = [],
+  absences: Absences = [],
+}
+
+// One of `signers` has to approve any request that draws `threshold` or more on the fund.
+pub data Stage { name: Name, threshold: Limit, signers: Names }
+
+// The first stage applies to every amount, so nothing is bought without an approval.
+pub type Stages = List<Stage>
+  where 1 <= it.size <= max_stages and it[0].threshold == 0 and every i in 0..it.size {
+    every j in 0..i { it[i].name != it[j].name }
+  }
+
+pub data Fund { stages: Stages }
+
+pub type Policy {
+  pub readonly people: store.Table<Name, Person> = store.Table(),
+  pub readonly funds: store.Table<Name, Fund> = store.Table(),
+}
 
 pub Policy is store.Tables
 
 pub fn Policy.new() -> Policy { Policy {} }
 
+pub fn Policy.person(self, name: Name) -> Person { @people.get(name) else fail Refusal.no_person }
+
+pub fn Policy.fund(self, name: Name) -> Fund { @funds.get(name) else fail Refusal.no_fund }
+
 pub fn Policy.check_has_person(self, name: Name) {
   if not @people.has(name) { fail Refusal.no_person }
 }
 
-// Adds a person, or changes one who's already there.
+// Adds a person. One who's already there keeps their stand-ins and absences.
 pub fn Policy.set_person(edit self, name: Name, department: Name, limit: Limit, is_buyer: Bool) {
-  @people.put(name, Person { department, limit, is_buyer })
+  @people.put(name, match @people.get(name) {
+    some(known) => Person { ..known, department, limit, is_buyer }
+    none => Person { department, limit, is_buyer }
+  })
+}
+
+pub fn Policy.set_stand_ins(edit self, name: Name, stand_ins: Names) {
+  for stand_in in stand_ins { @check_has_person(stand_in) }
+  @people.put(name, Person { ..@person(name), stand_ins })
+}
+
+pub fn Policy.set_absences(edit self, name: Name, absences: Absences) {
+  @people.put(name, Person { ..@person(name), absences })
+}
+
+pub fn Policy.set_fund(edit self, name: Name, fund: Fund) {
+  for stage in fund.stages {
+    for signer in stage.signers { @check_has_person(signer) }
+  }
+
+  @funds.put(name, fund)
 }

@@ -1,28 +1,39 @@
 // Parses a client's line into a message. README.md describes the protocol.
+import time
+import ./policy { Absence, Absences, Fund, Names, Stage, Stages }
 import ./refusal { Refusal }
 import ./values { Limit, Name, Usd }
 
-pub type Message = sign_in(token: Text) | command(Command)
+pub type Message = sign_in(token: Text) | query(Query) | command(Command)
+
+pub type Query = person(Name) | fund(Name)
 
 // A message that changes the stored data.
-pub type Command = | office(OfficeCommand)
+pub type Command = office(OfficeCommand) | set_absences(name: Name, absences: Absences)
 
 // A command that only the purchasing office may give.
 pub type OfficeCommand =
   | set_person(name: Name, department: Name, limit: Limit, is_buyer: Bool)
   | issue_token(name: Name)
+  | set_stand_ins(name: Name, stand_ins: Names)
+  | set_fund(name: Name, fund: Fund)
 
 pub fn parse(line: [u8]) -> Message {
   text = line.utf8() else fail Refusal.unknown
-  (verb, rest) = text.trim().cut(' ')
-  arguments = rest else ""
+  (verb, arguments) = first_word(text)
   match verb {
     "AUTH" => :sign_in(only_word(arguments))
     "PERSON" => :command(:office(parse_person(arguments)))
     "TOKEN" => :command(:office(:issue_token(parse_name(only_word(arguments)))))
+    "STANDINS" => :command(:office(parse_stand_ins(arguments)))
+    "FUND" => :command(:office(parse_fund(arguments)))
+    "AWAY" => :command(parse_away(arguments))
+    "SHOW" => :query(parse_show(arguments))
     else => fail Refusal.unknown
   }
 }
+
+// ## Messages
 
 fn parse_person(arguments: Str) -> OfficeCommand {
   (name, department, limit, is_buyer) = match arguments.words().list() {
@@ -34,12 +45,67 @@ fn parse_person(arguments: Str) -> OfficeCommand {
   :set_person(parse_name(name), parse_name(department), parse_limit(limit), is_buyer)
 }
 
+fn parse_stand_ins(arguments: Str) -> OfficeCommand {
+  (name, stand_ins) = first_word(arguments)
+  :set_stand_ins(parse_name(name), parse_names(stand_ins.words().list()))
+}
+
+fn parse_fund(arguments: Str) -> OfficeCommand {
+  (name, rest) = first_word(arguments)
+  stages = rest.words().list().map(word => parse_stage(word))
+  :set_fund(parse_name(name), Fund { stages: Stages.of(stages) else fail Refusal.syntax })
+}
+
+fn parse_away(arguments: Str) -> Command {
+  (name, rest) = first_word(arguments)
+  absences = rest.words().list().map(word => parse_absence(word))
+  :set_absences(parse_name(name), Absences.of(absences) else fail Refusal.syntax)
+}
+
+fn parse_show(arguments: Str) -> Query {
+  match arguments.words().list() {
+    ["PERSON", name] => :person(parse_name(name))
+    ["FUND", name] => :fund(parse_name(name))
+    else => fail Refusal.syntax
+  }
+}
+
+// ## Arguments
+
+// Returns the first word, and the text after it.
+fn first_word(text: Str) -> (Str, Str) {
+  (word, rest) = text.trim().cut(' ')
+  (word, (rest else "").trim())
+}
+
 fn only_word(arguments: Str) -> Str {
   [word] = arguments.words().list() else fail Refusal.syntax
   word
 }
 
 fn parse_name(word: Str) -> Name { Name.of(word) else fail Refusal.syntax }
+
+fn parse_names(words: [Str]) -> Names {
+  Names.of(words.map(word => parse_name(word))) else fail Refusal.syntax
+}
+
+// Reads a word such as grants:10000.00:gail,gus.
+fn parse_stage(word: Str) -> Stage {
+  [name, threshold, signers] = word.split(':').list() else fail Refusal.syntax
+  Stage {
+    name: parse_name(name),
+    threshold: parse_limit(threshold),
+    signers: parse_names(signers.split(',').list()),
+  }
+}
+
+fn parse_absence(word: Str) -> Absence {
+  [from, until] = word.split('/').list().map(part => parse_time(part)) else fail Refusal.syntax
+  if from >= until { fail Refusal.syntax }
+  Absence { from, until }
+}
+
+fn parse_time(word: Str) -> Moment { time.parse(word) else fail Refusal.syntax }
 
 fn parse_limit(word: Str) -> Limit { Limit.of(parse_usd(word)) else fail Refusal.syntax }
 

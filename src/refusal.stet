@@ -6,6 +6,7 @@ pub type Refusal =
   | token      // The client hasn't signed in, or its token isn't valid.
   | forbidden  // This client may not do that.
   | no_person
+  | no_fund
 
 // A client that sends something other than a command may be speaking another protocol, so its later
 // lines mustn't run.

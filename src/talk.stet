@@ -8,6 +8,7 @@ import server/rules
 import ./access { Credential }
 import ./commands
 import ./protocol
+import ./queries
 import ./refusal { Refusal }
 import ./state { database }
 
@@ -70,6 +71,10 @@ fn sign_in(edit connection: listener.Connection, office_token: config.Tokens) ->
 fn respond(credential: Credential, line: [u8]) -> Text {
   match protocol.parse(line) {
     :sign_in(_) => fail Refusal.unknown
+    :query(query) => {
+      state = database.state()
+      queries.run(state, state.tokens.identify(credential), query)
+    }
     :command(command) => database.change(rules.no_caller(), (state, _) => {
       caller = state.tokens.identify(credential)
       commands.run(edit state, caller, command)

@@ -1,0 +1,69 @@
+// A small university for tests. It handles lines as talk.stet does, but with no network or disk.
+import time
+import server/saved_state
+import ./access { Caller }
+import ./commands
+import ./protocol
+import ./queries
+import ./state { State }
+import ./values { Name }
+
+pub data Campus {
+  state: State = State {},
+  now: Moment = time.parse("2027-03-01T09:00:00Z") else panic("it's a time"),
+}
+
+// Ann asks for things, and Bea and Bo buy them. Pat signs for the fund nsf, or Chair does above
+// Pat's limit, and from $10,000 Gail signs too. Gus signs for the fund gift.
+pub fn new() -> Campus {
+  var campus = Campus {}
+  for line in [
+    "PERSON ann chemistry 0.00",
+    "PERSON bea purchasing 0.00 buyer",
+    "PERSON bo purchasing 0.00 buyer",
+    "PERSON pat chemistry 5000.00",
+    "PERSON sam chemistry 5000.00",
+    "PERSON tess chemistry 5000.00",
+    "PERSON chair chemistry 50000.00",
+    "PERSON gail grants 50000.00",
+    "PERSON gus alumni 5000.00",
+    "FUND nsf lab:0.00:pat,chair grants:10000.00:gail",
+    "FUND gift donor:0.00:gus",
+  ] {
+    campus.set(line)
+  }
+
+  campus
+}
+
+// Sends a line from the office, which has to be accepted.
+pub fn Campus.set(edit self, line: Str) { expect @send("office", line) == "OK" }
+
+// Returns the reply. A refused command's draft is discarded, and an accepted one's has to keep the
+// store's rules.
+pub fn Campus.send(edit self, who: Str, line: Str) -> Text {
+  caller: Caller = if who == "office" {
+    :office
+  } else {
+    :person(Name.of(who) else panic("a name"))
+  }
+
+  var draft = copy @state
+  reply = match protocol.parse(line) {
+    :sign_in(_) => panic("signing in takes a connection")
+    :query(query) => queries.run(draft, caller, query)
+    :command(command) => commands.run(edit draft, caller, command)
+  } catch refusal {
+    return "ERR {refusal.name}"
+  }
+
+  @save(draft)
+  reply
+}
+
+fn Campus.save(edit self, take draft: State) {
+  var tx = saved_state.fake_tx("", @now)
+  saved_state.run_rules(@state, draft, edit tx)
+  expect tx.broken_rule is none
+  @state = draft
+}
