@@ -48,6 +48,15 @@ pub fn Policy.person(self, name: Name) -> Person { @people.get(name) else fail R
 
 pub fn Policy.fund(self, name: Name) -> Fund { @funds.get(name) else fail Refusal.no_fund }
 
+// This and `limit_of` are for names that were checked before they were stored.
+pub fn Policy.stages_of(self, fund: Name) -> Stages {
+  (@funds.get(fund) else panic("funds are never removed")).stages
+}
+
+pub fn Policy.limit_of(self, name: Name) -> Limit {
+  @people.read(name, person => person.limit) else panic("people are never removed")
+}
+
 pub fn Policy.check_has_person(self, name: Name) {
   if not @people.has(name) { fail Refusal.no_person }
 }

@@ -3,12 +3,22 @@
 
 pub type Usd = Decimal(2)
 
+// What a line costs. There are no credits, which could hide a large line from a limit.
+pub type Amount = Usd where 0.01 <= it <= 1_000_000_000_000
+
 // The most that a person may sign for. At 0 they can sign for nothing.
 pub type Limit = Usd where 0 <= it <= 1_000_000_000_000
 
 // The name of a person, a department, a fund or a stage. It has no capitals, so that one person
 // can't go by two spellings.
 pub type Name = Text where is_name(it)
+
+// Words for people to read, which can't pass for the end of a field or of a line.
+pub type Description = Text where is_description(it)
+
+fn is_description(text: Str) -> Bool {
+  1 <= text.size <= 500 and text.chars.all(c => c != '|' and not c.is_unsafe_to_print())
+}
 
 fn is_name(text: Str) -> Bool {
   1 <= text.size <= 64 and text.bytes.all(c => c is 'a'..='z' | '0'..='9' | '-' | '_' | '.')
