@@ -39,6 +39,13 @@ pub fn new() -> Campus {
 // Sends a line from the office, which has to be accepted.
 pub fn Campus.set(edit self, line: Str) { expect @send("office", line) == "OK" }
 
+// Sends these people away for all of 2027.
+pub fn Campus.send_away(edit self, names: [Str]) {
+  for name in names {
+    @set("AWAY {name} 2027-01-01T00:00:00Z/2028-01-01T00:00:00Z")
+  }
+}
+
 // Returns the reply. A refused command's draft is discarded, and an accepted one's has to keep the
 // store's rules.
 pub fn Campus.send(edit self, who: Str, line: Str) -> Text {

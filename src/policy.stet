@@ -24,6 +24,10 @@ pub data Person {
   absences: Absences = [],
 }
 
+pub fn Person.is_away_at(self, now: Moment) -> Bool {
+  @absences.any(absence => absence.from <= now and now < absence.until)
+}
+
 // One of `signers` has to approve any request that draws `threshold` or more on the fund.
 pub data Stage { name: Name, threshold: Limit, signers: Names }
 
@@ -48,9 +52,13 @@ pub fn Policy.person(self, name: Name) -> Person { @people.get(name) else fail R
 
 pub fn Policy.fund(self, name: Name) -> Fund { @funds.get(name) else fail Refusal.no_fund }
 
-// This and `limit_of` are for names that were checked before they were stored.
+// This and the next two are for names that were checked before they were stored.
 pub fn Policy.stages_of(self, fund: Name) -> Stages {
   (@funds.get(fund) else panic("funds are never removed")).stages
+}
+
+pub fn Policy.known_person(self, name: Name) -> Person {
+  @people.get(name) else panic("people are never removed")
 }
 
 pub fn Policy.limit_of(self, name: Name) -> Limit {
