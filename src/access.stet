@@ -1,7 +1,10 @@
-// Who a client is. The office has one token, from the environment, and issues one to each person.
+// Who a client is, and what they may do. The office has one token, from the environment, and issues
+// one to each person.
 import codec
 import sha256
 import server/store
+import ./duties { Inbox }
+import ./policy { Policy }
 import ./refusal { Refusal }
 import ./values { Name }
 
@@ -52,4 +55,18 @@ pub fn Caller.check_is_office(self) {
 
 pub fn Caller.check_is_office_or(self, name: Name) {
   if self is :person(caller) and caller != name { fail Refusal.forbidden }
+}
+
+// The office sets the rules, so it can't also request, approve or buy.
+pub fn Caller.person_name(self) -> Name {
+  :person(name) = self else fail Refusal.forbidden
+  name
+}
+
+pub fn Caller.inboxes(self, policy: Policy) -> List<Inbox> {
+  match self {
+    :office => [:office]
+    :person(name) if policy.known_person(name).is_buyer => [:person(name), :buyers]
+    :person(name) => [:person(name)]
+  }
 }

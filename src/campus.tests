@@ -59,13 +59,18 @@ pub fn Campus.send(edit self, who: Str, line: Str) -> Text {
   reply = match protocol.parse(line) {
     :sign_in(_) => panic("signing in takes a connection")
     :query(query) => queries.run(draft, caller, query)
-    :command(command) => commands.run(edit draft, caller, command)
+    :command(command) => commands.run(edit draft, caller, command, @now)
   } catch refusal {
     return "ERR {refusal.name}"
   }
 
   @save(draft)
   reply
+}
+
+// Returns the tickets in someone's inbox, a line each.
+pub fn Campus.inbox(edit self, who: Str) -> List<Text> {
+  @send(who, "INBOX").lines()[1..].map(line => Text(line))
 }
 
 fn Campus.save(edit self, take draft: State) {

@@ -5,7 +5,7 @@ import ./protocol { Command, OfficeCommand }
 import ./state { State }
 
 // Returns the reply.
-pub fn run(edit state: State, caller: Caller, command: Command) -> Text {
+pub fn run(edit state: State, caller: Caller, command: Command, now: Moment) -> Text {
   match command {
     :office(office_command) => {
       caller.check_is_office()
@@ -16,6 +16,8 @@ pub fn run(edit state: State, caller: Caller, command: Command) -> Text {
       state.policy.set_absences(name, absences)
       "OK"
     }
+    :submit(reference, lines) =>
+      "OK {state.purchases.submit(state.policy, caller.person_name(), reference, lines, now)}"
   }
 }
 

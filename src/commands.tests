@@ -56,3 +56,76 @@ test "a list that makes no sense is refused" {
     expect u.send("office", line) == "ERR {refusal}"
   }
 }
+
+// ## Submitting
+
+test "each fund's first signer gets that fund's lines, and later stages get nothing yet" {
+  var u = campus.new()
+  expect u.send("ann", "SUBMIT r1 nsf 9000.00 Laser | gift 20.50 Café chairs|nsf 1000.00 Lens")
+    == "OK 1"
+
+  expect u.inbox("chair") == [
+    "1 sign request=1 by=ann department=chemistry fund=nsf stage=lab chain=chair total=10000.00"
+      + " | nsf 9000.00 Laser | nsf 1000.00 Lens",
+  ]
+  expect u.inbox("gus") == [
+    "2 sign request=1 by=ann department=chemistry fund=gift stage=donor chain=gus total=20.50"
+      + " | gift 20.50 Café chairs",
+  ]
+  for who in ["ann", "pat", "gail", "bea", "office"] { expect u.inbox(who) == [] }
+}
+
+test "the office is told when nobody who's here can sign" {
+  var u = campus.new()
+  expect u.send("gus", "SUBMIT own gift 5.00 Pen") == "OK 1"
+  u.send_away(["gus"])
+  expect u.send("ann", "SUBMIT r1 gift 7.00 Ink") == "OK 2"
+
+  expect u.inbox("office") == [
+    "1 stalled request=1 by=gus department=alumni fund=gift stage=donor total=5.00",
+    "3 stalled request=2 by=ann department=chemistry fund=gift stage=donor total=7.00",
+  ]
+  expect u.inbox("gus") is [waiting] and waiting.starts_with("2 sign request=2")
+}
+
+test "a request that's sent twice is made once" {
+  var u = campus.new()
+  for _ in 0..2 { expect u.send("ann", "SUBMIT r1 gift 5.00 Pen") == "OK 1" }
+
+  expect u.send("ann", "SUBMIT r1 gift 6.00 Pen") == "ERR exists"
+  expect u.inbox("gus").size == 1
+  expect u.send("sam", "SUBMIT r1 gift 5.00 Pen") == "OK 2"
+}
+
+test "a request that makes no sense is refused" {
+  var u = campus.new()
+  expect u.send("office", "SUBMIT r1 gift 5.00 Pen") == "ERR forbidden"
+  expect u.send("ann", "SUBMIT r1 gift 5.00 Pen | nih 1.00 Ink") == "ERR no_fund"
+  for lines in [
+    "",
+    "gift 5.00",
+    "gift 0.00 Pen",
+    "gift -5.00 Refund",
+    "gift 5 Pen",
+    "gift 5.00 Pen |",
+    "gift 5.00 Pen\rOK",
+    "gift 5.00 {"x".repeat(501)}",
+    "gift 5.00 Pen{" | gift 5.00 Pen".repeat(100)}",
+  ] {
+    expect u.send("ann", "SUBMIT r1 {lines}") == "ERR syntax"
+  }
+}
+
+test "a requester has a daily quota, and a full inbox comes in pages" {
+  var u = campus.new()
+  for n in 1..=1000 {
+    expect u.send("ann", "SUBMIT r{n} gift 5.00 Pen") == "OK {n}"
+  }
+
+  expect u.send("ann", "SUBMIT more gift 5.00 Pen") == "ERR quota"
+  u.now += 24h
+  expect u.send("ann", "SUBMIT more gift 5.00 Pen") == "OK 1001"
+
+  expect u.send("gus", "INBOX").starts_with("OK 50\n1 sign")
+  expect u.send("gus", "INBOX 999").starts_with("OK 2\n1000 sign")
+}

@@ -1,15 +1,19 @@
 // Parses a client's line into a message. README.md describes the protocol.
 import time
+import ./lines { Line, Lines }
 import ./policy { Absence, Absences, Fund, Names, Stage, Stages }
 import ./refusal { Refusal }
-import ./values { Limit, Name, Usd }
+import ./values { Amount, Description, Limit, Name, TicketId, Usd }
 
 pub type Message = sign_in(token: Text) | query(Query) | command(Command)
 
-pub type Query = person(Name) | fund(Name)
+pub type Query = person(Name) | fund(Name) | inbox(after: TicketId)
 
 // A message that changes the stored data.
-pub type Command = office(OfficeCommand) | set_absences(name: Name, absences: Absences)
+pub type Command =
+  | office(OfficeCommand)
+  | set_absences(name: Name, absences: Absences)
+  | submit(reference: Name, lines: Lines)
 
 // A command that only the purchasing office may give.
 pub type OfficeCommand =
@@ -28,6 +32,8 @@ pub fn parse(line: [u8]) -> Message {
     "STANDINS" => :command(:office(parse_stand_ins(arguments)))
     "FUND" => :command(:office(parse_fund(arguments)))
     "AWAY" => :command(parse_away(arguments))
+    "SUBMIT" => :command(parse_submit(arguments))
+    "INBOX" => :query(:inbox(TicketId(parse_position(arguments))))
     "SHOW" => :query(parse_show(arguments))
     else => fail Refusal.unknown
   }
@@ -62,6 +68,11 @@ fn parse_away(arguments: Str) -> Command {
   :set_absences(parse_name(name), Absences.of(absences) else fail Refusal.syntax)
 }
 
+fn parse_submit(arguments: Str) -> Command {
+  (reference, rest) = first_word(arguments)
+  :submit(parse_name(reference), parse_lines(rest))
+}
+
 fn parse_show(arguments: Str) -> Query {
   match arguments.words().list() {
     ["PERSON", name] => :person(parse_name(name))
@@ -83,6 +94,13 @@ fn only_word(arguments: Str) -> Str {
   word
 }
 
+fn parse_number(word: Str) -> Int { word.parse_digits(10) else fail Refusal.syntax }
+
+// Reads the id that a listing goes on from, which may be left out to start at the beginning.
+fn parse_position(arguments: Str) -> Int {
+  if arguments.is_empty() { 0 } else { parse_number(arguments) }
+}
+
 fn parse_name(word: Str) -> Name { Name.of(word) else fail Refusal.syntax }
 
 fn parse_names(words: [Str]) -> Names {
@@ -98,6 +116,23 @@ fn parse_stage(word: Str) -> Stage {
     signers: parse_names(signers.split(',').list()),
   }
 }
+
+// Reads text such as "nsf 12.50 Flask | gift 3.00 Cork".
+fn parse_lines(text: Str) -> Lines {
+  Lines.of(text.split('|').list().map(part => parse_line(part))) else fail Refusal.syntax
+}
+
+fn parse_line(text: Str) -> Line {
+  (fund, rest) = first_word(text)
+  (amount, description) = first_word(rest)
+  Line {
+    fund: parse_name(fund),
+    amount: Amount.of(parse_usd(amount)) else fail Refusal.syntax,
+    description: parse_description(description),
+  }
+}
+
+fn parse_description(text: Str) -> Description { Description.of(text) else fail Refusal.syntax }
 
 fn parse_absence(word: Str) -> Absence {
   [from, until] = word.split('/').list().map(part => parse_time(part)) else fail Refusal.syntax

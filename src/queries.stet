@@ -3,6 +3,9 @@ import ./access { Caller }
 import ./protocol { Query }
 import ./replies
 import ./state { State }
+import ./values { TicketId }
+
+const page_size = 50
 
 // Returns the reply.
 pub fn run(state: State, caller: Caller, query: Query) -> Text {
@@ -12,5 +15,14 @@ pub fn run(state: State, caller: Caller, query: Query) -> Text {
       "OK {replies.person(name, state.policy.person(name))}"
     }
     :fund(name) => "OK {replies.fund(name, state.policy.fund(name))}"
+    :inbox(after) => replies.listing(inbox_page(state, caller, after).map(((_, line)) => line))
   }
+}
+
+// Returns the caller's oldest tickets whose numbers are above `after`, each with its line of text.
+pub fn inbox_page(state: State, caller: Caller, after: TicketId) -> List<(TicketId, Text)> {
+  tickets = state.purchases.inboxes.page(caller.inboxes(state.policy), after, page_size)
+  tickets.map(
+    ((id, ticket)) => (id, replies.ticket(id, ticket, state.purchases.request(ticket.request)))
+  )
 }

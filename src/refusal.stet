@@ -7,7 +7,10 @@ pub type Refusal =
   | forbidden  // This client may not do that.
   | no_person
   | no_fund
-  | gone  // What was asked of this client is no longer wanted.
+  | no_request
+  | exists  // The requester has used this reference for different lines.
+  | quota   // The requester has submitted too many requests today.
+  | gone    // What was asked of this client is no longer wanted.
 
 // A client that sends something other than a command may be speaking another protocol, so its later
 // lines mustn't run.

@@ -1,7 +1,10 @@
 // Writes stored values as the protocol's lines.
 import time
+import ./inboxes { Ticket }
+import ./lines { Line, drawn_on }
 import ./policy { Absence, Fund, Person }
-import ./values { Name }
+import ./requests { Question, Request }
+import ./values { Name, TicketId }
 
 pub fn person(name: Name, person: Person) -> Text {
   role = if person.is_buyer { "yes" } else { "no" }
@@ -15,3 +18,25 @@ pub fn fund(name: Name, fund: Fund) -> Text {
   stages = fund.stages.map(stage => "{stage.name}:{stage.threshold}:{stage.signers.join(",")}")
   "{name} {stages.join(" ")}"
 }
+
+// A count, and then that many lines.
+pub fn listing(rows: [Text]) -> Text { "OK {rows.size}" + rows.map(row => "\n{row}").join("") }
+
+pub fn ticket(id: TicketId, ticket: Ticket, request: Request) -> Text {
+  about = "request={ticket.request} by={request.requester} department={request.department}"
+  match ticket.duty {
+    :sign(asked) => "{id} sign {about} {question(asked)} {priced(asked.lines)}"
+    :stalled(fund_name, stage) => "{id} stalled {about} fund={fund_name} stage={stage} total={drawn_on(fund_name, request.lines)}"
+    :buy(items) => "{id} buy {about} {priced(items)}"
+  }
+}
+
+fn question(asked: Question) -> Text {
+  "fund={asked.fund} stage={asked.stage} chain={asked.chain.join(",")}"
+}
+
+fn priced(items: [Line]) -> Text {
+  "total={items.sum(item => item.amount)} | {items.map(line).join(" | ")}"
+}
+
+fn line(item: Line) -> Text { "{item.fund} {item.amount} {item.description}" }

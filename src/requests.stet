@@ -47,6 +47,10 @@ pub fn Request.new(
   Request { requester, department, reference, submitted: now, lines }
 }
 
+pub fn Request.question(self, fund: Name, stage: Name, chain: Chain) -> Question {
+  Question { fund, stage, chain, lines: @lines.filter(line => line.fund == fund) }
+}
+
 // ## What's been approved
 
 // Returns the first stage that the request needs for this fund and that hasn't approved it.

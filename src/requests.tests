@@ -6,7 +6,7 @@ fn request_for(lines: [(Name, values.Amount)]) -> Request {
 }
 
 fn Request.sign(edit self, fund: Name, stage: Name, chain: Chain) {
-  @approve(Question { fund, stage, chain, lines: @lines }, Moment.epoch())
+  @approve(@question(fund, stage, chain), Moment.epoch())
 }
 
 test "a fund's stages go in order, and a threshold counts all of its lines" {

@@ -3,8 +3,13 @@ import server/saved_state
 import server/store
 import ./access { Tokens }
 import ./policy { Policy }
+import ./purchases { Purchases }
 
-pub data State { policy: Policy = Policy.new(), tokens: Tokens = Tokens.new() }
+pub data State {
+  policy: Policy = Policy.new(),
+  tokens: Tokens = Tokens.new(),
+  purchases: Purchases = Purchases.new(),
+}
 
 pub State is store.Tables
 

@@ -75,9 +75,9 @@ fn respond(credential: Credential, line: [u8]) -> Text {
       state = database.state()
       queries.run(state, state.tokens.identify(credential), query)
     }
-    :command(command) => database.change(rules.no_caller(), (state, _) => {
+    :command(command) => database.change(rules.no_caller(), (state, tx) => {
       caller = state.tokens.identify(credential)
-      commands.run(edit state, caller, command)
+      commands.run(edit state, caller, command, tx.now)
     })
   }
 }

@@ -9,8 +9,12 @@ pub type Amount = Usd where 0.01 <= it <= 1_000_000_000_000
 // The most that a person may sign for. At 0 they can sign for nothing.
 pub type Limit = Usd where 0 <= it <= 1_000_000_000_000
 
-// The name of a person, a department, a fund or a stage. It has no capitals, so that one person
-// can't go by two spellings.
+// Both kinds of id count from 1.
+pub type RequestId = distinct Int
+pub type TicketId = distinct Int
+
+// The name of a person, a department, a fund or a stage, or a request's reference. It has no
+// capitals, so that one person can't go by two spellings.
 pub type Name = Text where is_name(it)
 
 // Words for people to read, which can't pass for the end of a field or of a line.

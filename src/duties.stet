@@ -1,0 +1,41 @@
+// Works out what a request is waiting for, and from whom.
+import ./lines { Lines, funds_of }
+import ./policy { Policy }
+import ./requests { Question, Request }
+import ./routing
+import ./values { Name }
+
+pub type Duty =
+  | sign(Question)
+  | stalled(fund: Name, stage: Name)  // Nobody who's here can sign, which the office has to mend.
+  | buy(Lines)
+
+pub type Inbox = person(Name) | buyers | office
+
+pub fn Duty.inbox(self) -> Inbox {
+  match self {
+    :sign(question) => :person(question.approver())
+    :stalled(_, _) => :office
+    :buy(_) => :buyers
+  }
+}
+
+pub fn duties_for(request: Request, policy: Policy, now: Moment) -> List<Duty> {
+  match request.status {
+    :open => {
+      if request.is_approved(policy) { return [:buy(request.lines)] }
+      funds_of(request.lines).flat_map(fund => duties_for_fund(request, policy, fund, now))
+    }
+    :taken(_) => []
+  }
+}
+
+// Each fund goes through its own stages, without waiting for the others.
+fn duties_for_fund(request: Request, policy: Policy, fund: Name, now: Moment) -> List<Duty> {
+  stage = request.next_stage(policy, fund) else return []
+  match routing.route(request, policy, fund, stage, now) {
+    :present(chain) => [:sign(request.question(fund, stage.name, chain))]
+    :absent(chain) => [:sign(request.question(fund, stage.name, chain)), :stalled(fund, stage.name)]
+    :nobody => [:stalled(fund, stage.name)]
+  }
+}

@@ -1,0 +1,74 @@
+// The stored requests and their tickets. Each edit of a request goes through `save`, which keeps
+// the two in step.
+import time
+import server/store
+import ./duties { duties_for }
+import ./inboxes { Inboxes }
+import ./lines { Lines }
+import ./policy { Policy }
+import ./refusal { Refusal }
+import ./requests { Request }
+import ./values { Name, RequestId }
+
+// Requests are kept for good, so this stops one runaway client from filling the store.
+const max_daily_requests = 1_000
+
+pub data RequestIndexes {
+  reference: store.Index<(Name, Name)>,
+  day: store.Index<(Name, time.Date)>,
+}
+
+pub RequestIndexes is store.Indexes<RequestId, Request> {
+  fn add_keys(edit self, _id: RequestId, request: Request) {
+    @reference.add_unique((request.requester, request.reference))
+    @day.add((request.requester, time.date(request.submitted)))
+  }
+}
+
+pub type Purchases {
+  pub readonly requests: store.Table<RequestId, Request, store.InMemory, RequestIndexes> =
+    store.Table(),
+  pub readonly inboxes: Inboxes = Inboxes.new(),
+}
+
+pub Purchases is store.Tables
+
+pub fn Purchases.new() -> Purchases { Purchases {} }
+
+pub fn Purchases.request(self, id: RequestId) -> Request {
+  @requests.get(id) else fail Refusal.no_request
+}
+
+// Sending the same request again returns the first one's id.
+pub fn Purchases.submit(
+  edit self,
+  policy: Policy,
+  requester: Name,
+  reference: Name,
+  lines: Lines,
+  now: Moment,
+) -> RequestId {
+  if @requests.find(it => it.reference, (requester, reference)) is some((id, earlier)) {
+    if earlier.lines != lines { fail Refusal.exists }
+    return id
+  }
+
+  check_funds(policy, lines)
+  if @requests.count_by(it => it.day, (requester, time.date(now))) >= max_daily_requests {
+    fail Refusal.quota
+  }
+
+  id = RequestId(@requests.size() + 1)
+  department = policy.person(requester).department
+  @save(policy, id, Request(requester, department, reference, lines, now), now)
+  id
+}
+
+fn check_funds(policy: Policy, lines: Lines) {
+  if not lines.all(line => policy.funds.has(line.fund)) { fail Refusal.no_fund }
+}
+
+fn Purchases.save(edit self, policy: Policy, id: RequestId, take request: Request, now: Moment) {
+  @inboxes.assign(id, duties_for(request, policy, now))
+  @requests.put(id, request)
+}
