@@ -73,6 +73,20 @@ pub fn Campus.inbox(edit self, who: Str) -> List<Text> {
   @send(who, "INBOX").lines()[1..].map(line => Text(line))
 }
 
+// Says whose inboxes have tickets, as in "chair gus". Bea stands for the buyers' queue.
+pub fn Campus.holders(edit self) -> Text {
+  everyone: List<Text> = ["ann", "pat", "sam", "tess", "chair", "gail", "gus", "bea", "office"]
+  everyone.filter(who => not @inbox(who).is_empty()).join(" ")
+}
+
+// Has each of these people approve their oldest ticket.
+pub fn Campus.approve(edit self, names: [Str]) {
+  for name in names {
+    (ticket, _) = @inbox(name)[0].cut(' ')
+    expect @send(name, "APPROVE {ticket}") == "OK"
+  }
+}
+
 fn Campus.save(edit self, take draft: State) {
   var tx = saved_state.fake_tx("", @now)
   saved_state.run_rules(@state, draft, edit tx)

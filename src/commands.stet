@@ -18,6 +18,10 @@ pub fn run(edit state: State, caller: Caller, command: Command, now: Moment) -> 
     }
     :submit(reference, lines) =>
       "OK {state.purchases.submit(state.policy, caller.person_name(), reference, lines, now)}"
+    :answer(ticket, answer) => {
+      state.purchases.answer(state.policy, caller, ticket, answer, now)
+      "OK"
+    }
   }
 }
 

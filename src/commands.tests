@@ -129,3 +129,67 @@ test "a requester has a daily quota, and a full inbox comes in pages" {
   expect u.send("gus", "INBOX").starts_with("OK 50\n1 sign")
   expect u.send("gus", "INBOX 999").starts_with("OK 2\n1000 sign")
 }
+
+// ## Approving and buying
+
+test "a request reaches the buyers after every stage of every fund, and one buyer takes it" {
+  var u = campus.new()
+  expect u.send("ann", "SUBMIT r1 nsf 10000.00 Laser | gift 20.50 Stool") == "OK 1"
+  expect u.holders() == "chair gus"
+  u.approve(["chair"])
+  expect u.holders() == "gail gus"
+  u.approve(["gail"])
+  expect u.holders() == "gus"
+  u.approve(["gus"])
+
+  expect u.holders() == "bea"
+  expect u.inbox("bo") == [
+    "4 buy request=1 by=ann department=chemistry total=10020.50 | nsf 10000.00 Laser | gift 20.50 Stool",
+  ]
+  expect u.send("bo", "TAKE 4") == "OK"
+  expect u.send("bea", "TAKE 4") == "ERR gone"
+  expect u.holders() == ""
+}
+
+test "a stage isn't needed a cent below its threshold" {
+  var u = campus.new()
+  expect u.send("ann", "SUBMIT r1 nsf 9999.99 Laser") == "OK 1"
+  u.approve(["chair"])
+  expect u.holders() == "bea"
+}
+
+test "only a ticket's holder can answer it, once, and only in the way that it asks" {
+  var u = campus.new()
+  expect u.send("ann", "SUBMIT r1 nsf 5.00 Pen") == "OK 1"
+  for who in ["ann", "chair", "bea", "office"] {
+    expect u.send(who, "APPROVE 1") == "ERR forbidden"
+  }
+
+  expect u.send("pat", "TAKE 1") == "ERR forbidden"
+  expect u.send("pat", "APPROVE 1") == "OK"
+  expect u.send("pat", "APPROVE 1") == "ERR gone"
+  expect u.send("ann", "TAKE 2") == "ERR forbidden"
+  expect u.send("bea", "APPROVE 2") == "ERR forbidden"
+}
+
+test "a stand-in's authority ends with the absence, but what they signed stands" {
+  var u = campus.new()
+  u.set("STANDINS pat sam")
+  u.set("AWAY pat 2027-03-01T00:00:00Z/2027-03-01T10:00:00Z")
+  for n in 1..=2 { expect u.send("ann", "SUBMIT r{n} nsf 5.00 Pen") == "OK {n}" }
+
+  expect u.send("sam", "APPROVE 1") == "OK"
+  u.now += 1h
+  expect u.send("sam", "APPROVE 2") == "ERR gone"
+  expect u.send("bea", "TAKE 3") == "OK"
+}
+
+test "a ticket that was issued under a higher limit can't be used" {
+  var u = campus.new()
+  for n in 1..=2 { expect u.send("ann", "SUBMIT r{n} nsf 5.00 Pen") == "OK {n}" }
+
+  u.approve(["pat"])
+  u.set("PERSON pat chemistry 4.99")
+  expect u.send("pat", "APPROVE 2") == "ERR gone"
+  expect u.send("bea", "TAKE 3") == "ERR gone"
+}

@@ -10,6 +10,8 @@ pub type Duty =
   | stalled(fund: Name, stage: Name)  // Nobody who's here can sign, which the office has to mend.
   | buy(Lines)
 
+pub type Answer = approve | order
+
 pub type Inbox = person(Name) | buyers | office
 
 pub fn Duty.inbox(self) -> Inbox {

@@ -1,6 +1,7 @@
 // These tests run the real main on a simulated network, disk and clock.
+import tasks
 import server/scenarios {
-  checkpoint, count_writes_containing, send_sigterm, set_disk_fault, write_bytes,
+  checkpoint, close, count_writes_containing, send_sigterm, set_disk_fault, write_bytes,
 }
 
 with scenarios
@@ -27,6 +28,28 @@ fn sign_in(name: Str) -> Text {
   expect send(name, "AUTH {token}") == "OK person {name}"
   token
 }
+
+// Starts the server with Pat signing for the fund nsf, and these people signed in.
+fn with_campus(names: [Str], scenario: fn()) {
+  with_server(() => {
+    for line in [
+      "PERSON ann chemistry 0.00",
+      "PERSON bea purchasing 0.00 buyer",
+      "PERSON bo purchasing 0.00 buyer",
+      "PERSON pat chemistry 5000.00",
+      "PERSON sam chemistry 5000.00",
+      "FUND nsf lab:0.00:pat",
+    ] {
+      expect send("office", line) == "OK"
+    }
+
+    for name in names { _ = sign_in(name) }
+
+    scenario()
+  })
+}
+
+// ## Connections
 
 test "nothing runs until a client has signed in" {
   with_server(() => {
@@ -91,5 +114,48 @@ test "a shutdown doesn't wait for an idle client" {
     send_sigterm()
     expect since.exit_codes() == [0]
     expect checkpoint().at - since.at < 1000
+  })
+}
+
+// ## Races and failures
+
+test "when two buyers take a request at once, one gets it" {
+  with_campus(["ann", "pat", "bea", "bo"], () => {
+    expect send("ann", "SUBMIT r1 nsf 5.00 Pen") == "OK 1"
+    expect send("pat", "APPROVE 1") == "OK"
+    replies = simulate(only: [], () => tasks.map(["bea", "bo"], buyer => send(buyer, "TAKE 2")))
+    expect replies.sorted() == ["ERR gone", "OK"]
+  })
+}
+
+// Sends a line on a new connection, since a crash closes those that were open.
+fn send_afresh(token: Str, line: Str) -> Text {
+  expect send("afresh", "AUTH {token}").starts_with("OK")
+  reply = send("afresh", line)
+  close("afresh")
+  reply
+}
+
+test "whatever fails, a request that's sent again is made once" {
+  with_campus([], () => {
+    ann = sign_in("ann")
+    pat = sign_in("pat")
+    reply = simulate(() => send("ann", "SUBMIT r1 nsf 5.00 Pen"))
+    if reply == "OK 1" { expect send_afresh(pat, "INBOX").starts_with("OK 1\n1 sign") }
+
+    expect send_afresh(ann, "SUBMIT r1 nsf 5.00 Pen") == "OK 1"
+    expect send_afresh(pat, "INBOX").starts_with("OK 1\n1 sign")
+  })
+}
+
+test "whatever fails, a request is in just one inbox, and a confirmed approval is kept" {
+  with_campus(["ann"], () => {
+    pat = sign_in("pat")
+    bea = sign_in("bea")
+    expect send("ann", "SUBMIT r1 nsf 5.00 Pen") == "OK 1"
+    reply = simulate(() => send("pat", "APPROVE 1"))
+
+    counts = [pat, bea].map(token => send_afresh(token, "INBOX").lines().size - 1)
+    expect counts == [0, 1] or (counts == [1, 0] and reply != "OK")
   })
 }

@@ -1,5 +1,6 @@
 // Parses a client's line into a message. README.md describes the protocol.
 import time
+import ./duties { Answer }
 import ./lines { Line, Lines }
 import ./policy { Absence, Absences, Fund, Names, Stage, Stages }
 import ./refusal { Refusal }
@@ -14,6 +15,7 @@ pub type Command =
   | office(OfficeCommand)
   | set_absences(name: Name, absences: Absences)
   | submit(reference: Name, lines: Lines)
+  | answer(ticket: TicketId, answer: Answer)
 
 // A command that only the purchasing office may give.
 pub type OfficeCommand =
@@ -33,6 +35,8 @@ pub fn parse(line: [u8]) -> Message {
     "FUND" => :command(:office(parse_fund(arguments)))
     "AWAY" => :command(parse_away(arguments))
     "SUBMIT" => :command(parse_submit(arguments))
+    "APPROVE" => :command(:answer(TicketId(parse_number(arguments)), :approve))
+    "TAKE" => :command(:answer(TicketId(parse_number(arguments)), :order))
     "INBOX" => :query(:inbox(TicketId(parse_position(arguments))))
     "SHOW" => :query(parse_show(arguments))
     else => fail Refusal.unknown

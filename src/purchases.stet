@@ -2,13 +2,14 @@
 // the two in step.
 import time
 import server/store
-import ./duties { duties_for }
+import ./access { Caller }
+import ./duties { Answer, duties_for }
 import ./inboxes { Inboxes }
 import ./lines { Lines }
 import ./policy { Policy }
 import ./refusal { Refusal }
 import ./requests { Request }
-import ./values { Name, RequestId }
+import ./values { Name, RequestId, TicketId }
 
 // Requests are kept for good, so this stops one runaway client from filling the store.
 const max_daily_requests = 1_000
@@ -62,6 +63,31 @@ pub fn Purchases.submit(
   department = policy.person(requester).department
   @save(policy, id, Request(requester, department, reference, lines, now), now)
   id
+}
+
+pub fn Purchases.answer(
+  edit self,
+  policy: Policy,
+  caller: Caller,
+  id: TicketId,
+  answer: Answer,
+  now: Moment,
+) {
+  name = caller.person_name()
+  ticket = @inboxes.tickets.get(id) else fail Refusal.gone
+  if not caller.inboxes(policy).has(ticket.duty.inbox()) { fail Refusal.forbidden }
+
+  // A ticket grants nothing by itself, since an absence may have ended or a limit been lowered.
+  var request = @request(ticket.request)
+  if not duties_for(request, policy, now).has(ticket.duty) { fail Refusal.gone }
+
+  match (answer, ticket.duty) {
+    (:approve, :sign(question)) => request.approve(question, now)
+    (:order, :buy(_)) => request.hand_to(name, policy)
+    else => fail Refusal.forbidden
+  }
+
+  @save(policy, ticket.request, request, now)
 }
 
 fn check_funds(policy: Policy, lines: Lines) {

@@ -10,7 +10,7 @@ pub type Refusal =
   | no_request
   | exists  // The requester has used this reference for different lines.
   | quota   // The requester has submitted too many requests today.
-  | gone    // What was asked of this client is no longer wanted.
+  | gone    // The ticket has been answered or replaced, or was never issued.
 
 // A client that sends something other than a command may be speaking another protocol, so its later
 // lines mustn't run.
