@@ -9,20 +9,22 @@ pub fn run(edit state: State, caller: Caller, command: Command, now: Moment) -> 
   match command {
     :office(office_command) => {
       caller.check_is_office()
-      run_for_office(edit state, office_command)
+      return run_for_office(edit state, office_command)
     }
     :set_absences(name, absences) => {
       caller.check_is_office_or(name)
       state.policy.set_absences(name, absences)
-      "OK"
     }
-    :submit(reference, lines) =>
-      "OK {state.purchases.submit(state.policy, caller.person_name(), reference, lines, now)}"
-    :answer(ticket, answer) => {
-      state.purchases.answer(state.policy, caller, ticket, answer, now)
-      "OK"
+    :submit(reference, lines) => {
+      id = state.purchases.submit(state.policy, caller.person_name(), reference, lines, now)
+      return "OK {id}"
     }
+    :amend(id, lines) => state.purchases.amend(state.policy, caller, id, lines, now)
+    :withdraw(id) => state.purchases.withdraw(state.policy, caller, id, now)
+    :answer(ticket, answer) => state.purchases.answer(state.policy, caller, ticket, answer, now)
   }
+
+  "OK"
 }
 
 fn run_for_office(edit state: State, command: OfficeCommand) -> Text {

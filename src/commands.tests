@@ -193,3 +193,86 @@ test "a ticket that was issued under a higher limit can't be used" {
   expect u.send("pat", "APPROVE 2") == "ERR gone"
   expect u.send("bea", "TAKE 3") == "ERR gone"
 }
+
+// ## Amending, rejecting and withdrawing
+
+test "an amendment goes back only to those whose approval it affects" {
+  for (lines, holders) in [
+    ("nsf 30.00 Pump | nsf 4.00 Hose | gift 20.01 Stool", "gus"),
+    ("nsf 29.99 Pump | nsf 4.00 Hose | gift 20.00 Stool", "pat"),
+    ("nsf 30.00 Wine | nsf 4.00 Hose | gift 20.00 Stool", "pat"),
+    ("nsf 4.00 Pump | nsf 30.00 Hose | gift 20.00 Stool", "pat"),
+    ("nsf 4.00 Hose | nsf 4.00 Hose | gift 20.00 Stool", "pat"),
+    ("nsf 30.00 Pump | gift 4.00 Hose | gift 20.00 Stool", "gus"),
+    ("nsf 5000.00 Pump | nsf 4.00 Hose | gift 20.00 Stool", "chair"),
+    ("nsf 31.00 Pump | gift 21.00 Stool", "pat gus"),
+    ("gift 20.00 Stool | nsf 4.00 Hose | nsf 30.00 Pump", "bea"),
+    ("nsf 4.00 Hose", "bea"),
+  ] {
+    var u = campus.new()
+    expect u.send("ann", "SUBMIT r1 nsf 30.00 Pump | nsf 4.00 Hose | gift 20.00 Stool") == "OK 1"
+    u.approve(["pat", "gus"])
+    expect u.send("ann", "AMEND 1 {lines}") == "OK"
+    expect u.holders() == holders
+    expect u.send("bea", "TAKE 3") == "ERR gone"
+  }
+}
+
+test "an answer to lines that have since changed doesn't count, and other tickets stay" {
+  var u = campus.new()
+  expect u.send("ann", "SUBMIT r1 nsf 30.00 Pump | gift 20.00 Stool") == "OK 1"
+  expect u.send("ann", "AMEND 1 nsf 3000.00 Pump | gift 20.00 Stool") == "OK"
+  expect u.send("pat", "APPROVE 1") == "ERR gone"
+  expect u.send("gus", "APPROVE 2") == "OK"
+  expect u.holders() == "pat"
+}
+
+test "a rejection stops the request until it's amended, and other approvals are kept" {
+  var u = campus.new()
+  expect u.send("ann", "SUBMIT r1 nsf 12000.00 Laser | gift 20.00 Stool") == "OK 1"
+  u.approve(["chair"])
+  expect u.send("gail", "REJECT 3") == "ERR syntax"
+  expect u.send("gail", "REJECT 3 Not with a stool") == "OK"
+  expect u.inbox("ann") == [
+    "4 revise request=1 by=ann department=chemistry fund=nsf stage=grants chain=gail | Not with a stool",
+  ]
+
+  expect u.send("ann", "APPROVE 4") == "ERR forbidden"
+  expect u.send("ann", "AMEND 1 nsf 12000.00 Laser | gift 20.00 Stool") == "OK"
+  expect u.holders() == "ann"
+  expect u.send("ann", "AMEND 1 nsf 12000.00 Laser") == "OK"
+  expect u.holders() == "gail"
+}
+
+test "going back to approved lines doesn't get round a later rejection" {
+  var u = campus.new()
+  expect u.send("ann", "SUBMIT r1 nsf 30.00 Pump") == "OK 1"
+  u.approve(["pat"])
+  expect u.send("ann", "AMEND 1 nsf 31.00 Pump") == "OK"
+  expect u.send("pat", "REJECT 3 We have one after all") == "OK"
+  expect u.send("ann", "AMEND 1 nsf 30.00 Pump") == "OK"
+  expect u.holders() == "pat"
+}
+
+test "only the requester amends, the office may also withdraw, and a closed request is final" {
+  var u = campus.new()
+  for n in 1..=3 { expect u.send("ann", "SUBMIT r{n} nsf 5.00 Pen") == "OK {n}" }
+
+  for who in ["pat", "office"] {
+    expect u.send(who, "AMEND 1 nsf 6.00 Pen") == "ERR forbidden"
+  }
+
+  expect u.send("pat", "WITHDRAW 1") == "ERR forbidden"
+  expect u.send("ann", "AMEND 1 nih 6.00 Pen") == "ERR no_fund"
+  expect u.send("ann", "WITHDRAW 4") == "ERR no_request"
+
+  expect u.send("ann", "WITHDRAW 1") == "OK"
+  expect u.send("office", "WITHDRAW 2") == "OK"
+  u.approve(["pat"])
+  expect u.send("bea", "TAKE 4") == "OK"
+  expect u.holders() == ""
+  for id in 1..=3 {
+    expect u.send("ann", "AMEND {id} nsf 6.00 Pen") == "ERR closed"
+    expect u.send("ann", "WITHDRAW {id}") == "ERR closed"
+  }
+}

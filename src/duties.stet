@@ -1,16 +1,17 @@
 // Works out what a request is waiting for, and from whom.
 import ./lines { Lines, funds_of }
 import ./policy { Policy }
-import ./requests { Question, Request }
+import ./requests { Question, Rejection, Request }
 import ./routing
-import ./values { Name }
+import ./values { Description, Name }
 
 pub type Duty =
   | sign(Question)
   | stalled(fund: Name, stage: Name)  // Nobody who's here can sign, which the office has to mend.
+  | revise(requester: Name, rejection: Rejection)
   | buy(Lines)
 
-pub type Answer = approve | order
+pub type Answer = approve | reject(reason: Description) | order
 
 pub type Inbox = person(Name) | buyers | office
 
@@ -18,6 +19,7 @@ pub fn Duty.inbox(self) -> Inbox {
   match self {
     :sign(question) => :person(question.approver())
     :stalled(_, _) => :office
+    :revise(requester, _) => :person(requester)
     :buy(_) => :buyers
   }
 }
@@ -28,7 +30,8 @@ pub fn duties_for(request: Request, policy: Policy, now: Moment) -> List<Duty> {
       if request.is_approved(policy) { return [:buy(request.lines)] }
       funds_of(request.lines).flat_map(fund => duties_for_fund(request, policy, fund, now))
     }
-    :taken(_) => []
+    :rejected(rejection) => [:revise(request.requester, rejection)]
+    :taken(_) | :withdrawn => []
   }
 }
 

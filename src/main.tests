@@ -128,6 +128,31 @@ test "when two buyers take a request at once, one gets it" {
   })
 }
 
+test "an approval that races an amendment never covers the new amount" {
+  with_campus(["ann", "pat", "bea"], () => {
+    expect send("ann", "SUBMIT r1 nsf 5.00 Pen") == "OK 1"
+    (_, amended) = simulate(only: [], () => {
+      tasks.all(() => send("pat", "APPROVE 1"), () => send("ann", "AMEND 1 nsf 500.00 Pen"))
+    })
+
+    expect amended == "OK"
+    expect send("bea", "INBOX") == "OK 0"
+    expect send("pat", "INBOX").ends_with("| nsf 500.00 Pen")
+  })
+}
+
+test "a request that's amended as a buyer takes it goes one way or the other" {
+  with_campus(["ann", "pat", "bea"], () => {
+    expect send("ann", "SUBMIT r1 nsf 5.00 Pen") == "OK 1"
+    expect send("pat", "APPROVE 1") == "OK"
+    replies = simulate(only: [], () => {
+      tasks.all(() => send("bea", "TAKE 2"), () => send("ann", "AMEND 1 nsf 500.00 Pen"))
+    })
+
+    expect replies is ("OK", "ERR closed") | ("ERR gone", "OK")
+  })
+}
+
 // Sends a line on a new connection, since a crash closes those that were open.
 fn send_afresh(token: Str, line: Str) -> Text {
   expect send("afresh", "AUTH {token}").starts_with("OK")

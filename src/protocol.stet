@@ -4,7 +4,7 @@ import ./duties { Answer }
 import ./lines { Line, Lines }
 import ./policy { Absence, Absences, Fund, Names, Stage, Stages }
 import ./refusal { Refusal }
-import ./values { Amount, Description, Limit, Name, TicketId, Usd }
+import ./values { Amount, Description, Limit, Name, RequestId, TicketId, Usd }
 
 pub type Message = sign_in(token: Text) | query(Query) | command(Command)
 
@@ -15,6 +15,8 @@ pub type Command =
   | office(OfficeCommand)
   | set_absences(name: Name, absences: Absences)
   | submit(reference: Name, lines: Lines)
+  | amend(request: RequestId, lines: Lines)
+  | withdraw(request: RequestId)
   | answer(ticket: TicketId, answer: Answer)
 
 // A command that only the purchasing office may give.
@@ -35,7 +37,10 @@ pub fn parse(line: [u8]) -> Message {
     "FUND" => :command(:office(parse_fund(arguments)))
     "AWAY" => :command(parse_away(arguments))
     "SUBMIT" => :command(parse_submit(arguments))
+    "AMEND" => :command(parse_amend(arguments))
+    "WITHDRAW" => :command(:withdraw(RequestId(parse_number(arguments))))
     "APPROVE" => :command(:answer(TicketId(parse_number(arguments)), :approve))
+    "REJECT" => :command(parse_reject(arguments))
     "TAKE" => :command(:answer(TicketId(parse_number(arguments)), :order))
     "INBOX" => :query(:inbox(TicketId(parse_position(arguments))))
     "SHOW" => :query(parse_show(arguments))
@@ -75,6 +80,16 @@ fn parse_away(arguments: Str) -> Command {
 fn parse_submit(arguments: Str) -> Command {
   (reference, rest) = first_word(arguments)
   :submit(parse_name(reference), parse_lines(rest))
+}
+
+fn parse_amend(arguments: Str) -> Command {
+  (request, rest) = first_word(arguments)
+  :amend(RequestId(parse_number(request)), parse_lines(rest))
+}
+
+fn parse_reject(arguments: Str) -> Command {
+  (ticket, reason) = first_word(arguments)
+  :answer(TicketId(parse_number(ticket)), :reject(parse_description(reason)))
 }
 
 fn parse_show(arguments: Str) -> Query {

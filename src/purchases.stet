@@ -83,11 +83,35 @@ pub fn Purchases.answer(
 
   match (answer, ticket.duty) {
     (:approve, :sign(question)) => request.approve(question, now)
+    (:reject(reason), :sign(question)) => request.reject(question, reason)
     (:order, :buy(_)) => request.hand_to(name, policy)
     else => fail Refusal.forbidden
   }
 
   @save(policy, ticket.request, request, now)
+}
+
+// Only the requester may amend, so nobody can write a line and then approve it.
+pub fn Purchases.amend(
+  edit self,
+  policy: Policy,
+  caller: Caller,
+  id: RequestId,
+  lines: Lines,
+  now: Moment,
+) {
+  var request = @request(id)
+  if caller.person_name() != request.requester { fail Refusal.forbidden }
+  check_funds(policy, lines)
+  request.amend(lines)
+  @save(policy, id, request, now)
+}
+
+pub fn Purchases.withdraw(edit self, policy: Policy, caller: Caller, id: RequestId, now: Moment) {
+  var request = @request(id)
+  caller.check_is_office_or(request.requester)
+  request.withdraw()
+  @save(policy, id, request, now)
 }
 
 fn check_funds(policy: Policy, lines: Lines) {

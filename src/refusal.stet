@@ -8,6 +8,7 @@ pub type Refusal =
   | no_person
   | no_fund
   | no_request
+  | closed  // The request has been taken by a buyer or withdrawn.
   | exists  // The requester has used this reference for different lines.
   | quota   // The requester has submitted too many requests today.
   | gone    // The ticket has been answered or replaced, or was never issued.

@@ -27,6 +27,8 @@ pub fn ticket(id: TicketId, ticket: Ticket, request: Request) -> Text {
   match ticket.duty {
     :sign(asked) => "{id} sign {about} {question(asked)} {priced(asked.lines)}"
     :stalled(fund_name, stage) => "{id} stalled {about} fund={fund_name} stage={stage} total={drawn_on(fund_name, request.lines)}"
+    :revise(_, rejection) =>
+      "{id} revise {about} {question(rejection.question)} | {rejection.reason}"
     :buy(items) => "{id} buy {about} {priced(items)}"
   }
 }

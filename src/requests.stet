@@ -3,7 +3,7 @@ import server/store
 import ./lines { Line, Lines, drawn_on, funds_of, is_covered }
 import ./policy { Policy, Stage }
 import ./refusal { Refusal }
-import ./values { Name, Usd }
+import ./values { Description, Name, Usd }
 
 // Whose authority an approval rests on. The first is one of the stage's signers, each later one
 // stands in for the one before, and the last is the person who answers.
@@ -16,7 +16,12 @@ pub fn Question.approver(self) -> Name { @chain[@chain.size - 1] }
 
 pub data Approval { question: Question, at: Moment }
 
-pub type Status = open | taken(buyer: Name)
+pub data Rejection { question: Question, reason: Description }
+
+pub type Status = open | rejected(Rejection) | taken(buyer: Name) | withdrawn
+
+// A rejected request isn't closed, since its requester can amend it.
+pub fn Status.is_closed(self) -> Bool { self is :taken(_) | :withdrawn }
 
 pub type Request {
   pub readonly requester: Name,
@@ -136,8 +141,42 @@ pub fn Request.approve(edit self, take question: Question, now: Moment) {
   @approvals.push(Approval { question, at: now })
 }
 
+pub fn Request.reject(edit self, take question: Question, reason: Description) {
+  // Otherwise an approval that had stopped being valid could come back and overrule this.
+  @approvals.retain(earlier => not earlier.question.is_same_stage(question))
+  @status = :rejected(Rejection { question, reason })
+}
+
 fn Question.is_same_stage(self, other: Question) -> Bool {
   @fund == other.fund and @stage == other.stage
+}
+
+// Replaces all of the lines. An approval that's dropped here is gone, even if its lines come back.
+pub fn Request.amend(edit self, take lines: Lines) {
+  claim fails == old @status.is_closed()
+  claim if succeeds { @lines == old lines }
+
+  // **Amendments.** An approval is kept exactly if it was given for every line now on its fund.
+  claim every approval in old @approvals {
+    @approvals.has(approval) == @is_shown_by(approval.question)
+  }
+
+  claim every approval in @approvals { (old @approvals).has(approval) }
+
+  @check_not_closed()
+  if lines == @lines { return }  // A retry mustn't undo a rejection that came in between.
+  @approvals.retain(approval => is_covered(approval.question.fund, lines, approval.question.lines))
+  @lines = lines
+  @status = :open
+}
+
+pub fn Request.withdraw(edit self) {
+  @check_not_closed()
+  @status = :withdrawn
+}
+
+fn Request.check_not_closed(self) {
+  if @status.is_closed() { fail Refusal.closed }
 }
 
 // Gives the request to a buyer, after which nothing about it changes.
