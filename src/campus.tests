@@ -87,6 +87,20 @@ pub fn Campus.approve(edit self, names: [Str]) {
   }
 }
 
+// Runs every sweep that's due, as the server does in the background. It takes a few milliseconds.
+pub fn Campus.sweep(edit self) {
+  while @state.sweeps.is_due(@now + 1ms) {
+    @now += 1ms
+    @sweep_a_batch()
+  }
+}
+
+pub fn Campus.sweep_a_batch(edit self) {
+  var draft = copy @state
+  draft.sweeps.step(edit draft.purchases, draft.policy, @now)
+  @save(draft)
+}
+
 fn Campus.save(edit self, take draft: State) {
   var tx = saved_state.fake_tx("", @now)
   saved_state.run_rules(@state, draft, edit tx)

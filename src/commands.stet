@@ -9,11 +9,12 @@ pub fn run(edit state: State, caller: Caller, command: Command, now: Moment) -> 
   match command {
     :office(office_command) => {
       caller.check_is_office()
-      return run_for_office(edit state, office_command)
+      return run_for_office(edit state, office_command, now)
     }
     :set_absences(name, absences) => {
       caller.check_is_office_or(name)
       state.policy.set_absences(name, absences)
+      state.sweeps.ask_for_one(now)
     }
     :submit(reference, lines) => {
       id = state.purchases.submit(state.policy, caller.person_name(), reference, lines, now)
@@ -27,7 +28,7 @@ pub fn run(edit state: State, caller: Caller, command: Command, now: Moment) -> 
   "OK"
 }
 
-fn run_for_office(edit state: State, command: OfficeCommand) -> Text {
+fn run_for_office(edit state: State, command: OfficeCommand, now: Moment) -> Text {
   match command {
     :set_person(name, department, limit, is_buyer) =>
       state.policy.set_person(name, department, limit, is_buyer)
@@ -39,5 +40,6 @@ fn run_for_office(edit state: State, command: OfficeCommand) -> Text {
     }
   }
 
+  state.sweeps.ask_for_one(now)
   "OK"
 }

@@ -7,6 +7,7 @@ import net
 import system
 import tasks
 import server/config
+import server/jobs
 import server/listener
 import server/saved_state
 import ./state { database }
@@ -17,6 +18,14 @@ data Options is cli.Cli {
   data: cli.File?,      // the folder for the saved data (data by default)
 }
 
+fn run_sweeps() {
+  jobs.when_due(
+    database,
+    state => state.sweeps.times(),
+    (state, tx, _) => state.sweeps.step(edit state.purchases, state.policy, tx.now),
+  )
+}
+
 fn serve(address: net.Address, office_token: config.Tokens) {
   has_listened = listener.serve(
     address.host,
@@ -25,6 +34,7 @@ fn serve(address: net.Address, office_token: config.Tokens) {
     port => Console.line("listening on {address.line_with_port(port)}"),
     connection => talk.handle_connection(edit connection, office_token),
     talk.send_goodbye,
+    background: run_sweeps,
   )
   if not has_listened { tasks.quit(1) }
 }

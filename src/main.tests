@@ -1,7 +1,8 @@
 // These tests run the real main on a simulated network, disk and clock.
 import tasks
 import server/scenarios {
-  checkpoint, close, count_writes_containing, send_sigterm, set_disk_fault, write_bytes,
+  checkpoint, close, count_writes_containing, move_clock, power_loss, send_sigterm, set_disk_fault,
+  start, wait, write_bytes,
 }
 
 with scenarios
@@ -117,6 +118,27 @@ test "a shutdown doesn't wait for an idle client" {
   })
 }
 
+// ## Absences
+
+test "tickets move by themselves when an absence begins, or ends while the server is down" {
+  with_campus(["ann", "sam"], () => {
+    pat = sign_in("pat")
+    expect send("ann", "SUBMIT r1 nsf 5.00 Pen") == "OK 1"
+    expect send("office", "STANDINS pat sam") == "OK"
+    expect send("pat", "AWAY pat 2027-03-01T09:02:00Z/2027-03-08T00:00:00Z") == "OK"
+    expect send("sam", "INBOX") == "OK 0"
+
+    wait(2m)
+    expect send("sam", "INBOX").contains(" chain=pat,sam ")
+    expect send("pat", "INBOX") == "OK 0"
+
+    power_loss()
+    move_clock(7 * 24h)
+    start([])
+    expect send_afresh(pat, "INBOX").contains(" chain=pat ")
+  })
+}
+
 // ## Races and failures
 
 test "when two buyers take a request at once, one gets it" {
@@ -182,5 +204,18 @@ test "whatever fails, a request is in just one inbox, and a confirmed approval i
 
     counts = [pat, bea].map(token => send_afresh(token, "INBOX").lines().size - 1)
     expect counts == [0, 1] or (counts == [1, 0] and reply != "OK")
+  })
+}
+
+test "whatever fails, tickets follow a change of policy that was saved" {
+  with_campus(["ann"], () => {
+    sam = sign_in("sam")
+    expect send("ann", "SUBMIT r1 nsf 5.00 Pen") == "OK 1"
+    reply = simulate(() => send("office", "FUND nsf lab:0.00:sam"))
+    wait(2m, jumps: 10)
+
+    was_saved = send_afresh(sam, "SHOW FUND nsf") == "OK nsf lab:0.00:sam"
+    expect was_saved or reply != "OK"
+    expect send_afresh(sam, "INBOX").starts_with("OK 1") == was_saved
   })
 }

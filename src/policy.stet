@@ -39,8 +39,19 @@ pub type Stages = List<Stage>
 
 pub data Fund { stages: Stages }
 
+pub data PersonIndexes { leaves_or_returns: store.Index<Moment> }
+
+pub PersonIndexes is store.Indexes<Name, Person> {
+  fn add_keys(edit self, _name: Name, person: Person) {
+    for absence in person.absences {
+      @leaves_or_returns.add(absence.from)
+      @leaves_or_returns.add(absence.until)
+    }
+  }
+}
+
 pub type Policy {
-  pub readonly people: store.Table<Name, Person> = store.Table(),
+  pub readonly people: store.Table<Name, Person, store.InMemory, PersonIndexes> = store.Table(),
   pub readonly funds: store.Table<Name, Fund> = store.Table(),
 }
 
@@ -67,6 +78,15 @@ pub fn Policy.limit_of(self, name: Name) -> Limit {
 
 pub fn Policy.check_has_person(self, name: Name) {
   if not @people.has(name) { fail Refusal.no_person }
+}
+
+// Returns the first time after `now` at which anyone leaves or returns.
+pub fn Policy.next_absence_change(self, now: Moment) -> Moment? {
+  [person] =
+    @people.all_by(it => it.leaves_or_returns).after(now).limit(1).values() else return none
+  times =
+    person.absences.map(absence => absence.from) + person.absences.map(absence => absence.until)
+  times.filter(time => time > now).min()
 }
 
 // Adds a person. One who's already there keeps their stand-ins and absences.

@@ -17,12 +17,14 @@ const max_daily_requests = 1_000
 pub data RequestIndexes {
   reference: store.Index<(Name, Name)>,
   day: store.Index<(Name, time.Date)>,
+  open: store.Index<RequestId>,
 }
 
 pub RequestIndexes is store.Indexes<RequestId, Request> {
-  fn add_keys(edit self, _id: RequestId, request: Request) {
+  fn add_keys(edit self, id: RequestId, request: Request) {
     @reference.add_unique((request.requester, request.reference))
     @day.add((request.requester, time.date(request.submitted)))
+    if request.status is :open { @open.add(id) }
   }
 }
 
@@ -38,6 +40,10 @@ pub fn Purchases.new() -> Purchases { Purchases {} }
 
 pub fn Purchases.request(self, id: RequestId) -> Request {
   @requests.get(id) else fail Refusal.no_request
+}
+
+pub fn Purchases.open_requests(self, after: RequestId, count: Size) -> List<RequestId> {
+  @requests.all_by(it => it.open).after(after).limit(count).keys()
 }
 
 // Sending the same request again returns the first one's id.
@@ -112,6 +118,12 @@ pub fn Purchases.withdraw(edit self, policy: Policy, caller: Caller, id: Request
   caller.check_is_office_or(request.requester)
   request.withdraw()
   @save(policy, id, request, now)
+}
+
+// Brings a request's tickets up to date with the policy and the time.
+pub fn Purchases.reroute(edit self, policy: Policy, id: RequestId, now: Moment) {
+  request = @requests.get(id) else panic("requests are never removed")
+  @inboxes.assign(id, duties_for(request, policy, now))
 }
 
 fn check_funds(policy: Policy, lines: Lines) {

@@ -4,11 +4,13 @@ import server/store
 import ./access { Tokens }
 import ./policy { Policy }
 import ./purchases { Purchases }
+import ./sweeps { Sweeps }
 
 pub data State {
   policy: Policy = Policy.new(),
   tokens: Tokens = Tokens.new(),
   purchases: Purchases = Purchases.new(),
+  sweeps: Sweeps = Sweeps.new(),
 }
 
 pub State is store.Tables

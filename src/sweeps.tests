@@ -1,0 +1,69 @@
+import ./campus
+
+test "waiting tickets follow an absence as it begins and ends" {
+  var u = campus.new()
+  expect u.send("ann", "SUBMIT r1 nsf 5.00 Pen") == "OK 1"
+  u.set("STANDINS pat sam")
+  u.set(
+    "AWAY pat 2027-03-01T10:00:00Z/2027-03-01T11:00:00Z 2027-03-01T12:00:00Z/2027-03-01T13:00:00Z"
+  )
+  for holder in ["pat", "sam", "pat", "sam", "pat"] {
+    u.sweep()
+    expect u.holders() == holder
+    u.now += 1h
+  }
+
+  expect not u.state.sweeps.is_due(u.now + 1000h)
+}
+
+test "a stalled request moves on once the office mends it" {
+  var u = campus.new()
+  expect u.send("ann", "SUBMIT r1 gift 6000.00 Piano") == "OK 1"
+  expect u.holders() == "office"
+  u.set("PERSON gus alumni 6000.00")
+  u.sweep()
+  expect u.holders() == "gus"
+}
+
+test "a change of policy can take a request out of the buyers' queue, and undoing it restores it" {
+  for (change, holder, undo) in [
+    ("PERSON pat chemistry 4.99", "chair", "PERSON pat chemistry 5.00"),
+    ("FUND nsf lab:0.00:sam", "sam", "FUND nsf lab:0.00:sam,pat"),
+    ("FUND nsf lab:0.00:pat audit:5.00:gail", "gail", "FUND nsf lab:0.00:pat"),
+  ] {
+    var u = campus.new()
+    expect u.send("ann", "SUBMIT r1 nsf 5.00 Pen") == "OK 1"
+    u.approve(["pat"])
+    for (line, expected) in [(change, holder), (undo, "bea")] {
+      u.set(line)
+      u.sweep()
+      expect u.holders() == expected
+    }
+  }
+}
+
+test "an approval that becomes valid again doesn't overrule a rejection" {
+  var u = campus.new()
+  expect u.send("ann", "SUBMIT r1 nsf 5.00 Pen | nsf 1.00 Ink") == "OK 1"
+  u.approve(["pat"])
+  u.set("PERSON pat chemistry 0.00")
+  u.sweep()
+  expect u.send("chair", "REJECT 3 No") == "OK"
+  u.set("PERSON pat chemistry 5000.00")
+  expect u.send("ann", "AMEND 1 nsf 5.00 Pen") == "OK"
+  expect u.holders() == "pat"
+}
+
+test "a change or an absence in the middle of a sweep reaches the requests that it had passed" {
+  var u = campus.new()
+  for n in 1..=2 * batch_size { expect u.send("ann", "SUBMIT r{n} nsf 5.00 Pen") == "OK {n}" }
+
+  u.set("STANDINS pat sam")
+  u.set("AWAY pat 2027-03-01T09:00:00Z/2027-03-01T09:00:01Z")
+  u.sweep_a_batch()
+  expect u.holders() == "pat sam"
+
+  if each(true, false) { u.now += 1s } else { u.set("AWAY pat") }
+  u.sweep()
+  expect u.holders() == "pat"
+}
