@@ -57,7 +57,7 @@ pub fn Campus.send(edit self, who: Str, line: Str) -> Text {
 
   var draft = copy @state
   reply = match protocol.parse(line) {
-    :sign_in(_) => panic("signing in takes a connection")
+    :sign_in(_) | :watch => panic("that takes a connection")
     :query(query) => queries.run(draft, caller, query)
     :command(command) => commands.run(edit draft, caller, command, @now)
   } catch refusal {

@@ -1,4 +1,4 @@
-// approvals --listen HOST:PORT [--data DIR]
+// approvals --listen HOST:PORT [--data DIR] [--redeliver DURATION]
 //
 // Keeps purchase requests in approvers' inboxes until they're answered. The purchasing office signs
 // in with the token in OFFICE_TOKEN. README.md describes the protocol.
@@ -13,9 +13,12 @@ import server/saved_state
 import ./state { database }
 import ./talk
 
+type Interval = Duration where it >= 1s
+
 data Options is cli.Cli {
-  listen: net.Address,  // where clients connect
-  data: cli.File?,      // the folder for the saved data (data by default)
+  listen: net.Address,        // where clients connect
+  data: cli.File?,            // the folder for the saved data (data by default)
+  redeliver: Interval = 15m,  // how often unanswered tickets are delivered again
 }
 
 fn run_sweeps() {
@@ -26,13 +29,13 @@ fn run_sweeps() {
   )
 }
 
-fn serve(address: net.Address, office_token: config.Tokens) {
+fn serve(address: net.Address, settings: talk.Settings) {
   has_listened = listener.serve(
     address.host,
     address.port,
     talk.options,
     port => Console.line("listening on {address.line_with_port(port)}"),
-    connection => talk.handle_connection(edit connection, office_token),
+    connection => talk.handle_connection(edit connection, settings),
     talk.send_goodbye,
     background: run_sweeps,
   )
@@ -44,9 +47,13 @@ fn serve(address: net.Address, office_token: config.Tokens) {
 fn main() {
   system.private_file_modes()  // so that this machine's other users can't read what it saves
   options = cli.read<Options>("approvals")
-  office_token = config.token_from_env("OFFICE_TOKEN", "office")
+  settings = talk.Settings {
+    office_token: config.token_from_env("OFFICE_TOKEN", "office"),
+    redeliver_every: options.redeliver,
+  }
+
   folder: Path = options.data?.path() else "data"
   with saved_state.Store = database.open_in(folder, saved_state.Options {}) {
-    database.upkeep().run(() => serve(options.listen, office_token))
+    database.upkeep().run(() => serve(options.listen, settings))
   }
 }

@@ -6,7 +6,7 @@ import ./policy { Absence, Absences, Fund, Names, Stage, Stages }
 import ./refusal { Refusal }
 import ./values { Amount, Description, Limit, Name, RequestId, TicketId, Usd }
 
-pub type Message = sign_in(token: Text) | query(Query) | command(Command)
+pub type Message = sign_in(token: Text) | watch | query(Query) | command(Command)
 
 pub type Query = person(Name) | fund(Name) | inbox(after: TicketId)
 
@@ -31,6 +31,7 @@ pub fn parse(line: [u8]) -> Message {
   (verb, arguments) = first_word(text)
   match verb {
     "AUTH" => :sign_in(only_word(arguments))
+    "WATCH" => if arguments.is_empty() { :watch } else { fail Refusal.syntax }
     "PERSON" => :command(:office(parse_person(arguments)))
     "TOKEN" => :command(:office(:issue_token(parse_name(only_word(arguments)))))
     "STANDINS" => :command(:office(parse_stand_ins(arguments)))

@@ -7,6 +7,7 @@ import server/listener
 import server/rules
 import ./access { Credential }
 import ./commands
+import ./delivery { Delivery }
 import ./protocol
 import ./queries
 import ./refusal { Refusal }
@@ -22,19 +23,28 @@ pub const options: listener.Options = listener.Options {
   memory_per_connection: 4 * max_line_size,
 }
 
-pub fn handle_connection(edit connection: listener.Connection, office_token: config.Tokens) {
-  converse(edit connection, office_token) catch Refusal(reason) {
+pub data Settings { office_token: config.Tokens, redeliver_every: Duration }
+
+// `delivery` is none until the client asks to watch its inbox.
+data Session { credential: Credential, delivery: Delivery? = none }
+
+pub fn handle_connection(edit connection: listener.Connection, settings: Settings) {
+  converse(edit connection, settings) catch Refusal(reason) {
     connection.send("ERR {reason.name}\n")
   }
 }
 
 // Fails with the refusal that ends the connection.
-fn converse(edit connection: listener.Connection, office_token: config.Tokens) {
-  credential = sign_in(edit connection, office_token)
+fn converse(edit connection: listener.Connection, settings: Settings) {
+  var session = Session { credential: sign_in(edit connection, settings.office_token) }
   loop {
-    connection.mark_idle()
+    if edit session.delivery is some(delivery) {
+      delivery.run_until_input(edit connection, session.credential)
+    }
+
+    connection.mark_idle()  // A shutdown doesn't wait for a connection that is between commands.
     line = connection.read_line(max_line_size)
-    reply = respond(credential, line) catch e {
+    reply = session.respond(line, settings) catch e {
       match e {
         Refusal(reason) => if reason.ends_connection() { fail reason } else { "ERR {reason.name}" }
         error.Error(failure) => {
@@ -68,9 +78,14 @@ fn sign_in(edit connection: listener.Connection, office_token: config.Tokens) ->
   credential
 }
 
-fn respond(credential: Credential, line: [u8]) -> Text {
+fn Session.respond(edit self, line: [u8], settings: Settings) -> Text {
+  credential = @credential
   match protocol.parse(line) {
     :sign_in(_) => fail Refusal.unknown
+    :watch => {
+      @delivery = Delivery(settings.redeliver_every)
+      "OK"
+    }
     :query(query) => {
       state = database.state()
       queries.run(state, state.tokens.identify(credential), query)
