@@ -4,8 +4,10 @@ import codec
 import sha256
 import server/store
 import ./duties { Inbox }
+import ./inboxes { Ticket }
 import ./policy { Policy }
 import ./refusal { Refusal }
+import ./requests { Request }
 import ./values { Name }
 
 pub type Caller = office | person(Name)
@@ -69,4 +71,16 @@ pub fn Caller.inboxes(self, policy: Policy) -> List<Inbox> {
     :person(name) if policy.known_person(name).is_buyer => [:person(name), :buyers]
     :person(name) => [:person(name)]
   }
+}
+
+pub fn Caller.holds(self, ticket: Ticket, policy: Policy) -> Bool {
+  @inboxes(policy).has(ticket.duty.inbox())
+}
+
+// `tickets` are the request's own.
+pub fn Caller.may_see(self, request: Request, tickets: [Ticket], policy: Policy) -> Bool {
+  :person(name) = self else return true
+  request.involves(name)
+    or tickets.any(ticket => @holds(ticket, policy))
+    or (request.status is :taken(_) and policy.known_person(name).is_buyer)
 }

@@ -8,7 +8,12 @@ import ./values { Amount, Description, Limit, Name, RequestId, TicketId, Usd }
 
 pub type Message = sign_in(token: Text) | watch | query(Query) | command(Command)
 
-pub type Query = person(Name) | fund(Name) | inbox(after: TicketId)
+pub type Query =
+  | person(Name)
+  | fund(Name)
+  | request(RequestId)
+  | requests(after: RequestId)
+  | inbox(after: TicketId)
 
 // A message that changes the stored data.
 pub type Command =
@@ -44,6 +49,7 @@ pub fn parse(line: [u8]) -> Message {
     "REJECT" => :command(parse_reject(arguments))
     "TAKE" => :command(:answer(TicketId(parse_number(arguments)), :order))
     "INBOX" => :query(:inbox(TicketId(parse_position(arguments))))
+    "REQUESTS" => :query(:requests(RequestId(parse_position(arguments))))
     "SHOW" => :query(parse_show(arguments))
     else => fail Refusal.unknown
   }
@@ -96,6 +102,7 @@ fn parse_reject(arguments: Str) -> Command {
 fn parse_show(arguments: Str) -> Query {
   match arguments.words().list() {
     ["PERSON", name] => :person(parse_name(name))
+    ["REQUEST", id] => :request(RequestId(parse_number(id)))
     ["FUND", name] => :fund(parse_name(name))
     else => fail Refusal.syntax
   }

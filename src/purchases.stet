@@ -17,6 +17,7 @@ const max_daily_requests = 1_000
 pub data RequestIndexes {
   reference: store.Index<(Name, Name)>,
   day: store.Index<(Name, time.Date)>,
+  requester: store.Index<Name>,
   open: store.Index<RequestId>,
 }
 
@@ -24,6 +25,7 @@ pub RequestIndexes is store.Indexes<RequestId, Request> {
   fn add_keys(edit self, id: RequestId, request: Request) {
     @reference.add_unique((request.requester, request.reference))
     @day.add((request.requester, time.date(request.submitted)))
+    @requester.add(request.requester)
     if request.status is :open { @open.add(id) }
   }
 }
@@ -40,6 +42,20 @@ pub fn Purchases.new() -> Purchases { Purchases {} }
 
 pub fn Purchases.request(self, id: RequestId) -> Request {
   @requests.get(id) else fail Refusal.no_request
+}
+
+// Returns the caller's own requests whose ids are above `after`, or everyone's for the office.
+pub fn Purchases.page(
+  self,
+  caller: Caller,
+  after: RequestId,
+  size: Size,
+) -> List<(RequestId, Request)> {
+  match caller {
+    :office => @requests.all().after(after).limit(size).to_list()
+    :person(name) =>
+      @requests.all_with_key(it => it.requester, name).after(after).limit(size).to_list()
+  }
 }
 
 pub fn Purchases.open_requests(self, after: RequestId, count: Size) -> List<RequestId> {
@@ -81,7 +97,7 @@ pub fn Purchases.answer(
 ) {
   name = caller.person_name()
   ticket = @inboxes.tickets.get(id) else fail Refusal.gone
-  if not caller.inboxes(policy).has(ticket.duty.inbox()) { fail Refusal.forbidden }
+  if not caller.holds(ticket, policy) { fail Refusal.forbidden }
 
   // A ticket grants nothing by itself, since an absence may have ended or a limit been lowered.
   var request = @request(ticket.request)

@@ -2,14 +2,17 @@
 import time
 import ./inboxes { Ticket }
 import ./lines { Line, drawn_on }
-import ./policy { Absence, Fund, Person }
-import ./requests { Question, Request }
-import ./values { Name, TicketId }
+import ./policy { Absence, Fund, Person, Policy }
+import ./requests { Approval, Question, Request }
+import ./values { Name, RequestId, TicketId }
 
 pub fn person(name: Name, person: Person) -> Text {
-  role = if person.is_buyer { "yes" } else { "no" }
-  "{name} department={person.department} limit={person.limit} buyer={role}"
+  "{name} department={person.department} limit={person.limit} buyer={yes_or_no(person.is_buyer)}"
     + " stand_ins={person.stand_ins.join(",")} away={person.absences.map(absence).join(",")}"
+}
+
+fn yes_or_no(is_so: Bool) -> Str {
+  if is_so { "yes" } else { "no" }
 }
 
 fn absence(period: Absence) -> Text { "{time.format(period.from)}/{time.format(period.until)}" }
@@ -21,6 +24,39 @@ pub fn fund(name: Name, fund: Fund) -> Text {
 
 // A count, and then that many lines.
 pub fn listing(rows: [Text]) -> Text { "OK {rows.size}" + rows.map(row => "\n{row}").join("") }
+
+pub fn summary(id: RequestId, request: Request, policy: Policy) -> Text {
+  about = "by={request.requester} department={request.department} reference={request.reference}"
+    + " total={request.lines.sum(item => item.amount)}"
+  match request.status {
+    :open if request.is_approved(policy) => "{id} approved {about}"
+    :open => "{id} pending {about}"
+    :rejected(_) => "{id} rejected {about}"
+    :taken(buyer) => "{id} taken {about} buyer={buyer}"
+    :withdrawn => "{id} withdrawn {about}"
+  }
+}
+
+pub fn details(
+  id: RequestId,
+  request: Request,
+  tickets: [(TicketId, Ticket)],
+  policy: Policy,
+) -> List<Text> {
+  var rows: List<Text> = [summary(id, request, policy)]
+  for item in request.lines { rows.push("line {line(item)}") }
+  for given in request.approvals { rows.push("approval {approval(given, request, policy)}") }
+  for (number, held) in tickets { rows.push("ticket {ticket(number, held, request)}") }
+
+  rows
+}
+
+// A closed request is a record of what happened, so today's policy says nothing about it.
+fn approval(given: Approval, request: Request, policy: Policy) -> Text {
+  signed = "{question(given.question)} at={time.format(given.at)}"
+  if request.status.is_closed() { return signed }
+  "{signed} valid={yes_or_no(request.is_valid(policy, given))}"
+}
 
 pub fn ticket(id: TicketId, ticket: Ticket, request: Request) -> Text {
   about = "request={ticket.request} by={request.requester} department={request.department}"

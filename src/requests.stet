@@ -52,6 +52,13 @@ pub fn Request.new(
   Request { requester, department, reference, submitted: now, lines }
 }
 
+// Whether this person made the request, or it was approved or rejected by them or in their name.
+pub fn Request.involves(self, name: Name) -> Bool {
+  name == @requester
+    or @approvals.any(approval => approval.question.chain.has(name))
+    or (@status is :rejected(rejection) and rejection.question.chain.has(name))
+}
+
 pub fn Request.question(self, fund: Name, stage: Name, chain: Chain) -> Question {
   Question { fund, stage, chain, lines: @lines.filter(line => line.fund == fund) }
 }
@@ -80,6 +87,12 @@ fn Request.has_passed(self, policy: Policy, fund: Name, stage: Stage) -> Bool {
       and stage.signers.has(question.chain[0])
       and question.chain.all(name => amount <= policy.limit_of(name))
   })
+}
+
+// Whether one of this request's approvals still counts.
+pub fn Request.is_valid(self, policy: Policy, approval: Approval) -> Bool {
+  Question { fund, stage: name, .. } = approval.question
+  policy.stages_of(fund).any(stage => stage.name == name and @has_passed(policy, fund, stage))
 }
 
 pub fn Request.is_approved(self, policy: Policy) -> Bool {

@@ -1,0 +1,65 @@
+import ./campus
+
+test "a request shows its lines, its approvals and whom it's waiting for" {
+  var u = campus.new()
+  u.set("STANDINS pat sam")
+  u.send_away(["pat"])
+  expect u.send("ann", "SUBMIT r1 nsf 30.00 Pump | gift 6000.00 Piano | nsf 4.00 Hose") == "OK 1"
+  u.approve(["sam"])
+  expect u.send("ann", "SHOW REQUEST 1") == """
+    OK 6
+    1 pending by=ann department=chemistry reference=r1 total=6034.00
+    line nsf 30.00 Pump
+    line gift 6000.00 Piano
+    line nsf 4.00 Hose
+    approval fund=nsf stage=lab chain=pat,sam at=2027-03-01T09:00:00.000Z valid=yes
+    ticket 2 stalled request=1 by=ann department=chemistry fund=gift stage=donor total=6000.00
+    """
+
+  u.set("PERSON sam chemistry 33.99")
+  expect u.send("ann", "SHOW REQUEST 1").contains("valid=no")
+}
+
+test "people list their own requests, and the office lists them all" {
+  var u = campus.new()
+  for n in 1..=5 { expect u.send("ann", "SUBMIT r{n} nsf 5.00 Pen") == "OK {n}" }
+
+  expect u.send("sam", "SUBMIT r1 gift 2.00 Ink") == "OK 6"
+  u.approve(["pat", "pat"])
+  expect u.send("bo", "TAKE 7") == "OK"
+  expect u.send("pat", "REJECT 3 No") == "OK"
+  expect u.send("ann", "WITHDRAW 4") == "OK"
+
+  expect u.send("ann", "REQUESTS") == """
+    OK 5
+    1 taken by=ann department=chemistry reference=r1 total=5.00 buyer=bo
+    2 approved by=ann department=chemistry reference=r2 total=5.00
+    3 rejected by=ann department=chemistry reference=r3 total=5.00
+    4 withdrawn by=ann department=chemistry reference=r4 total=5.00
+    5 pending by=ann department=chemistry reference=r5 total=5.00
+    """
+  expect u.send("ann", "REQUESTS 4").starts_with("OK 1\n5 pending")
+  expect u.send("office", "REQUESTS 4").starts_with("OK 2\n5 pending")
+}
+
+// Says who can see request 1.
+fn readers(edit u: campus.Campus) -> Text {
+  everyone: List<Text> = ["ann", "pat", "sam", "chair", "gus", "bea", "bo", "office"]
+  everyone.filter(who => u.send(who, "SHOW REQUEST 1") != "ERR forbidden").join(" ")
+}
+
+test "a request is shown only to those who have a part in it" {
+  var u = campus.new()
+  u.set("STANDINS pat sam")
+  u.send_away(["pat"])
+  expect u.send("ann", "SUBMIT r1 nsf 5.00 Pen") == "OK 1"
+  expect readers(edit u) == "ann sam office"
+  expect u.send("sam", "REJECT 1 Too dear") == "OK"
+  expect readers(edit u) == "ann pat sam office"
+
+  expect u.send("ann", "AMEND 1 nsf 4.00 Pen") == "OK"
+  u.approve(["sam"])
+  expect readers(edit u) == "ann pat sam bea bo office"
+  expect u.send("bea", "TAKE 4") == "OK"
+  expect readers(edit u) == "ann pat sam bea bo office"
+}
