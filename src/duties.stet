@@ -25,6 +25,21 @@ pub fn Duty.inbox(self) -> Inbox {
 }
 
 pub fn duties_for(request: Request, policy: Policy, now: Moment) -> List<Duty> {
+  // **The buyers' queue** gets a request exactly when it's open and every line has valid approval.
+  claim result.has(:buy(request.lines))
+    == (request.status is :open and request.has_approval_for_every_line(policy))
+  claim every duty in result {
+    if duty is :buy(lines) { lines == request.lines }
+  }
+
+  // **Approvers** are asked only what they may sign.
+  claim every duty in result {
+    if duty is :sign(question) { may_be_asked(question, request, policy, now) }
+  }
+
+  // **Nothing is lost.** Somebody has something to do until the request is closed.
+  claim result.is_empty() == request.status.is_closed()
+
   match request.status {
     :open => {
       if request.is_approved(policy) { return [:buy(request.lines)] }
@@ -37,10 +52,21 @@ pub fn duties_for(request: Request, policy: Policy, now: Moment) -> List<Duty> {
 
 // Each fund goes through its own stages, without waiting for the others.
 fn duties_for_fund(request: Request, policy: Policy, fund: Name, now: Moment) -> List<Duty> {
+  claim result.is_empty() == request.has_approval_for_fund(policy, fund)
+  claim every duty in result { duty is :sign(_) | :stalled(_, _) }
+  claim every duty in result {
+    if duty is :sign(question) { may_be_asked(question, request, policy, now) }
+  }
+
   stage = request.next_stage(policy, fund) else return []
   match routing.route(request, policy, fund, stage, now) {
     :present(chain) => [:sign(request.question(fund, stage.name, chain))]
     :absent(chain) => [:sign(request.question(fund, stage.name, chain)), :stalled(fund, stage.name)]
     :nobody => [:stalled(fund, stage.name)]
   }
+}
+
+spec fn may_be_asked(question: Question, request: Request, policy: Policy, now: Moment) -> Bool {
+  request.is_shown_by(question)
+    and routing.is_lawful(question.chain, request, policy, question.fund, now)
 }

@@ -104,7 +104,7 @@ pub fn Purchases.answer(
   if not duties_for(request, policy, now).has(ticket.duty) { fail Refusal.gone }
 
   match (answer, ticket.duty) {
-    (:approve, :sign(question)) => request.approve(question, now)
+    (:approve, :sign(question)) => request.approve(question, proof_only(policy), now)
     (:reject(reason), :sign(question)) => request.reject(question, reason)
     (:order, :buy(_)) => request.hand_to(name, policy)
     else => fail Refusal.forbidden

@@ -60,6 +60,8 @@ pub fn Request.involves(self, name: Name) -> Bool {
 }
 
 pub fn Request.question(self, fund: Name, stage: Name, chain: Chain) -> Question {
+  claim @is_shown_by(result)
+
   Question { fund, stage, chain, lines: @lines.filter(line => line.fund == fund) }
 }
 
@@ -146,8 +148,10 @@ spec fn Request.total_for(self, fund: Name) -> Usd {
 
 // ## Changes
 
-pub fn Request.approve(edit self, take question: Question, now: Moment) {
-  require not question.chain.has(@requester), is_covered(question.fund, @lines, question.lines)
+pub fn Request.approve(edit self, take question: Question, policy: ProofOnly<Policy>, now: Moment) {
+  // **Limits.** No approval is recorded unless everyone in its chain could have given it alone.
+  proved require every name in question.chain { @may_be_signed_by(name, question.fund, policy) }
+  proved require @is_shown_by(question)
 
   // An earlier approval of this stage can be here if it stopped being valid.
   @approvals.retain(earlier => not earlier.question.is_same_stage(question))

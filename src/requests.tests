@@ -5,8 +5,9 @@ fn request_for(lines: [(Name, values.Amount)]) -> Request {
   Request("ann", "chemistry", "r1", items, Moment.epoch())
 }
 
+// Records any approval at all, as one that was given under an earlier policy might now look.
 fn Request.sign(edit self, fund: Name, stage: Name, chain: Chain) {
-  @approve(@question(fund, stage, chain), Moment.epoch())
+  @approve(@question(fund, stage, chain), proof_only(Policy.new()), Moment.epoch())
 }
 
 test "a fund's stages go in order, and a threshold counts all of its lines" {
