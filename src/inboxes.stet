@@ -72,3 +72,8 @@ pub fn Inboxes.assign(edit self, request: RequestId, duties: [Duty]) {
     @tickets.insert(id, Ticket { request, duty })
   }
 }
+
+// Whether a ticket that was there before now says something else.
+pub fn Inboxes.has_edits_since(self, before: Inboxes) -> Bool {
+  not @tickets.all_changes(before.tickets, (_, earlier, later) => earlier is none or later is none)
+}

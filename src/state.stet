@@ -2,9 +2,11 @@
 import server/saved_state
 import server/store
 import ./access { Tokens }
+import ./inboxes { Ticket }
 import ./policy { Policy }
 import ./purchases { Purchases }
 import ./sweeps { Sweeps }
+import ./values { RequestId }
 
 pub data State {
   policy: Policy = Policy.new(),
@@ -18,5 +20,44 @@ pub State is store.Tables
 pub const database = saved_state.Database<State>.new()
 
 pub State is saved_state.Stored {
-  fn rules(_before: State, _after: State, edit _tx: saved_state.Tx) {}
+  // This runs after every change, and nothing is saved if a rule is broken.
+  fn rules(before: State, after: State, edit tx: saved_state.Tx) {
+    tx.guard_rule("a closed request never changes", keeps_closed_requests(before, after))
+    tx.guard_rule(
+      "a ticket is never edited",
+      not after.purchases.inboxes.has_edits_since(before.purchases.inboxes),
+    )
+    tx.guard_rule("buyers are offered only approved requests", offers_only_approved(before, after))
+    tx.guard_rule("a request is in an inbox until it's closed", loses_no_request(before, after))
+  }
+}
+
+fn keeps_closed_requests(before: State, after: State) -> Bool {
+  after.purchases.requests.all_old_rows(
+    before.purchases.requests,
+    request => not request.status.is_closed(),
+  )
+}
+
+fn offers_only_approved(before: State, after: State) -> Bool {
+  after.purchases.inboxes.tickets.all_changes(before.purchases.inboxes.tickets, (_, _, ticket) => {
+    some(Ticket { request: id, duty: :buy(lines) }) = ticket else return true
+    request = after.purchases.requests.get(id) else return false
+    request.status is :open and request.lines == lines and request.is_approved(after.policy)
+  })
+}
+
+// A request could be lost by saving it without a ticket, or by removing its last one.
+fn loses_no_request(before: State, after: State) -> Bool {
+  now = after.purchases
+  now.requests.all_changes(before.purchases.requests, (id, _, _) => is_accounted_for(now, id))
+    and now.inboxes.tickets.all_old_rows(
+      before.purchases.inboxes.tickets,
+      ticket => is_accounted_for(now, ticket.request),
+    )
+}
+
+fn is_accounted_for(purchases: Purchases, id: RequestId) -> Bool {
+  is_closed = purchases.requests.read(id, request => request.status.is_closed()) else return false
+  is_closed == (purchases.inboxes.tickets.count_by(it => it.request, id) == 0)
 }

@@ -1,0 +1,11 @@
+test "replacing a ticket takes a new number, and an edit under the old one is noticed" {
+  var before = Inboxes.new()
+  before.assign(1, [:stalled("nsf", "lab")])
+
+  var replaced = copy before, edited = copy before
+  replaced.assign(1, [:stalled("nsf", "grants")])
+  expect replaced.tickets.all().keys() == [2] and not replaced.has_edits_since(before)
+
+  edited.tickets.put(1, Ticket { request: 1, duty: :stalled("nsf", "grants") })
+  expect edited.has_edits_since(before)
+}

@@ -1,0 +1,44 @@
+// These tests break the rules in `State.rules` on purpose, which the commands never do.
+import server/saved_state
+import ./campus
+
+// Returns whether the rules allow this edit. Request 1 is waiting for Pat, request 2 is in the
+// buyers' queue, and request 3 has been withdrawn.
+fn is_allowed(make_edit: fn(edit Purchases) fails Refusal) -> Bool {
+  var u = campus.new()
+  for n in 1..=3 {
+    expect u.send("ann", "SUBMIT r{n} nsf {n}.00 Pen") == "OK {n}"
+  }
+
+  expect u.send("pat", "APPROVE 2") == "OK"
+  expect u.send("ann", "WITHDRAW 3") == "OK"
+
+  var after = copy u.state, tx = saved_state.fake_tx("", u.now)
+  make_edit(edit after.purchases)
+  saved_state.run_rules(u.state, after, edit tx)
+  tx.broken_rule is none
+}
+
+fn Purchases.offer(edit self, id: RequestId, lines_of: RequestId) {
+  @inboxes.assign(id, [:buy(@request(lines_of).lines)])
+}
+
+test "buyers can't be offered a request that isn't approved, or other lines than its own" {
+  expect is_allowed(purchases => {
+    purchases.inboxes.assign(2, [])
+    purchases.offer(2, lines_of: 2)
+  })
+
+  expect not is_allowed(purchases => purchases.offer(1, lines_of: 1))
+  expect not is_allowed(purchases => purchases.offer(2, lines_of: 1))
+}
+
+test "an open request can't be lost, and a closed one can't come back" {
+  expect not is_allowed(purchases => purchases.inboxes.assign(1, []))
+  expect not is_allowed(purchases => purchases.requests.remove(1))
+  expect not is_allowed(purchases => {
+    request = purchases.request(1)
+    purchases.requests.put(3, Request("ann", "chemistry", "r3", request.lines, request.submitted))
+    purchases.inboxes.assign(3, [:stalled("nsf", "lab")])
+  })
+}
