@@ -1,0 +1,264 @@
+// Runs random histories through the commands and through a plain model, which is written from
+// README.md and calls none of the server's code. After each step, every inbox has to match.
+import sim
+import ./campus { Campus }
+
+type Who = a | b | c | d | e
+type Pot = x | y
+
+// These are on both sides of each limit and threshold.
+const amounts: List<Int> = [1, 499, 500, 501, 1000]
+const limits: List<Int> = [0, 500, 1000, 1000, 5000, 5000]
+const thresholds: List<Int> = [0, 500, 1000]
+
+data Item { pot: Pot, cents: Int }
+data Step { threshold: Int, signers: List<Who> }
+
+// A stage's approval, or the question that asks for one. `items` are those on its pot.
+data Signature { pot: Pot, step: Int, chain: List<Who>, items: List<Item> }
+
+type Progress = open | rejected | closed
+
+data Order {
+  requester: Who,
+  items: List<Item>,
+  signatures: List<Signature> = [],
+  progress: Progress = :open,
+}
+
+data Model {
+  limit: Map<Who, Int> = Map(),
+  stand_ins: Map<Who, List<Who>> = Map(),
+  is_away: Map<Who, Bool> = Map(),
+  steps: Map<Pot, List<Step>> = Map(),
+  orders: List<Order> = [],
+}
+
+// ## The model
+
+fn Order.items_on(self, pot: Pot) -> List<Item> { @items.filter(item => item.pot == pot) }
+
+fn Order.cents_on(self, pot: Pot) -> Int { @items_on(pot).sum(item => item.cents) }
+
+fn Model.may_sign(self, who: Who, order: Order, pot: Pot) -> Bool {
+  who != order.requester and @limit[who] >= order.cents_on(pot)
+}
+
+fn Model.waiting_step(self, order: Order, pot: Pot) -> Int? {
+  if order.items_on(pot).is_empty() { return none }
+  for index, step in @steps[pot] {
+    is_signed = order.signatures.any(signed => {
+      (signed.pot, signed.step) == (pot, index)
+        and step.signers.has(signed.chain[0])
+        and signed.chain.all(who => @may_sign(who, order, pot))
+    })
+
+    if order.cents_on(pot) >= step.threshold and not is_signed { return index }
+  }
+
+  none
+}
+
+// Lists every chain from the signer that doesn't repeat a person, shortest first.
+fn Model.chains_from(self, signer: Who) -> List<List<Who>> {
+  var chains: List<List<Who>> = [[signer]]
+  for length in 1..Who.all.size {
+    for chain in chains.filter(chain => chain.size == length and @is_away[chain[length - 1]]) {
+      for next in @stand_ins[chain[length - 1]] {
+        if not chain.has(next) { chains.push(chain + [next]) }
+      }
+    }
+  }
+
+  chains
+}
+
+// Returns who's asked, if anyone can be, and whether the office is told that it's stalled.
+fn Model.route(self, order: Order, pot: Pot, step: Int) -> (List<Who>?, Bool) {
+  lawful = @steps[pot][step].signers
+    .flat_map(signer => @chains_from(signer))
+    .filter(chain => chain.all(who => @may_sign(who, order, pot)))
+  match lawful.first_where(chain => not @is_away[chain[chain.size - 1]]) {
+    some(chain) => (chain, false)
+    none => (lawful.first(), true)
+  }
+}
+
+// `start` is how the ticket's line begins, after its number.
+data Expected { holder: Text, start: Text, order: Int, question: Signature? = none }
+
+fn Model.tickets(self) -> List<Expected> {
+  var all = List<Expected>()
+  for index, order in @orders {
+    about = "request={index + 1} by={order.requester.name} department=d"
+    if order.progress is :rejected {
+      all.push(Expected { holder: order.requester.name, start: "revise {about}", order: index })
+    }
+
+    if order.progress is not :open { continue }
+    if Pot.all.all(pot => @waiting_step(order, pot) is none) {
+      all.push(Expected { holder: "bea", start: "buy {about} {priced(order.items)}", order: index })
+    }
+
+    for pot in Pot.all {
+      step = @waiting_step(order, pot) else continue
+      place = "{about} fund={pot.name} stage=s{step}"
+      (asked, is_stalled) = @route(order, pot, step)
+      if is_stalled {
+        all.push(Expected { holder: "office", start: "stalled {place}", order: index })
+      }
+
+      chain = asked else continue
+      all.push(Expected {
+        holder: chain[chain.size - 1].name,
+        start: "sign {place} chain={names(chain, ",")} {priced(order.items_on(pot))}",
+        order: index,
+        question: Signature { pot, step, chain, items: order.items_on(pot) },
+      })
+    }
+  }
+
+  all
+}
+
+fn Order.amend(edit self, items: List<Item>) {
+  if items == @items { return }
+  @items = items
+  @progress = :open
+  @signatures.retain(signed => {
+    var unused = copy signed.items
+    for item in items.filter(item => item.pot == signed.pot) {
+      _ = unused.remove(unused.find(item) else return false)
+    }
+
+    true
+  })
+}
+
+// ## The protocol's words
+
+fn dollars(cents: Int) -> Text { "{cents / 100}.{(cents % 100).zero_pad(2)}" }
+
+fn names(people: [Who], separator: Str) -> Text {
+  people.map(who => Text(who.name)).join(separator)
+}
+
+fn written(items: [Item]) -> Text {
+  items.map(item => "{item.pot.name} {dollars(item.cents)} thing").join(" | ")
+}
+
+fn priced(items: [Item]) -> Text {
+  "total={dollars(items.sum(item => item.cents))} | {written(items)}"
+}
+
+// Returns the number of the ticket, which has to be in its holder's inbox.
+fn number_of(edit u: Campus, ticket: Expected) -> Text {
+  [line] = u.inbox(ticket.holder).filter(line => line.contains(" {ticket.start}"))
+    else panic("the ticket isn't there once")
+  line.cut(' ').0
+}
+
+// ## Random steps, which are taken on both sides
+
+fn some_people(count: Int) -> List<Who> { List.filled_by(count, _ => sim.one_of(Who.all)) }
+
+fn some_item() -> Item {
+  Item { pot: sim.one_of(Pot.all), cents: sim.one_of(amounts) }
+}
+
+fn Model.change_limit(edit self, edit u: Campus, who: Who) {
+  @limit[who] = sim.one_of(limits)
+  u.set("PERSON {who.name} d {dollars(@limit[who])}")
+}
+
+fn Model.change_absence(edit self, edit u: Campus, who: Who) {
+  @stand_ins[who] = some_people(Sim.below(4))
+  u.set("STANDINS {who.name} {names(@stand_ins[who], " ")}")
+  @is_away[who] = Sim.below(2) == 0
+  if @is_away[who] { u.send_away([who.name]) } else { u.set("AWAY {who.name}") }
+}
+
+fn Model.change_fund(edit self, edit u: Campus, pot: Pot) {
+  @steps[pot] = List.filled_by(1 + Sim.below(2), index => Step {
+    threshold: if index == 0 { 0 } else { sim.one_of(thresholds) },
+    signers: some_people(1 + Sim.below(3)),
+  })
+
+  var line = "FUND {pot.name}"
+  for index, step in @steps[pot] {
+    line += " s{index}:{dollars(step.threshold)}:{names(step.signers, ",")}"
+  }
+
+  u.set(line)
+}
+
+fn Model.submit(edit self, edit u: Campus) {
+  order = Order {
+    requester: sim.one_of(Who.all),
+    items: List.filled_by(1 + Sim.below(3), _ => some_item()),
+  }
+
+  @orders.push(order)
+  reply = u.send(order.requester.name, "SUBMIT r{@orders.size} {written(order.items)}")
+  expect reply == "OK {@orders.size}"
+}
+
+// Adds a line, removes one, does both or does neither.
+fn Model.amend(edit self, edit u: Campus) {
+  index = Sim.below(@orders.size)
+  edit order = @orders[index]
+  var items = copy order.items
+  if Sim.below(2) == 0 { items.push(some_item()) }
+  if Sim.below(2) == 0 and items.size > 1 { _ = items.remove(Sim.below(items.size)) }
+
+  reply = u.send(order.requester.name, "AMEND {index + 1} {written(items)}")
+  expect reply == if order.progress is :closed { "ERR closed" } else { "OK" }
+  if order.progress is not :closed { order.amend(items) }
+}
+
+fn Model.answer(edit self, edit u: Campus) {
+  tickets = @tickets().filter(ticket => ticket.question is not none or ticket.holder == "bea")
+  if tickets.is_empty() { return }
+  ticket = sim.one_of(tickets)
+  number = number_of(edit u, ticket)
+  edit order = @orders[ticket.order]
+  question = ticket.question else {
+    expect u.send("bea", "TAKE {number}") == "OK"
+    order.progress = :closed
+    return
+  }
+
+  order.signatures.retain(signed => (signed.pot, signed.step) != (question.pot, question.step))
+  if Sim.below(6) == 0 {
+    expect u.send(ticket.holder, "REJECT {number} No") == "OK"
+    order.progress = :rejected
+  } else {
+    expect u.send(ticket.holder, "APPROVE {number}") == "OK"
+    order.signatures.push(question)
+  }
+}
+
+test "every inbox matches the model, whatever happens" (_seed: u8) {
+  var u = Campus {}, model = Model {}
+  u.set("PERSON bea d 0.00 buyer")
+  for who in Who.all { model.change_limit(edit u, who) }
+  for who in Who.all { model.change_absence(edit u, who) }
+  for pot in Pot.all { model.change_fund(edit u, pot) }
+
+  model.submit(edit u)
+  for _ in 0..25 {
+    match Sim.below(12) {
+      0 => model.change_limit(edit u, sim.one_of(Who.all))
+      1 => model.change_absence(edit u, sim.one_of(Who.all))
+      2 => model.change_fund(edit u, sim.one_of(Pot.all))
+      3 | 4 => model.submit(edit u)
+      5..=7 => model.amend(edit u)
+      else => model.answer(edit u)
+    }
+
+    u.sweep()
+    tickets = model.tickets()
+    expect u.state.purchases.inboxes.tickets.size() == tickets.size
+    for ticket in tickets { _ = number_of(edit u, ticket) }
+  }
+}
