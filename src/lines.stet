@@ -22,7 +22,7 @@ pub fn funds_of(lines: [Line]) -> List<Name> {
 
 // Limits and thresholds apply to this sum, so splitting a purchase into lines gains nothing.
 pub fn drawn_on(fund: Name, lines: [Line]) -> Usd {
-  lines.filter(line => line.fund == fund).sum(line => line.amount)
+  lines.sum(line => if line.fund == fund { line.amount } else { 0 })
 }
 
 // Whether everything that `lines` draws on the fund is in `approved`. Lines are counted, so that

@@ -5,9 +5,12 @@ import ./policy { Policy, Stage }
 import ./refusal { Refusal }
 import ./values { Description, Name, Usd }
 
+// This is a generous size. Every approval stores its chain, so it bounds a request's row.
+pub const max_chain_size = 20
+
 // Whose authority an approval rests on. The first is one of the stage's signers, each later one
 // stands in for the one before, and the last is the person who answers.
-pub type Chain = List<Name> where it.size >= 1
+pub type Chain = List<Name> where 1 <= it.size <= max_chain_size
 
 // One stage's decision on what a request draws on one fund. `lines` is what the approver is shown.
 pub data Question { fund: Name, stage: Name, chain: Chain, lines: List<Line> }
@@ -143,7 +146,7 @@ pub spec fn Request.may_be_signed_by(self, name: Name, fund: Name, policy: Polic
 }
 
 spec fn Request.total_for(self, fund: Name) -> Usd {
-  @lines.filter(line => line.fund == fund).sum(line => line.amount)
+  @lines.sum(line => if line.fund == fund { line.amount } else { 0 })
 }
 
 // ## Changes

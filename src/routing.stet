@@ -1,7 +1,7 @@
 // Chooses who is asked to sign one stage of a request.
 import ./lines { drawn_on }
 import ./policy { Policy, Stage }
-import ./requests { Chain, Request }
+import ./requests { Chain, Request, max_chain_size }
 import ./values { Name }
 
 pub type Route =
@@ -56,12 +56,13 @@ fn nearest_present(
     next += 1
     person = policy.known_person(chain[chain.size - 1])
     if not person.is_away_at(now) { return chain }
+    if chain.size == max_chain_size { continue }
     for stand_in in person.stand_ins {
       invariant every found in chains {
         found[0] == signer and is_lawful(found, request, policy, fund, now)
       }
 
-      if may_sign(stand_in, request, policy, fund) and seen.add(stand_in) {
+      if seen.add(stand_in) and may_sign(stand_in, request, policy, fund) {
         chains.push(chain + [stand_in])
       }
     }

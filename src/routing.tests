@@ -65,3 +65,15 @@ test "stand-ins who list each other and are all away leave it with the signer" {
   u.send_away(["pat", "sam", "chair"])
   expect lab_route(u, "ann", 10) == "absent pat"
 }
+
+test "a chain is followed through 20 people, and no further" {
+  var u = campus.new()
+  for n in 1..=21 { u.set("PERSON p{n} chemistry 10.00") }
+  for n in 1..=20 { u.set("STANDINS p{n} p{n + 1}") }
+  for n in 1..=19 { u.send_away(["p{n}"]) }
+
+  u.set("FUND nsf lab:0.00:p1")
+  expect lab_route(u, "ann", 10).ends_with(",p19,p20")
+  u.send_away(["p20"])
+  expect lab_route(u, "ann", 10) == "absent p1"
+}

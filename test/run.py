@@ -1,0 +1,140 @@
+#!/usr/bin/env python3
+"""Checks what a simulation can't show: real sockets, signals, many clients and the largest inputs.
+
+The test runner starts this in an empty folder, and sets PROGRAM and PORT.
+"""
+import os
+import socket
+import subprocess
+import time
+from concurrent.futures import ThreadPoolExecutor
+
+PORT = int(os.environ["PORT"])
+OFFICE_TOKEN = os.urandom(16).hex()
+ALWAYS = "2000-01-01T00:00:00Z/9999-01-01T00:00:00Z"
+
+
+class Client:
+    def __init__(self, token):
+        self.socket = socket.create_connection(("127.0.0.1", PORT), timeout=60)
+        self.file = self.socket.makefile("r", encoding="utf-8")
+        self.ok(f"AUTH {token}")
+
+    def read(self):
+        return self.file.readline().rstrip("\n")
+
+    def ok(self, line):
+        """Sends a line that has to be accepted, and returns what follows the OK."""
+        self.socket.sendall(f"{line}\n".encode())
+        reply = self.read()
+        assert reply.startswith("OK"), f"{line[:60]} got {reply!r}"
+        return reply[3:]
+
+    def listing(self, line):
+        return [self.read() for _ in range(int(self.ok(line)))]
+
+    def delivery(self):
+        """Waits for a pushed ticket, and returns its number."""
+        word, number, _ = self.read().split(" ", 2)
+        assert word == "DELIVER"
+        return number
+
+
+class Server:
+    def __init__(self, data, *flags):
+        self.command = [os.environ["PROGRAM"], "--listen", f"127.0.0.1:{PORT}", "--data", data, *flags]
+
+    def __enter__(self):
+        settings = {**os.environ, "OFFICE_TOKEN": OFFICE_TOKEN}
+        self.process = subprocess.Popen(self.command, env=settings, stdout=subprocess.PIPE)
+        assert self.process.stdout.readline().startswith(b"listening"), "it didn't start"
+        return self
+
+    def __exit__(self, *_):
+        self.process.kill()
+        self.process.wait()
+
+
+def add_person(office, name, rest):
+    office.ok(f"PERSON {name} {rest}")
+    return office.ok(f"TOKEN {name}")
+
+
+def check_kill_and_redelivery():
+    with Server("small"):
+        office = Client(OFFICE_TOKEN)
+        ann = add_person(office, "ann", "chemistry 0.00")
+        pat = add_person(office, "pat", "chemistry 5000.00")
+        office.ok("FUND nsf lab:0.00:pat")
+        Client(ann).ok("SUBMIT r1 nsf 5.00 Pen")
+
+    with Server("small", "--redeliver", "1s") as server:
+        watcher = Client(pat)
+        watcher.ok("WATCH")
+        assert [watcher.delivery() for _ in range(3)] == ["1", "1", "1"]
+        server.process.terminate()
+        assert server.process.wait(10) == 0
+
+
+def check_largest_request():
+    """The most lines, each on a fund with the most stages, signed at the end of the longest chain."""
+    with Server("largest"):
+        office = Client(OFFICE_TOKEN)
+        most = "1000000000000.00"
+        people = [f"{n:064}" for n in range(20)]
+        tokens = [add_person(office, name, f"chemistry {most}") for name in people]
+        for name, stand_in in zip(people, people[1:]):
+            office.ok(f"STANDINS {name} {' '.join([stand_in] + [people[0]] * 19)}")
+            office.ok(f"AWAY {name} {' '.join([ALWAYS] * 50)}")
+
+        funds = [f"{n:064}" for n in range(100)]
+        stages = " ".join(f"{n:064}:0.00:{','.join(people)}" for n in range(10))
+        for fund in funds:
+            office.ok(f"FUND {fund} {stages}")
+
+        ann = Client(add_person(office, "ann", "chemistry 0.00"))
+        bea = Client(add_person(office, "bea", "purchasing 0.00 buyer"))
+        lines = [f"{fund} {most} {'x' * 500}" for fund in funds]
+        ann.ok(f"SUBMIT r1 {' | '.join(lines)}")
+        signer = Client(tokens[-1])
+        while tickets := signer.listing("INBOX"):
+            for ticket in tickets:
+                signer.ok(f"APPROVE {ticket.split()[0]}")
+
+        assert len(ann.listing("SHOW REQUEST 1")) == 1 + 100 + 100 * 10 + 1
+        ann.ok(f"AMEND 1 {' | '.join(reversed(lines))}")
+        [ticket] = bea.listing("INBOX")
+        assert " total=100000000000000.00 " in ticket
+        bea.ok(f"TAKE {ticket.split()[0]}")
+
+
+def check_many_clients():
+    """Many requesters fill one inbox while others watch, and then its owner goes away."""
+    requesters, each = 100, 100
+    with Server("many"):
+        office = Client(OFFICE_TOKEN)
+        add_person(office, "pat", "chemistry 5000.00")
+        sam = Client(add_person(office, "sam", "chemistry 5000.00"))
+        office.ok("FUND nsf lab:0.00:pat")
+        office.ok("STANDINS pat sam")
+        tokens = [add_person(office, f"p{n}", "chemistry 0.00") for n in range(requesters)]
+        watchers = [sam] + [Client(token) for token in tokens * 3]
+        for watcher in watchers:
+            watcher.ok("WATCH")
+
+        def submit_all(token):
+            client = Client(token)
+            return [int(client.ok(f"SUBMIT r{n} nsf 5.00 Pen")) for n in range(each)]
+
+        with ThreadPoolExecutor(requesters) as pool:
+            ids = sum(pool.map(submit_all, tokens), [])
+
+        assert sorted(ids) == list(range(1, requesters * each + 1))
+        office.ok(f"AWAY pat {ALWAYS}")
+        assert len({sam.delivery() for _ in ids}) == len(ids)
+
+
+for check in [check_kill_and_redelivery, check_many_clients, check_largest_request]:
+    began = time.monotonic()
+    check()
+    print(f"{check.__name__}: {time.monotonic() - began:.1f} s", flush=True)
