@@ -126,7 +126,7 @@ test "a requester has a daily quota, and a full inbox comes in pages" {
   u.now += 24h
   expect u.send("ann", "SUBMIT more gift 5.00 Pen") == "OK 1001"
 
-  expect u.send("gus", "INBOX").starts_with("OK 50\n1 sign")
+  expect u.send("gus", "INBOX").starts_with("OK 20\n1 sign")
   expect u.send("gus", "INBOX 999").starts_with("OK 2\n1000 sign")
 }
 

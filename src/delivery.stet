@@ -25,6 +25,7 @@ pub fn Delivery.run_until_input(
   credential: Credential,
 ) {
   loop {
+    connection.reserve_memory(queries.reply_memory)
     page = unsent(database.state(), credential, @last_sent)
     for (id, line) in page {
       connection.send("DELIVER {line}\n")

@@ -6,7 +6,10 @@ import ./replies
 import ./state { State }
 import ./values { RequestId, TicketId }
 
-const page_size = 50
+const page_size = 20
+
+// About what it takes to build the largest reply, in bytes.
+pub const reply_memory = 4 << 20
 
 // Returns the reply.
 pub fn run(state: State, caller: Caller, query: Query) -> Text {

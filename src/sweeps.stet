@@ -6,7 +6,9 @@ import ./policy { Policy }
 import ./purchases { Purchases }
 import ./values { RequestId }
 
-const batch_size = 50
+// One request can have 200 tickets to replace, so this keeps a batch to some thousands of rows.
+const batch_size = 10
+
 const only_row = "sweep"
 
 data Sweep {

@@ -44,9 +44,10 @@ fn converse(edit connection: listener.Connection, settings: Settings) {
 
     connection.mark_idle()  // A shutdown doesn't wait for a connection that is between commands.
     line = connection.read_line(max_line_size)
-    reply = session.respond(line, settings) catch e {
+    reply = session.respond(edit connection, line, settings) catch e {
       match e {
         Refusal(reason) => if reason.ends_connection() { fail reason } else { "ERR {reason.name}" }
+        listener.EndReason(reason) => fail reason
         error.Error(failure) => {
           Log.line("can't save a change: {failure}")
           if failure.had_no_effect() { "ERR unavailable" } else { "ERR uncertain" }
@@ -78,7 +79,12 @@ fn sign_in(edit connection: listener.Connection, office_token: config.Tokens) ->
   credential
 }
 
-fn Session.respond(edit self, line: [u8], settings: Settings) -> Text {
+fn Session.respond(
+  edit self,
+  edit connection: listener.Connection,
+  line: [u8],
+  settings: Settings,
+) -> Text {
   credential = @credential
   match protocol.parse(line) {
     :sign_in(_) => fail Refusal.unknown
@@ -87,6 +93,7 @@ fn Session.respond(edit self, line: [u8], settings: Settings) -> Text {
       "OK"
     }
     :query(query) => {
+      connection.reserve_memory(queries.reply_memory)
       state = database.state()
       queries.run(state, state.tokens.identify(credential), query)
     }
