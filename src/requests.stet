@@ -149,6 +149,18 @@ spec fn Request.total_for(self, fund: Name) -> Usd {
   @lines.sum(line => if line.fund == fund { line.amount } else { 0 })
 }
 
+// The harm that the rule is there to prevent, whatever stages and thresholds the office has set.
+pub proof fn nothing_is_bought_unseen(request: Request, policy: Policy, line: Line) {
+  require request.has_approval_for_every_line(policy), request.lines.has(line)
+
+  claim any approval in request.approvals {
+    approval.question.lines.has(line)
+      and approval.question.approver() != request.requester
+      and policy.people.row(approval.question.approver()) is some(approver)
+      and line.amount <= approver.limit
+  }
+}
+
 // ## Changes
 
 pub fn Request.approve(edit self, take question: Question, policy: ProofOnly<Policy>, now: Moment) {
