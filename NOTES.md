@@ -25,3 +25,25 @@ SPEC.md is a short brief. Each of these was decided here, and the owner may want
 5. An amendment doesn't bring a request back to me unless it affects what I approved.
 6. No request is lost. Until it's taken or withdrawn it's in somebody's inbox, even after a crash.
 7. No request is bought twice.
+
+## Other rules
+- The office is trusted. It can't submit, approve or take a request, but it can issue anyone's token.
+- Nobody is ever removed. For someone who leaves, the office sets their limit to 0.00 and issues a
+  token that it doesn't hand over.
+- A request may draw on any fund, whatever the requester's department. Its signers decide.
+- A buyer may take their own request, once others have approved it.
+- A request can be seen by its requester, the office, whoever holds one of its tickets, and anyone in
+  the chain of one of its approvals or its rejection. Once it's taken, every buyer can see it.
+- Amending a request to the lines that it already has does nothing, even if it was rejected.
+- An approval that an amendment undid stays undone if the old lines come back. One that the office's
+  change made invalid counts again if that's reversed, unless its stage has been answered since.
+- A stage is known by its name, so renaming one has it signed again.
+- `SUBMIT` with a reference that's in use gets `ERR exists`, unless the lines are that request's
+  current ones.
+- Tickets move a moment after the lists change or an absence begins or ends, or some seconds if very
+  many are open. If the clock is set back across an absence, they may not move until someone next
+  changes a person, a fund or an absence. A ticket that should have moved can't be answered.
+- A watcher isn't told when a ticket is taken away. It just isn't delivered again.
+- Sizes: 64 bytes in a name, 500 in a description or a reason (with no `|` or control characters),
+  and 64 KiB in a message. 100 lines in a request, each from 0.01 to a trillion. 10 stages in a fund,
+  20 people in a list or a chain, and 50 absences. A person may submit 1,000 requests a day (UTC).
