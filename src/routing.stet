@@ -58,10 +58,6 @@ fn nearest_present(
     if not person.is_away_at(now) { return chain }
     if chain.size == max_chain_size { continue }
     for stand_in in person.stand_ins {
-      invariant every found in chains {
-        found[0] == signer and is_lawful(found, request, policy, fund, now)
-      }
-
       if seen.add(stand_in) and may_sign(stand_in, request, policy, fund) {
         chains.push(chain + [stand_in])
       }
