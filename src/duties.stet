@@ -38,7 +38,7 @@ pub fn duties_for(request: Request, policy: Policy, now: Moment) -> List<Duty> {
   }
 
   // **Nothing is lost.** Somebody has something to do until the request is closed.
-  claim result.is_empty() == request.status.is_closed()
+  claim result.is_empty() == (request.status is :taken(_) | :withdrawn)
 
   match request.status {
     :open => {

@@ -185,7 +185,7 @@ fn Question.is_same_stage(self, other: Question) -> Bool {
 
 // Replaces all of the lines. An approval that's dropped here is gone, even if its lines come back.
 pub fn Request.amend(edit self, take lines: Lines) {
-  claim fails == old @status.is_closed()
+  claim fails == (old @status is :taken(_) | :withdrawn)
   claim if succeeds { @lines == old lines }
 
   // **Amendments.** An approval is kept exactly if it was given for every line now on its fund.
