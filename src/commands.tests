@@ -227,6 +227,19 @@ test "an answer to lines that have since changed doesn't count, and other ticket
   expect u.holders() == "pat"
 }
 
+test "a stalled ticket is replaced when its total changes, and only then" {
+  var u = campus.new()
+  about = "stalled request=1 by=gus department=alumni fund=gift stage=donor"
+  expect u.send("gus", "SUBMIT own gift 100.00 Pen") == "OK 1"
+  expect u.inbox("office") == ["1 {about} total=100.00"]
+
+  expect u.send("gus", "AMEND 1 gift 200.01 Pen") == "OK"
+  expect u.inbox("office") == ["2 {about} total=200.01"]
+
+  expect u.send("gus", "AMEND 1 gift 200.01 Quill | nsf 5.00 Ink") == "OK"
+  expect u.inbox("office") == ["2 {about} total=200.01"]
+}
+
 test "a rejection stops the request until it's amended, and other approvals are kept" {
   var u = campus.new()
   expect u.send("ann", "SUBMIT r1 nsf 12000.00 Laser | gift 20.00 Stool") == "OK 1"

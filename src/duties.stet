@@ -1,15 +1,19 @@
 // Works out what a request is waiting for, and from whom.
-import ./lines { Lines, funds_of }
+import ./lines { Lines, drawn_on, funds_of }
 import ./policy { Policy }
 import ./requests { Question, Rejection, Request }
 import ./routing
-import ./values { Description, Name }
+import ./values { Description, Name, Usd }
+
+// Nobody who's here can sign for `total` at this stage, which the office has to mend.
+pub data Stall { fund: Name, stage: Name, total: Usd }
 
 pub type Duty =
   | sign(Question)
-  | stalled(fund: Name, stage: Name)  // Nobody who's here can sign, which the office has to mend.
+  | unstall(Stall)
   | revise(requester: Name, rejection: Rejection)
   | buy(Lines)
+  | stalled(fund: Name, stage: Name)  // Earlier releases saved this, and no new ticket has it.
 
 pub type Answer = approve | reject(reason: Description) | order
 
@@ -18,7 +22,7 @@ pub type Inbox = person(Name) | buyers | office
 pub fn Duty.inbox(self) -> Inbox {
   match self {
     :sign(question) => :person(question.approver())
-    :stalled(_, _) => :office
+    :unstall(_) | :stalled(_, _) => :office
     :revise(requester, _) => :person(requester)
     :buy(_) => :buyers
   }
@@ -53,16 +57,17 @@ pub fn duties_for(request: Request, policy: Policy, now: Moment) -> List<Duty> {
 // Each fund goes through its own stages, without waiting for the others.
 fn duties_for_fund(request: Request, policy: Policy, fund: Name, now: Moment) -> List<Duty> {
   claim result.is_empty() == request.has_approval_for_fund(policy, fund)
-  claim every duty in result { duty is :sign(_) | :stalled(_, _) }
+  claim every duty in result { duty is :sign(_) | :unstall(_) }
   claim every duty in result {
     if duty is :sign(question) { may_be_asked(question, request, policy, now) }
   }
 
   stage = request.next_stage(policy, fund) else return []
+  stall = Stall { fund, stage: stage.name, total: drawn_on(fund, request.lines) }
   match routing.route(request, policy, fund, stage, now) {
     :present(chain) => [:sign(request.question(fund, stage.name, chain))]
-    :absent(chain) => [:sign(request.question(fund, stage.name, chain)), :stalled(fund, stage.name)]
-    :nobody => [:stalled(fund, stage.name)]
+    :absent(chain) => [:sign(request.question(fund, stage.name, chain)), :unstall(stall)]
+    :nobody => [:unstall(stall)]
   }
 }
 

@@ -1,5 +1,6 @@
 // Writes stored values as the protocol's lines.
 import time
+import ./duties { Stall }
 import ./inboxes { Ticket }
 import ./lines { Line, drawn_on }
 import ./policy { Absence, Fund, Person, Policy }
@@ -62,12 +63,28 @@ pub fn ticket(id: TicketId, ticket: Ticket, request: Request) -> Text {
   about = "request={ticket.request} by={request.requester} department={request.department}"
   match ticket.duty {
     :sign(asked) => "{id} sign {about} {question(asked)} {priced(asked.lines)}"
-    :stalled(fund_name, stage) => "{id} stalled {about} fund={fund_name} stage={stage} total={drawn_on(fund_name, request.lines)}"
+    :unstall(held) => "{id} stalled {about} {stall(held)}"
     :revise(_, rejection) =>
       "{id} revise {about} {question(rejection.question)} | {rejection.reason}"
     :buy(items) => "{id} buy {about} {priced(items)}"
+
+    // This total can't change either, since any change to the request replaces such a ticket.
+    :stalled(fund_name, stage) => {
+      total = drawn_on(fund_name, request.lines)
+      "{id} stalled {about} {stall(Stall { fund: fund_name, stage, total })}"
+    }
   }
 }
+
+// A ticket's line takes nothing from its request that an amendment or an answer could change.
+pub proof fn ticket_reads_the_same(id: TicketId, held: Ticket, earlier: Request, later: Request) {
+  require earlier.requester == later.requester, earlier.department == later.department
+  require held.duty is not :stalled(_, _)
+
+  claim ticket(id, held, earlier) == ticket(id, held, later)
+}
+
+fn stall(held: Stall) -> Text { "fund={held.fund} stage={held.stage} total={held.total}" }
 
 fn question(asked: Question) -> Text {
   "fund={asked.fund} stage={asked.stage} chain={asked.chain.join(",")}"
