@@ -168,12 +168,23 @@ pub fn Request.approve(edit self, take question: Question, policy: ProofOnly<Pol
   proved require every name in question.chain { @may_be_signed_by(name, question.fund, policy) }
   proved require @is_shown_by(question)
 
+  // **Answers.** It's recorded, in place of any earlier one for its stage, and nothing else
+  // changes.
+  claim @approvals
+    == (old self).approvals_apart_from(old question)
+      + [Approval { question: old question, at: now }]
+  claim @is_same_request(old self) and @lines == old @lines and @status == old @status
+
   // An earlier approval of this stage can be here if it stopped being valid.
   @approvals.retain(earlier => not earlier.question.is_same_stage(question))
   @approvals.push(Approval { question, at: now })
 }
 
 pub fn Request.reject(edit self, take question: Question, reason: Description) {
+  claim @status == :rejected(Rejection { question: old question, reason })
+  claim @approvals == (old self).approvals_apart_from(old question)
+  claim @is_same_request(old self) and @lines == old @lines
+
   // Otherwise an approval that had stopped being valid could come back and overrule this.
   @approvals.retain(earlier => not earlier.question.is_same_stage(question))
   @status = :rejected(Rejection { question, reason })
@@ -183,10 +194,30 @@ fn Question.is_same_stage(self, other: Question) -> Bool {
   @fund == other.fund and @stage == other.stage
 }
 
+// The approvals of every other stage and fund.
+pub spec fn Request.approvals_apart_from(self, question: Question) -> [Approval] {
+  @approvals.filter(approval => {
+    approval.question.fund != question.fund or approval.question.stage != question.stage
+  })
+}
+
+// Whether the two agree on all that's fixed when a request is submitted.
+pub spec fn Request.is_same_request(self, other: Request) -> Bool {
+  @requester == other.requester
+    and @department == other.department
+    and @reference == other.reference
+    and @submitted == other.submitted
+}
+
 // Replaces all of the lines. An approval that's dropped here is gone, even if its lines come back.
 pub fn Request.amend(edit self, take lines: Lines) {
   claim fails == (old @status is :taken(_) | :withdrawn)
   claim if succeeds { @lines == old lines }
+  claim if succeeds {
+    @status == if old lines == old @lines { old @status } else { :open }
+  }
+
+  claim @is_same_request(old self)
 
   // **Amendments.** An approval is kept exactly if it was given for every line now on its fund.
   claim every approval in old @approvals {
@@ -203,6 +234,10 @@ pub fn Request.amend(edit self, take lines: Lines) {
 }
 
 pub fn Request.withdraw(edit self) {
+  claim fails == (old @status is :taken(_) | :withdrawn)
+  claim if succeeds { @status is :withdrawn }
+  claim @is_same_request(old self) and @lines == old @lines and @approvals == old @approvals
+
   @check_not_closed()
   @status = :withdrawn
 }
@@ -215,6 +250,7 @@ fn Request.check_not_closed(self) {
 pub fn Request.hand_to(edit self, buyer: Name, policy: Policy) {
   claim succeeds == (old @status is :open and (old self).has_approval_for_every_line(policy))
   claim if succeeds { @status == :taken(buyer) }
+  claim @is_same_request(old self) and @lines == old @lines and @approvals == old @approvals
 
   if @status is not :open or not @is_approved(policy) { fail Refusal.gone }
   @status = :taken(buyer)
