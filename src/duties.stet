@@ -1,6 +1,6 @@
 // Works out what a request is waiting for, and from whom.
 import ./lines { Lines, drawn_on, funds_of }
-import ./policy { Policy }
+import ./policy { Policy, Stage }
 import ./requests { Question, Rejection, Request }
 import ./routing
 import ./values { Description, Name, Usd }
@@ -36,10 +36,31 @@ pub fn duties_for(request: Request, policy: Policy, now: Moment) -> List<Duty> {
     if duty is :buy(lines) { lines == request.lines }
   }
 
-  // **Approvers** are asked only what they may sign.
+  // **Approvers** are asked only what they may sign, and only when it's their stage's turn.
   claim every duty in result {
     if duty is :sign(question) { may_be_asked(question, request, policy, now) }
   }
+
+  // **The office** hears only of a stage whose turn it is.
+  claim every duty in result {
+    if duty is :unstall(stall) { is_stalled(stall, request, policy) }
+  }
+
+  claim every duty in result { duty is not :stalled(_, _) }
+
+  // Neither hears of a fund that the request doesn't draw on.
+  claim every duty in result {
+    if duty is :sign(_) | :unstall(_) {
+      any line in request.lines { is_about(duty, line.fund) }
+    }
+  }
+
+  // **A rejection** goes to the requester, and nobody else is asked.
+  claim if request.status is :rejected(rejection) {
+    result == [:revise(request.requester, rejection)]
+  }
+
+  claim every duty in result { (duty is :revise(_, _)) == (request.status is :rejected(_)) }
 
   // **Nothing is lost.** Somebody has something to do until the request is closed.
   claim result.is_empty() == (request.status is :taken(_) | :withdrawn)
@@ -57,7 +78,11 @@ pub fn duties_for(request: Request, policy: Policy, now: Moment) -> List<Duty> {
 // Each fund goes through its own stages, without waiting for the others.
 fn duties_for_fund(request: Request, policy: Policy, fund: Name, now: Moment) -> List<Duty> {
   claim result.is_empty() == request.has_approval_for_fund(policy, fund)
-  claim every duty in result { duty is :sign(_) | :unstall(_) }
+  claim every duty in result {
+    if duty is :unstall(stall) { is_stalled(stall, request, policy) }
+  }
+
+  claim every duty in result { is_about(duty, fund) }
   claim every duty in result {
     if duty is :sign(question) { may_be_asked(question, request, policy, now) }
   }
@@ -71,7 +96,32 @@ fn duties_for_fund(request: Request, policy: Policy, fund: Name, now: Moment) ->
   }
 }
 
-spec fn may_be_asked(question: Question, request: Request, policy: Policy, now: Moment) -> Bool {
+pub spec fn may_be_asked(
+  question: Question,
+  request: Request,
+  policy: Policy,
+  now: Moment,
+) -> Bool {
+  opaque
   request.is_shown_by(question)
     and routing.is_lawful(question.chain, request, policy, question.fund, now)
+    and stage_in_turn(request, policy, question.fund, question.stage) is some(stage)
+    and stage.signers.has(question.chain[0])
+}
+
+spec fn is_about(duty: Duty, fund: Name) -> Bool {
+  (duty is :sign(question) and question.fund == fund)
+    or (duty is :unstall(stall) and stall.fund == fund)
+}
+
+spec fn is_stalled(stall: Stall, request: Request, policy: Policy) -> Bool {
+  stall.total == request.total_for(stall.fund)
+    and stage_in_turn(request, policy, stall.fund, stall.stage) is not none
+}
+
+// Returns the fund's stage of this name, if the request is waiting there.
+spec fn stage_in_turn(request: Request, policy: Policy, fund: Name, name: Name) -> Stage? {
+  opaque
+  stage = try (try policy.funds.row(fund)).stages.first_where(listed => listed.name == name)
+  if request.is_waiting_at(policy, fund, stage) { stage } else { none }
 }

@@ -64,6 +64,7 @@ pub fn Request.involves(self, name: Name) -> Bool {
 
 pub fn Request.question(self, fund: Name, stage: Name, chain: Chain) -> Question {
   claim @is_shown_by(result)
+  claim every line in result.lines { line.fund == fund and @lines.has(line) }
 
   Question { fund, stage, chain, lines: @lines.filter(line => line.fund == fund) }
 }
@@ -73,6 +74,7 @@ pub fn Request.question(self, fund: Name, stage: Name, chain: Chain) -> Question
 // Returns the first stage that the request needs for this fund and that hasn't approved it.
 pub fn Request.next_stage(self, policy: Policy, fund: Name) -> Stage? {
   claim (result is none) == @has_approval_for_fund(policy, fund)
+  claim if result is some(stage) { @is_waiting_at(policy, fund, stage) }
 
   amount = drawn_on(fund, @lines)
   policy.stages_of(fund).first_where(stage => {
@@ -119,7 +121,20 @@ pub spec fn Request.has_approval_for_fund(self, policy: Policy, fund: Name) -> B
   }
 }
 
-spec fn Request.has_approval_at(self, policy: Policy, fund: Name, stage: Stage) -> Bool {
+// Whether it's this stage's turn: it's needed, it has no valid approval, and every needed stage
+// before it has one.
+pub spec fn Request.is_waiting_at(self, policy: Policy, fund: Name, stage: Stage) -> Bool {
+  stage.threshold <= @total_for(fund)
+    and not @has_approval_at(policy, fund, stage)
+    and policy.funds.row(fund) is some(row)
+    and any at in 0..row.stages.size {
+      row.stages[at] == stage and every earlier in row.stages[..at] {
+        if earlier.threshold <= @total_for(fund) { @has_approval_at(policy, fund, earlier) }
+      }
+    }
+}
+
+pub spec fn Request.has_approval_at(self, policy: Policy, fund: Name, stage: Stage) -> Bool {
   any approval in @approvals {
     approval.question.fund == fund
       and approval.question.stage == stage.name
@@ -145,7 +160,7 @@ pub spec fn Request.may_be_signed_by(self, name: Name, fund: Name, policy: Polic
     and @total_for(fund) <= person.limit
 }
 
-spec fn Request.total_for(self, fund: Name) -> Usd {
+pub spec fn Request.total_for(self, fund: Name) -> Usd {
   @lines.sum(line => if line.fund == fund { line.amount } else { 0 })
 }
 
@@ -231,6 +246,60 @@ pub fn Request.amend(edit self, take lines: Lines) {
   @approvals.retain(approval => is_covered(approval.question.fund, lines, approval.question.lines))
   @lines = lines
   @status = :open
+}
+
+// The harm is being asked again for nothing. An approval that was valid is still valid after an
+// amendment that adds nothing to its fund, whatever it removes, reorders or does to other funds.
+pub fn amending_elsewhere_keeps_approval(
+  request: Request,
+  lines: Lines,
+  policy: Policy,
+  fund: Name,
+  stage: Stage,
+) -> ProofOnly<Bool> fails nothing {
+  proved require request.has_approval_at(policy, fund, stage)
+  proved require every line in lines {
+    if line.fund == fund { lines.count_of(line) <= request.lines.count_of(line) }
+  }
+
+  claim result
+
+  var amended = copy request
+  amended.amend(lines) catch _ { return proof_only(true) }
+  proof fewer_lines_draw_less(fund, lines, request.lines)
+  prove amended.total_for(fund) <= request.total_for(fund)
+  prove every approval in request.approvals {
+    if approval.question.fund == fund { amended.is_shown_by(approval.question) }
+  }
+
+  prove every approval in request.approvals {
+    if approval.question.fund == fund { amended.approvals.has(approval) }
+  }
+
+  prove every name: Name {
+    if request.may_be_signed_by(name, fund, policy) { amended.may_be_signed_by(name, fund, policy) }
+  }
+
+  proof_only(amended.has_approval_at(policy, fund, stage))
+}
+
+proof fn fewer_lines_draw_less(fund: Name, fewer: [Line], more: [Line]) {
+  require every line in fewer {
+    if line.fund == fund { fewer.count_of(line) <= more.count_of(line) }
+  }
+
+  claim fewer.sum(line => if line.fund == fund { line.amount } else { 0 })
+    <= more.sum(line => if line.fund == fund { line.amount } else { 0 })
+  decreases fewer.size
+
+  if fewer.last() is some(last) {
+    rest = fewer[..fewer.size - 1]
+    if last.fund == fund and more.find(last) is some(at) {
+      fewer_lines_draw_less(fund, rest, more.without(at))
+    } else {
+      fewer_lines_draw_less(fund, rest, more)
+    }
+  }
 }
 
 pub fn Request.withdraw(edit self) {
