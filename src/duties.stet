@@ -36,14 +36,15 @@ pub fn duties_for(request: Request, policy: Policy, now: Moment) -> List<Duty> {
     if duty is :buy(lines) { lines == request.lines }
   }
 
-  // **Approvers** are asked only what they may sign, and only when it's their stage's turn.
+  // **Approvers** are asked only what they may sign, and only when it's their stage's turn. One
+  // who's away is asked only if nobody who's here could sign.
   claim every duty in result {
     if duty is :sign(question) { may_be_asked(question, request, policy, now) }
   }
 
-  // **The office** hears only of a stage whose turn it is.
+  // **The office** hears only of a stage whose turn it is, and that nobody who's here could sign.
   claim every duty in result {
-    if duty is :unstall(stall) { is_stalled(stall, request, policy) }
+    if duty is :unstall(stall) { is_stalled(stall, request, policy, now) }
   }
 
   claim every duty in result { duty is not :stalled(_, _) }
@@ -52,6 +53,15 @@ pub fn duties_for(request: Request, policy: Policy, now: Moment) -> List<Duty> {
   claim every duty in result {
     if duty is :sign(_) | :unstall(_) {
       any line in request.lines { is_about(duty, line.fund) }
+    }
+  }
+
+  // **No fund is left waiting** without someone who's here being asked, or the office being told.
+  claim every line in request.lines {
+    if request.status is :open and not request.has_approval_for_fund(policy, line.fund) {
+      any duty in result {
+        is_about(duty, line.fund) and can_be_done(duty, request, policy, now)
+      }
     }
   }
 
@@ -79,10 +89,11 @@ pub fn duties_for(request: Request, policy: Policy, now: Moment) -> List<Duty> {
 fn duties_for_fund(request: Request, policy: Policy, fund: Name, now: Moment) -> List<Duty> {
   claim result.is_empty() == request.has_approval_for_fund(policy, fund)
   claim every duty in result {
-    if duty is :unstall(stall) { is_stalled(stall, request, policy) }
+    if duty is :unstall(stall) { is_stalled(stall, request, policy, now) }
   }
 
   claim every duty in result { is_about(duty, fund) }
+  claim result.is_empty() or any duty in result { can_be_done(duty, request, policy, now) }
   claim every duty in result {
     if duty is :sign(question) { may_be_asked(question, request, policy, now) }
   }
@@ -107,6 +118,8 @@ pub spec fn may_be_asked(
     and routing.is_lawful(question.chain, request, policy, question.fund, now)
     and stage_in_turn(request, policy, question.fund, question.stage) is some(stage)
     and stage.signers.has(question.chain[0])
+    and (routing.can_answer(question.chain, request, policy, question.fund, now)
+      or routing.is_stalled_at(stage, request, policy, question.fund, now))
 }
 
 spec fn is_about(duty: Duty, fund: Name) -> Bool {
@@ -114,9 +127,16 @@ spec fn is_about(duty: Duty, fund: Name) -> Bool {
     or (duty is :unstall(stall) and stall.fund == fund)
 }
 
-spec fn is_stalled(stall: Stall, request: Request, policy: Policy) -> Bool {
+spec fn can_be_done(duty: Duty, request: Request, policy: Policy, now: Moment) -> Bool {
+  if duty is :sign(question) {
+    routing.can_answer(question.chain, request, policy, question.fund, now)
+  }
+}
+
+spec fn is_stalled(stall: Stall, request: Request, policy: Policy, now: Moment) -> Bool {
   stall.total == request.total_for(stall.fund)
-    and stage_in_turn(request, policy, stall.fund, stall.stage) is not none
+    and stage_in_turn(request, policy, stall.fund, stall.stage) is some(stage)
+    and routing.is_stalled_at(stage, request, policy, stall.fund, now)
 }
 
 // Returns the fund's stage of this name, if the request is waiting there.

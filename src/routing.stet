@@ -1,4 +1,6 @@
 // Chooses who is asked to sign one stage of a request.
+part proofs/routing
+
 import ./lines { drawn_on }
 import ./policy { Policy, Stage }
 import ./requests { Chain, Request, max_chain_size }
@@ -20,6 +22,18 @@ pub fn route(request: Request, policy: Policy, fund: Name, stage: Stage, now: Mo
   claim if result is :present(chain) { not is_away(chain[chain.size - 1], policy, now) }
   claim (result is :nobody)
     == every name in stage.signers { not request.may_be_signed_by(name, fund, policy) }
+
+  // **No needless stall.** If any lawful chain leads to someone who's here, such a person is asked.
+  claim (result is :present(_)) == not is_stalled_at(stage, request, policy, fund, now)
+
+  // It's a chain from the first signer who has one, and none of theirs is shorter.
+  claim if result is :present(chain) {
+    every other: Chain {
+      if stage.signers.has(other[0]) and can_answer(other, request, policy, fund, now) {
+        is_no_worse(chain, other, stage)
+      }
+    }
+  }
 
   signers = stage.signers.filter(name => may_sign(name, request, policy, fund))
   for signer in signers {
@@ -45,6 +59,12 @@ fn nearest_present(
       and not is_away(chain[chain.size - 1], policy, now)
   }
 
+  claim every other: Chain {
+    if other[0] == signer and can_answer(other, request, policy, fund, now) {
+      result is some(chain) and chain.size <= other.size
+    }
+  }
+
   var chains: List<Chain> = [[signer]], seen = Set<Name>(), next: Size = 0
   seen.add(signer)
   while next < chains.size {
@@ -52,18 +72,41 @@ fn nearest_present(
       found[0] == signer and is_lawful(found, request, policy, fund, now)
     }
 
+    invariant next <= chains.size and reaches(chains, signer, 1)
+    invariant is_by_level(chains, next)
+    invariant every name in seen {
+      if request.may_be_signed_by(name, fund, policy) { reaches(chains, name, max_chain_size) }
+    }
+
+    invariant every at in 0..next { is_followed(chains[at], chains, request, policy, fund, now) }
+
+    proof none_is_nearer(signer, chains, next, request, policy, fund, now)
     chain = chains[next]
     next += 1
     person = policy.known_person(chain[chain.size - 1])
     if not person.is_away_at(now) { return chain }
     if chain.size == max_chain_size { continue }
-    for stand_in in person.stand_ins {
+    spec earlier = chains
+    for done, stand_in in person.stand_ins {
+      invariant every found in chains {
+        found[0] == signer and is_lawful(found, request, policy, fund, now)
+      }
+
+      invariant earlier.is_prefix_of(chains)
+      invariant every at in earlier.size..chains.size { chains[at].size == chain.size + 1 }
+      invariant every name in seen {
+        if request.may_be_signed_by(name, fund, policy) { reaches(chains, name, chain.size + 1) }
+      }
+
+      invariant every name in person.stand_ins[..done] { seen.has(name) }
+
       if seen.add(stand_in) and may_sign(stand_in, request, policy, fund) {
         chains.push(chain + [stand_in])
       }
     }
   }
 
+  proof none_is_nearer(signer, chains, next, request, policy, fund, now)
   none
 }
 
@@ -87,6 +130,37 @@ pub spec fn is_lawful(
         and policy.people.row(chain[i - 1]) is some(person)
         and person.stand_ins.has(chain[i])
     }
+}
+
+// Whether the chain is lawful, and the person at its end is here.
+pub spec fn can_answer(
+  chain: Chain,
+  request: Request,
+  policy: Policy,
+  fund: Name,
+  now: Moment,
+) -> Bool {
+  is_lawful(chain, request, policy, fund, now) and not is_away(chain[chain.size - 1], policy, now)
+}
+
+// Whether there's no such chain from any of the stage's signers.
+pub spec fn is_stalled_at(
+  stage: Stage,
+  request: Request,
+  policy: Policy,
+  fund: Name,
+  now: Moment,
+) -> Bool {
+  every chain: Chain {
+    not (stage.signers.has(chain[0]) and can_answer(chain, request, policy, fund, now))
+  }
+}
+
+spec fn is_no_worse(chain: Chain, other: Chain, stage: Stage) -> Bool {
+  if chain[0] == other[0] { return chain.size <= other.size }
+  every at, name in stage.signers {
+    if name == other[0] { stage.signers[..at].has(chain[0]) }
+  }
 }
 
 spec fn is_away(name: Name, policy: Policy, now: Moment) -> Bool {
