@@ -38,6 +38,14 @@ pub Inboxes is store.Tables
 pub fn Inboxes.new() -> Inboxes { Inboxes {} }
 
 pub fn Inboxes.tickets_about(self, request: RequestId) -> List<(TicketId, Ticket)> {
+  claim every (id, ticket) in result {
+    @tickets.row(id) == some(ticket) and ticket.request == request
+  }
+
+  claim every id: TicketId {
+    if @tickets.row(id) is some(ticket) and ticket.request == request { result.has((id, ticket)) }
+  }
+
   @tickets.all_with_key(it => it.request, request).to_list()
 }
 
@@ -60,17 +68,73 @@ pub fn Inboxes.page(
 // Leaves the request with a ticket for each of these duties, and no others. A duty that already has
 // one keeps its number.
 pub fn Inboxes.assign(edit self, request: RequestId, duties: [Duty]) {
-  held = @tickets_about(request)
-  for (id, ticket) in held {
-    if not duties.has(ticket.duty) { @tickets.remove(id) }
-  }
+  claim @are_assigned(request, duties)
+  claim @follow_from(old self, request, duties)
 
-  for duty in duties {
+  held = @tickets_about(request)
+  for done, duty in duties {
+    invariant every earlier in duties[..done] { @has_ticket(request, earlier) }
+    invariant @last_number() >= (old self).last_number()
+    invariant every id: TicketId {
+      if (old @tickets).row(id) is some(ticket) {
+        @tickets.row(id) == some(ticket)
+      } else if @tickets.row(id) is some(ticket) {
+        ticket.request == request
+          and duties.has(ticket.duty)
+          and (old self).last_number() < id <= @last_number()
+      } else {
+        true
+      }
+    }
+
     if held.any(((_, ticket)) => ticket.duty == duty) { continue }
     id = (@counters.get("tickets")?.last else TicketId(0)) + 1
     @counters.put("tickets", Counter { last: id })
     @tickets.insert(id, Ticket { request, duty })
   }
+
+  spec added = self
+  for done, (id, ticket) in held {
+    invariant every number: TicketId {
+      @tickets.row(number)
+        == if held[..done].any(((gone, was)) => gone == number and not duties.has(was.duty)) {
+          none
+        } else {
+          added.tickets.row(number)
+        }
+    }
+
+    if not duties.has(ticket.duty) { @tickets.remove(id) }
+  }
+}
+
+// Whether the request has a ticket for each of these duties, and for nothing else.
+pub spec fn Inboxes.are_assigned(self, request: RequestId, duties: [Duty]) -> Bool {
+  (every duty in duties { @has_ticket(request, duty) }) and every id: TicketId {
+    if @tickets.row(id) is some(ticket) and ticket.request == request { duties.has(ticket.duty) }
+  }
+}
+
+spec fn Inboxes.has_ticket(self, request: RequestId, duty: Duty) -> Bool {
+  any id: TicketId { @tickets.row(id) == some(Ticket { request, duty }) }
+}
+
+// Whether no ticket was edited, the only ones to go were this request's that aren't among the
+// duties, and each new one is this request's and has a number that's higher than any before.
+pub spec fn Inboxes.follow_from(self, before: Inboxes, request: RequestId, duties: [Duty]) -> Bool {
+  @last_number() >= before.last_number() and every id: TicketId {
+    match (before.tickets.row(id), @tickets.row(id)) {
+      (some(earlier), some(later)) => earlier == later
+      (some(gone), none) => gone.request == request and not duties.has(gone.duty)
+      (none, some(added)) =>
+        added.request == request and before.last_number() < id <= @last_number()
+      (none, none) => true
+    }
+  }
+}
+
+pub spec fn Inboxes.last_number(self) -> TicketId {
+  @counters.row("tickets")?.last else TicketId(0)
 }
 
 // Whether a ticket that was there before now says something else.
