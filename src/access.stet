@@ -74,7 +74,23 @@ pub fn Caller.inboxes(self, policy: Policy) -> List<Inbox> {
 }
 
 pub fn Caller.holds(self, ticket: Ticket, policy: Policy) -> Bool {
+  claim result == @is_addressed_by(ticket, policy)
+
   @inboxes(policy).has(ticket.duty.inbox())
+}
+
+// Whom each kind of ticket is for. This calls none of the code that sorts tickets into inboxes.
+pub spec fn Caller.is_addressed_by(self, ticket: Ticket, policy: Policy) -> Bool {
+  match ticket.duty {
+    :sign(question) => self == :person(question.chain[question.chain.size - 1])
+    :revise(requester, _) => self == :person(requester)
+    :buy(_) => @is_buyer(policy)
+    :unstall(_) | :stalled(_, _) => self is :office
+  }
+}
+
+pub spec fn Caller.is_buyer(self, policy: Policy) -> Bool {
+  self is :person(name) and policy.people.row(name) is some(person) and person.is_buyer
 }
 
 // `tickets` are the request's own.

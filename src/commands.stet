@@ -1,11 +1,38 @@
 // The commands that write. Each edits a draft of the State, which is discarded if the command is
 // refused.
 import ./access { Caller }
+import ./authority { Act }
 import ./protocol { Command, OfficeCommand }
 import ./state { State }
+import ./values { RequestId }
 
 // Returns the reply.
 pub fn run(edit state: State, caller: Caller, command: Command, now: Moment) -> Text {
+  spec act = Act { before: old state, caller, command, now }
+
+  // **Who may do what.** Whatever is different afterwards, the caller asked for it and may do it.
+  claim if succeeds {
+    every id: RequestId { act.keeps_requester(state, id) }
+  }
+
+  claim if succeeds {
+    every id: RequestId { act.may_change_lines(state, id) }
+  }
+
+  claim if succeeds {
+    every id: RequestId { act.may_add_approvals(state, id) }
+  }
+
+  claim if succeeds {
+    every id: RequestId { act.may_drop_approvals(state, id) }
+  }
+
+  claim if succeeds {
+    every id: RequestId { act.may_change_status(state, id) }
+  }
+
+  claim if succeeds { act.may_change_lists(state) }
+
   match command {
     :office(office_command) => {
       caller.check_is_office()

@@ -82,6 +82,7 @@ pub fn Purchases.submit(
   }
 
   id = RequestId(@requests.size() + 1)
+  if @requests.has(id) { panic("requests are never removed") }
   department = policy.person(requester).department
   @save(policy, id, Request(requester, department, reference, lines, now), now)
   id

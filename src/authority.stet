@@ -1,0 +1,118 @@
+// Who may change what. Each rule starts from a difference in the stored data, and names the only
+// command and caller that could have made it. `commands.run` is proved to keep them all.
+import ./access { Caller }
+import ./duties { may_be_asked }
+import ./inboxes { Ticket }
+import ./policy { Person }
+import ./protocol { Command }
+import ./requests { Question, Request }
+import ./state { State }
+import ./values { Name, RequestId, TicketId }
+
+// A command, with who gave it and what was stored at the time.
+pub spec data Act { before: State, caller: Caller, command: Command, now: Moment }
+
+// A request is made only by a SUBMIT from its requester, with the lines that they sent and no
+// approvals. It's never removed, and never passes to someone else.
+pub spec fn Act.keeps_requester(self, after: State, id: RequestId) -> Bool {
+  match (@before.purchases.requests.row(id), after.purchases.requests.row(id)) {
+    (none, some(made)) => @caller == :person(made.requester)
+      and @command == :submit(made.reference, made.lines)
+      and made.approvals.is_empty()
+      and made.status is :open
+    (some(earlier), later) => later is some(request) and request.is_same_request(earlier)
+    (none, none) => true
+  }
+}
+
+// Only the requester changes the lines, and only to the ones that they sent.
+pub spec fn Act.may_change_lines(self, after: State, id: RequestId) -> Bool {
+  (earlier, later) = @versions(after, id) else return true
+  later.lines == earlier.lines or @is_amendment(id, earlier, later)
+}
+
+// An approval is added only by an APPROVE from the last person in its chain.
+pub spec fn Act.may_add_approvals(self, after: State, id: RequestId) -> Bool {
+  (earlier, later) = @versions(after, id) else return true
+  every approval in later.approvals {
+    earlier.approvals.has(approval)
+      or (@command is :answer(number, :approve)
+        and @answers(number, id, earlier, approval.question))
+  }
+}
+
+// An approval goes only when its stage is answered again, or an amendment goes beyond its lines.
+pub spec fn Act.may_drop_approvals(self, after: State, id: RequestId) -> Bool {
+  (earlier, later) = @versions(after, id) else return true
+  every approval in earlier.approvals {
+    later.approvals.has(approval)
+      or (@is_amendment(id, earlier, later) and not later.is_shown_by(approval.question))
+      or (@command is :answer(number, _)
+        and @before.purchases.inboxes.tickets.row(number)
+          is some(Ticket { duty: :sign(question), .. })
+        and @answers(number, id, earlier, question)
+        and question.fund == approval.question.fund
+        and question.stage == approval.question.stage)
+  }
+}
+
+pub spec fn Act.may_change_status(self, after: State, id: RequestId) -> Bool {
+  (earlier, later) = @versions(after, id) else return true
+  later.status == earlier.status or match later.status {
+    :open => earlier.status is :rejected(_)
+      and @is_amendment(id, earlier, later)
+      and later.lines != earlier.lines
+    :rejected(rejection) => @command is :answer(number, :reject(reason))
+      and reason == rejection.reason
+      and @answers(number, id, earlier, rejection.question)
+    :withdrawn =>
+      @command == :withdraw(id) and (@caller is :office or @caller == :person(earlier.requester))
+
+    // The buyer is handed the lines that were in their ticket, and every one has valid approval.
+    :taken(buyer) => @caller == :person(buyer)
+      and @caller.is_buyer(@before.policy)
+      and @command is :answer(number, :order)
+      and @before.purchases.inboxes.tickets.row(number)
+        == some(Ticket { request: id, duty: :buy(later.lines) })
+      and earlier.status is :open
+      and later.has_approval_for_every_line(@before.policy)
+  }
+}
+
+// Only the office changes a token, a fund or a person, except that people set their own absences.
+pub spec fn Act.may_change_lists(self, after: State) -> Bool {
+  @caller is :office
+    or (identical(after.tokens, @before.tokens)
+      and identical(after.policy.funds, @before.policy.funds)
+      and every name: Name {
+        match (@before.policy.people.row(name), after.policy.people.row(name)) {
+          (some(earlier), some(later)) if @caller == :person(name) => later
+            == Person { ..earlier, absences: later.absences }
+          (earlier, later) => earlier == later
+        }
+      })
+}
+
+// Returns the request as it was and as it is, unless it's new or there's no such request.
+spec fn Act.versions(self, after: State, id: RequestId) -> (Request, Request)? {
+  (try @before.purchases.requests.row(id), try after.purchases.requests.row(id))
+}
+
+spec fn Act.is_amendment(self, id: RequestId, earlier: Request, later: Request) -> Bool {
+  @caller == :person(earlier.requester) and @command == :amend(id, later.lines)
+}
+
+// Whether the ticket with this number puts this question to the caller, who may be asked it now.
+spec fn Act.answers(
+  self,
+  number: TicketId,
+  id: RequestId,
+  request: Request,
+  question: Question,
+) -> Bool {
+  @caller == :person(question.chain[question.chain.size - 1])
+    and @before.purchases.inboxes.tickets.row(number)
+      == some(Ticket { request: id, duty: :sign(question) })
+    and request.status is :open
+    and may_be_asked(question, request, @before.policy, @now)
+}
