@@ -13,7 +13,7 @@ import ./values { Name, RequestId, TicketId }
 pub spec data Act { before: State, caller: Caller, command: Command, now: Moment }
 
 // A request is made only by a SUBMIT from its requester, with the lines that they sent and no
-// approvals. It's never removed, and never passes to someone else.
+// approvals, and never twice under one reference. It's never removed or passed to someone else.
 pub spec fn Act.keeps_requester(self, after: State, id: RequestId) -> Bool {
   match (@before.purchases.requests.row(id), after.purchases.requests.row(id)) {
     (none, some(made)) => @caller == :person(made.requester)

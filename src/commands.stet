@@ -2,6 +2,8 @@
 // refused.
 import ./access { Caller }
 import ./authority { Act }
+import ./duties { duties_for }
+import ./outcomes
 import ./protocol { Command, OfficeCommand }
 import ./state { State }
 import ./values { RequestId }
@@ -32,6 +34,29 @@ pub fn run(edit state: State, caller: Caller, command: Command, now: Moment) -> 
   }
 
   claim if succeeds { act.may_change_lists(state) }
+
+  // **Nothing proper is refused,** and an OK means that it was done.
+  claim if outcomes.is_proper(act) { succeeds }
+  claim if command is :answer(number, answer) {
+    if (old state).purchases.inboxes.tickets.row(number) is some(ticket)
+        and (old state).purchases.requests.row(ticket.request) is some(request) {
+      succeeds
+        == (outcomes.may_answer(act, ticket, answer)
+          and duties_for(request, (old state).policy, now).has(ticket.duty))
+    }
+  }
+
+  claim if succeeds { outcomes.is_done(act, state) }
+
+  // **Tickets** of a request that changed are just its duties.
+  claim if succeeds {
+    every id: RequestId {
+      if state.purchases.requests.row(id) is some(request)
+          and (old state).purchases.requests.row(id) != some(request) {
+        state.purchases.inboxes.are_assigned(id, duties_for(request, state.policy, now))
+      }
+    }
+  }
 
   match command {
     :office(office_command) => {

@@ -1,0 +1,53 @@
+// What a command has to do. A server that refused or ignored everything would keep the rules in
+// authority.stet, so `commands.run` is proved to keep these too.
+import ./authority { Act }
+import ./duties { Answer }
+import ./inboxes { Ticket }
+import ./requests { Approval, Rejection }
+import ./state { State }
+import ./values { RequestId }
+
+// Whether it amends or withdraws a request that isn't closed, and comes from someone who may.
+pub spec fn is_proper(act: Act) -> Bool {
+  match act.command {
+    :amend(id, lines) => act.before.purchases.requests.row(id) is some(request)
+      and request.status is :open | :rejected(_)
+      and act.caller == :person(request.requester)
+      and every line in lines { act.before.policy.funds.row(line.fund) is not none }
+    :withdraw(id) => act.before.purchases.requests.row(id) is some(request)
+      and request.status is :open | :rejected(_)
+      and (act.caller is :office or act.caller == :person(request.requester))
+    else => false
+  }
+}
+
+// Whether the ticket is the caller's, and asks for this kind of answer.
+pub spec fn may_answer(act: Act, ticket: Ticket, answer: Answer) -> Bool {
+  act.caller.is_addressed_by(ticket, act.before.policy)
+    and (answer, ticket.duty) is (:approve | :reject(_), :sign(_)) | (:order, :buy(_))
+}
+
+// Whether the requests now show what the command asked for.
+pub spec fn is_done(act: Act, after: State) -> Bool {
+  requests = after.purchases.requests
+  match act.command {
+    :submit(reference, lines) => any id: RequestId {
+      requests.row(id) is some(request)
+        and act.caller == :person(request.requester)
+        and request.reference == reference
+        and request.lines == lines
+    }
+    :amend(id, lines) => requests.row(id) is some(request) and request.lines == lines
+    :withdraw(id) => requests.row(id) is some(request) and request.status is :withdrawn
+    :answer(number, answer) => act.before.purchases.inboxes.tickets.row(number) is some(ticket)
+      and requests.row(ticket.request) is some(request)
+      and match (answer, ticket.duty) {
+        (:approve, :sign(question)) => request.approvals.has(Approval { question, at: act.now })
+        (:reject(reason), :sign(question)) =>
+          request.status == :rejected(Rejection { question, reason })
+        (:order, :buy(_)) => request.status is :taken(buyer) and act.caller == :person(buyer)
+        else => false
+      }
+    :office(_) | :set_absences(_, _) => true
+  }
+}
