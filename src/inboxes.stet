@@ -88,7 +88,7 @@ pub fn Inboxes.assign(edit self, request: RequestId, duties: [Duty]) {
     }
 
     if held.any(((_, ticket)) => ticket.duty == duty) { continue }
-    id = (@counters.get("tickets")?.last else TicketId(0)) + 1
+    id = @last_number() + 1
     @counters.put("tickets", Counter { last: id })
     @tickets.insert(id, Ticket { request, duty })
   }
@@ -115,6 +115,16 @@ pub spec fn Inboxes.are_assigned(self, request: RequestId, duties: [Duty]) -> Bo
   }
 }
 
+pub spec fn Inboxes.has_any_about(self, request: RequestId) -> Bool {
+  any id: TicketId {
+    @tickets.row(id) is some(ticket) and ticket.request == request
+  }
+}
+
+pub spec fn Inboxes.are_all_counted(self) -> Bool {
+  every id: TicketId { @tickets.row(id) is none or id <= @last_number() }
+}
+
 spec fn Inboxes.has_ticket(self, request: RequestId, duty: Duty) -> Bool {
   any id: TicketId { @tickets.row(id) == some(Ticket { request, duty }) }
 }
@@ -133,11 +143,20 @@ pub spec fn Inboxes.follow_from(self, before: Inboxes, request: RequestId, dutie
   }
 }
 
-pub spec fn Inboxes.last_number(self) -> TicketId {
-  @counters.row("tickets")?.last else TicketId(0)
-}
+fn Inboxes.last_number(self) -> TicketId { @counters.get("tickets")?.last else TicketId(0) }
 
 // Whether a ticket that was there before now says something else.
 pub fn Inboxes.has_edits_since(self, before: Inboxes) -> Bool {
   not @tickets.all_changes(before.tickets, (_, earlier, later) => earlier is none or later is none)
+}
+
+// Whether each ticket that's new has a number above all that had been given out before.
+pub fn Inboxes.has_only_new_numbers_since(self, before: Inboxes) -> Bool {
+  was = before.last_number()
+  last = @last_number()
+  was <= last
+    and @tickets.all_changes(
+      before.tickets,
+      (id, earlier, _) => earlier is not none or was < id <= last,
+    )
 }

@@ -40,6 +40,14 @@ pub Purchases is store.Tables
 
 pub fn Purchases.new() -> Purchases { Purchases {} }
 
+// Whether there are tickets about exactly the requests that aren't closed.
+pub spec fn Purchases.is_in_order(self) -> Bool {
+  @inboxes.are_all_counted() and every id: RequestId {
+    @inboxes.has_any_about(id)
+      == (@requests.row(id) is some(request) and request.status is :open | :rejected(_))
+  }
+}
+
 pub fn Purchases.request(self, id: RequestId) -> Request {
   @requests.get(id) else fail Refusal.no_request
 }
@@ -139,6 +147,13 @@ pub fn Purchases.withdraw(edit self, policy: Policy, caller: Caller, id: Request
 
 // Brings a request's tickets up to date with the policy and the time.
 pub fn Purchases.reroute(edit self, policy: Policy, id: RequestId, now: Moment) {
+  claim identical(@requests, old @requests)
+  claim if (old self).is_in_order() { @is_in_order() }
+  claim @requests.row(id) is some(request)
+    and @inboxes.are_assigned(id, duties_for(request, policy, now))
+  claim @requests.row(id) is some(request)
+    and @inboxes.follow_from(old @inboxes, id, duties_for(request, policy, now))
+
   request = @requests.get(id) else panic("requests are never removed")
   @inboxes.assign(id, duties_for(request, policy, now))
 }
@@ -148,6 +163,8 @@ fn check_funds(policy: Policy, lines: Lines) {
 }
 
 fn Purchases.save(edit self, policy: Policy, id: RequestId, take request: Request, now: Moment) {
+  claim if (old self).is_in_order() { @is_in_order() }
+
   @inboxes.assign(id, duties_for(request, policy, now))
   @requests.put(id, request)
 }

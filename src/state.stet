@@ -20,17 +20,40 @@ pub State is store.Tables
 pub const database = saved_state.Database<State>.new()
 
 pub State is saved_state.Stored {
-  // This runs after every change, and nothing is saved if a rule is broken.
+  // This runs after every change, and nothing is saved if a rule is broken. Each `proved require`
+  // shows that no command or sweep can break its rule.
   fn rules(before: State, after: State, edit tx: saved_state.Tx) {
-    tx.guard_rule("a closed request never changes", keeps_closed_requests(before, after))
-    tx.guard_rule(
-      "a ticket is never edited",
-      not after.purchases.inboxes.has_edits_since(before.purchases.inboxes),
+    closed_stay =
+      tx.keeps_rule("a closed request never changes", keeps_closed_requests(before, after))
+    proved require closed_stay
+
+    (was, inboxes) = (before.purchases.inboxes, after.purchases.inboxes)
+    numbers_rise = tx.keeps_rule(
+      "a ticket's number is never used again",
+      inboxes.has_only_new_numbers_since(was),
     )
-    tx.guard_rule("buyers are offered only approved requests", offers_only_approved(before, after))
+    proved require numbers_rise
+
+    only_approved = tx.keeps_rule(
+      "buyers are offered only approved requests",
+      offers_only_approved(before, after),
+    )
+    proved require only_approved
+
+    tickets_stay = not inboxes.has_edits_since(was)
+    tx.guard_rule("a ticket is never edited", tickets_stay)
     tx.guard_rule("a request is in an inbox until it's closed", loses_no_request(before, after))
+
+    // Those two depend on rows that a change doesn't read, so they're proved from the first change
+    // on.
+    if not tx.skips_proof {
+      proved require if before.purchases.is_in_order() { after.purchases.is_in_order() }
+      proved require if before.purchases.is_in_order() { tickets_stay }
+    }
   }
 }
+
+pub proof fn new_state_is_in_order() { claim State {}.purchases.is_in_order() }
 
 fn keeps_closed_requests(before: State, after: State) -> Bool {
   after.purchases.requests.all_old_rows(

@@ -39,6 +39,8 @@ pub fn Sweeps.ask_for_one(edit self, now: Moment) {
 
 // Runs a batch of the sweep that's due.
 pub fn Sweeps.step(edit self, edit purchases: Purchases, policy: Policy, now: Moment) {
+  claim identical(purchases.requests, (old purchases).requests)
+
   sweep = @rows.get(only_row) else panic("a sweep is due")
   again_at = if sweep.last_done is none { policy.next_absence_change(now) } else { sweep.again_at }
   batch = purchases.open_requests(sweep.last_done else RequestId(0), batch_size)
