@@ -42,12 +42,23 @@ pub fn Tokens.issue(edit self, owner: Name) -> Text {
 }
 
 pub fn Tokens.identify(self, credential: Credential) -> Caller {
+  claim if succeeds { @vouch_for(credential, result) }
+  claim fails == every caller: Caller { not @vouch_for(credential, caller) }
+
   match credential {
     :office => :office
     :token_hash(hash) => {
       (owner, _) = @issued.find(it => it.hash, hash) else fail Refusal.token
       :person(owner)
     }
+  }
+}
+
+// Whether the credential is this caller's current one.
+pub spec fn Tokens.vouch_for(self, credential: Credential, caller: Caller) -> Bool {
+  match caller {
+    :office => credential is :office
+    :person(name) => @issued.row(name) is some(token) and credential == :token_hash(token.hash)
   }
 }
 

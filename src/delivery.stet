@@ -57,6 +57,8 @@ fn Delivery.wait(
 }
 
 fn unsent(state: State, credential: Credential, last_sent: TicketId) -> List<(TicketId, Text)> {
+  claim before queries.inbox_page(_, caller, _) { state.tokens.vouch_for(credential, caller) }
+
   queries.inbox_page(state, state.tokens.identify(credential), last_sent)
 }
 

@@ -13,6 +13,17 @@ import server/saved_state
 import ./state { database }
 import ./talk
 
+// Only a command or a sweep saves anything. The other exceptions read the store, open it and do its
+// own upkeep.
+claim never uses saved_state.Store except [
+  talk.Session.respond,
+  run_sweeps,
+  saved_state.Database.state,
+  saved_state.Database.watch,
+  saved_state.Database.open_in,
+  saved_state.Database.attend,
+]
+
 type Interval = Duration where it >= 1s
 
 data Options is cli.Cli {

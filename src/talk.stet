@@ -36,6 +36,10 @@ pub fn handle_connection(edit connection: listener.Connection, settings: Setting
 
 // Fails with the refusal that ends the connection.
 fn converse(edit connection: listener.Connection, settings: Settings) {
+  // A connection only ever acts on what it signed in with.
+  claim before Session.respond(acting, _, _, _) { last sign_in returned acting.credential }
+  claim before Delivery.run_until_input(_, _, credential) { last sign_in returned credential }
+
   var session = Session { credential: sign_in(edit connection, settings.office_token) }
   loop {
     if edit session.delivery is some(delivery) {
@@ -60,6 +64,15 @@ fn converse(edit connection: listener.Connection, settings: Settings) {
 }
 
 fn sign_in(edit connection: listener.Connection, office_token: config.Tokens) -> Credential {
+  claim if succeeds {
+    any protocol.parse(_) returned :sign_in(sent) {
+      match result {
+        :office => auth_throttle.verify_token_text(_, sent, office_token) returned :valid(_)
+        :token_hash(hash) => hash == access.hash_of(sent)
+      }
+    }
+  }
+
   connection.mark_idle()
   :sign_in(token) = protocol.parse(connection.read_line(max_sign_in_size)) else fail Refusal.token
 
@@ -85,6 +98,12 @@ fn Session.respond(
   line: [u8],
   settings: Settings,
 ) -> Text {
+  claim @credential == old @credential
+
+  // **Signing in.** A message is run as the person whose token this is at that moment.
+  claim before commands.run(state, caller, _, _) { state.tokens.vouch_for(old @credential, caller) }
+  claim before queries.run(state, caller, _) { state.tokens.vouch_for(old @credential, caller) }
+
   credential = @credential
   match protocol.parse(line) {
     :sign_in(_) => fail Refusal.unknown
