@@ -77,6 +77,10 @@ pub fn Caller.person_name(self) -> Name {
 }
 
 pub fn Caller.inboxes(self, policy: Policy) -> List<Inbox> {
+  claim every ticket: Ticket {
+    result.has(ticket.duty.inbox()) == @is_addressed_by(ticket, policy)
+  }
+
   match self {
     :office => [:office]
     :person(name) if policy.known_person(name).is_buyer => [:person(name), :buyers]

@@ -23,6 +23,10 @@ fn key_of(inbox: Inbox) -> Text {
   }
 }
 
+proof fn keys_differ(one: Inbox, other: Inbox) {
+  claim if key_of(one) == key_of(other) { one == other }
+}
+
 data Counter { last: TicketId }
 
 pub type Inboxes {
@@ -56,12 +60,27 @@ pub fn Inboxes.page(
   after: TicketId,
   size: Size,
 ) -> List<(TicketId, Ticket)> {
-  var found = inboxes.flat_map(inbox => {
-    @tickets.all_with_key(it => it.inbox, key_of(inbox)).after(after).limit(size).to_list()
-  })
+  claim every (id, ticket) in result {
+    @tickets.row(id) == some(ticket) and inboxes.has(ticket.duty.inbox())
+  }
 
+  var found = inboxes.flat_map(inbox => @page_of(inbox, after, size))
   found.sort_by(((id, _)) => id)
   found.truncate(size)
+  found
+}
+
+fn Inboxes.page_of(self, inbox: Inbox, after: TicketId, size: Size) -> List<(TicketId, Ticket)> {
+  claim every (id, ticket) in result {
+    @tickets.row(id) == some(ticket) and ticket.duty.inbox() == inbox
+  }
+
+  found = @tickets.all_with_key(it => it.inbox, key_of(inbox)).after(after).limit(size).to_list()
+  prove every (_, ticket) in found { key_of(ticket.duty.inbox()) == key_of(inbox) }
+  prove every (_, ticket) in found { ticket.duty.inbox() == inbox } by {
+    keys_differ(ticket.duty.inbox(), inbox)
+  }
+
   found
 }
 

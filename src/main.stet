@@ -10,6 +10,7 @@ import server/config
 import server/jobs
 import server/listener
 import server/saved_state
+import ./privacy
 import ./state { database }
 import ./talk
 

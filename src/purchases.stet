@@ -59,6 +59,11 @@ pub fn Purchases.page(
   after: RequestId,
   size: Size,
 ) -> List<(RequestId, Request)> {
+  claim every (id, request) in result {
+    @requests.row(id) == some(request)
+      and (caller is :office or caller == :person(request.requester))
+  }
+
   match caller {
     :office => @requests.all().after(after).limit(size).to_list()
     :person(name) =>

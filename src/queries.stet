@@ -13,6 +13,29 @@ pub const reply_memory = 4 << 20
 
 // Returns the reply.
 pub fn run(state: State, caller: Caller, query: Query) -> Text {
+  claim if query is :request(id) {
+    succeeds == (state.purchases.requests.row(id) is not none and has_part_in(id, caller, state))
+  }
+
+  claim if query is :person(name) and succeeds { caller is :office or caller == :person(name) }
+
+  // A request or a ticket is written out only for someone who has a part in it.
+  claim before replies.summary(id, request, _) {
+    state.purchases.requests.row(id) == some(request) and has_part_in(id, caller, state)
+  }
+
+  claim before replies.ticket(number, ticket, request) {
+    state.purchases.inboxes.tickets.row(number) == some(ticket)
+      and state.purchases.requests.row(ticket.request) == some(request)
+      and has_part_in(ticket.request, caller, state)
+  }
+
+  // This listing is made from the caller's page and from no other request.
+  claim if query is :requests(after) {
+    succeeds
+      and result == replies.summaries(state.purchases.page(caller, after, page_size), state.policy)
+  }
+
   match query {
     :person(name) => {
       caller.check_is_office_or(name)
@@ -20,10 +43,8 @@ pub fn run(state: State, caller: Caller, query: Query) -> Text {
     }
     :fund(name) => "OK {replies.fund(name, state.policy.fund(name))}"
     :request(id) => show_request(state, caller, id)
-    :requests(after) => {
-      page = state.purchases.page(caller, after, page_size)
-      replies.listing(page.map(((id, request)) => replies.summary(id, request, state.policy)))
-    }
+    :requests(after) =>
+      replies.summaries(state.purchases.page(caller, after, page_size), state.policy)
     :inbox(after) => replies.listing(inbox_page(state, caller, after).map(((_, line)) => line))
   }
 }
@@ -40,8 +61,29 @@ fn show_request(state: State, caller: Caller, id: RequestId) -> Text {
 
 // Returns the caller's oldest tickets whose numbers are above `after`, each with its line of text.
 pub fn inbox_page(state: State, caller: Caller, after: TicketId) -> List<(TicketId, Text)> {
+  claim before replies.ticket(id, ticket, request) {
+    state.purchases.inboxes.tickets.row(id) == some(ticket)
+      and state.purchases.requests.row(ticket.request) == some(request)
+      and caller.is_addressed_by(ticket, state.policy)
+  }
+
   tickets = state.purchases.inboxes.page(caller.inboxes(state.policy), after, page_size)
   tickets.map(
     ((id, ticket)) => (id, replies.ticket(id, ticket, state.purchases.request(ticket.request)))
   )
+}
+
+// Who may see a request. This calls none of the code that decides.
+pub spec fn has_part_in(id: RequestId, caller: Caller, state: State) -> Bool {
+  :person(name) = caller else return true
+  request = state.purchases.requests.row(id) else return false
+  name == request.requester
+    or (any approval in request.approvals { approval.question.chain.has(name) })
+    or (request.status is :rejected(rejection) and rejection.question.chain.has(name))
+    or (request.status is :taken(_) and caller.is_buyer(state.policy))
+    or any number: TicketId {
+      state.purchases.inboxes.tickets.row(number) is some(ticket)
+        and ticket.request == id
+        and caller.is_addressed_by(ticket, state.policy)
+    }
 }

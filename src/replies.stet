@@ -26,7 +26,11 @@ pub fn fund(name: Name, fund: Fund) -> Text {
 // A count, and then that many lines.
 pub fn listing(rows: [Text]) -> Text { "OK {rows.size}" + rows.map(row => "\n{row}").join("") }
 
-pub fn summary(id: RequestId, request: Request, policy: Policy) -> Text {
+pub fn summaries(page: [(RequestId, Request)], policy: Policy) -> Text {
+  listing(page.map(((id, request)) => summary(id, request, policy)))
+}
+
+fn summary(id: RequestId, request: Request, policy: Policy) -> Text {
   about = "by={request.requester} department={request.department} reference={request.reference}"
     + " total={request.lines.sum(item => item.amount)}"
   match request.status {
