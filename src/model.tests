@@ -105,7 +105,11 @@ fn Model.tickets(self) -> List<Expected> {
       place = "{about} fund={pot.name} stage=s{step}"
       (asked, is_stalled) = @route(order, pot, step)
       if is_stalled {
-        all.push(Expected { holder: "office", start: "stalled {place}", order: index })
+        all.push(Expected {
+          holder: "office",
+          start: "stalled {place} total={dollars(order.cents_on(pot))}",
+          order: index,
+        })
       }
 
       chain = asked else continue
@@ -151,12 +155,14 @@ fn priced(items: [Item]) -> Text {
   "total={dollars(items.sum(item => item.cents))} | {written(items)}"
 }
 
-// Returns the number of the ticket, which has to be in its holder's inbox.
-fn number_of(edit u: Campus, ticket: Expected) -> Text {
+// Returns the ticket's line, which has to be in its holder's inbox.
+fn line_of(edit u: Campus, ticket: Expected) -> Text {
   [line] = u.inbox(ticket.holder).filter(line => line.contains(" {ticket.start}"))
     else panic("the ticket isn't there once")
-  line.cut(' ').0
+  line
 }
+
+fn number_in(line: Str) -> Text { line.cut(' ').0 }
 
 // ## Random steps, which are taken on both sides
 
@@ -220,7 +226,7 @@ fn Model.answer(edit self, edit u: Campus) {
   tickets = @tickets().filter(ticket => ticket.question is not none or ticket.holder == "bea")
   if tickets.is_empty() { return }
   ticket = sim.one_of(tickets)
-  number = number_of(edit u, ticket)
+  number = number_in(line_of(edit u, ticket))
   edit order = @orders[ticket.order]
   question = ticket.question else {
     expect u.send("bea", "TAKE {number}") == "OK"
@@ -239,7 +245,7 @@ fn Model.answer(edit self, edit u: Campus) {
 }
 
 test "every inbox matches the model, whatever happens" (_seed: u8) {
-  var u = Campus {}, model = Model {}
+  var u = Campus {}, model = Model {}, first_read = Map<Text, Text>()
   u.set("PERSON bea d 0.00 buyer")
   for who in Who.all { model.change_limit(edit u, who) }
   for who in Who.all { model.change_absence(edit u, who) }
@@ -259,6 +265,10 @@ test "every inbox matches the model, whatever happens" (_seed: u8) {
     u.sweep()
     tickets = model.tickets()
     expect u.state.purchases.inboxes.tickets.size() == tickets.size
-    for ticket in tickets { _ = number_of(edit u, ticket) }
+    for ticket in tickets {
+      // A number always reads as it did the first time.
+      line = line_of(edit u, ticket)
+      expect first_read.get_or_insert(number_in(line), line) == line
+    }
   }
 }

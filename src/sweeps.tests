@@ -1,4 +1,7 @@
-import ./campus
+import sim
+import time
+import ./campus { Campus }
+import ./duties
 
 test "waiting tickets follow an absence as it begins and ends" {
   var u = campus.new()
@@ -66,4 +69,49 @@ test "a change or an absence in the middle of a sweep reaches the requests that 
   if each(true, false) { u.now += 1s } else { u.set("AWAY pat") }
   u.sweep()
   expect u.holders() == "pat"
+}
+
+// Up to two absences, each of which begins and ends on the hour, from an hour ago on.
+fn some_absences(now: Moment) -> Text {
+  hour = Moment.from_seconds(now.seconds() / 3600 * 3600)
+  periods = List.filled_by(Sim.below(3), _ => {
+    from = hour + 1h * (Sim.below(4) - 1)
+    "{time.format(from)}/{time.format(from + 1h * (1 + Sim.below(2)))}"
+  })
+
+  periods.join(" ")
+}
+
+// Whether routing each request afresh would leave its tickets as they are.
+fn has_no_stale_ticket(u: Campus) -> Bool {
+  u.state.purchases.requests.all().to_list().all(((id, request)) => {
+    held = u.state.purchases.inboxes.tickets_about(id).map(((_, ticket)) => ticket.duty)
+    due = duties.duties_for(request, u.state.policy, u.now)
+    held.size == due.size and due.all(duty => held.has(duty))
+  })
+}
+
+test "no ticket is stale once no sweep is due, however changes, batches and time interleave" (
+  _seed: u8,
+) {
+  people: List<Text> = ["pat", "sam", "chair"]
+  var u = campus.new()
+  u.set("STANDINS pat sam")
+  count = 2 * batch_size + 1
+  for n in 1..=count { expect u.send("ann", "SUBMIT r{n} nsf 5.00 Pen") == "OK {n}" }
+
+  for _ in 0..30 {
+    match Sim.below(12) {
+      0 | 1 => u.set("AWAY {sim.one_of(people)} {some_absences(u.now)}")
+      2 => u.set("STANDINS {sim.one_of(people)} {sim.one_of(people)}")
+      3 => u.set("PERSON {sim.one_of(people)} chemistry {4 + Sim.below(3)}.00")
+      4 => _ = u.send("ann", "WITHDRAW {1 + Sim.below(count)}")
+      5 | 6 => u.now += 1h
+      7 | 8 => u.sweep()
+      else => if u.state.sweeps.is_due(u.now) { u.sweep_a_batch() }
+    }
+
+    u.now += 5ms
+    expect u.state.sweeps.is_due(u.now) or has_no_stale_ticket(u)
+  }
 }
