@@ -3,6 +3,7 @@
 import ./authority { Act }
 import ./duties { Answer }
 import ./inboxes { Ticket }
+import ./policy { Person }
 import ./requests { Approval, Rejection }
 import ./state { State }
 import ./values { RequestId }
@@ -27,7 +28,7 @@ pub spec fn may_answer(act: Act, ticket: Ticket, answer: Answer) -> Bool {
     and (answer, ticket.duty) is (:approve | :reject(_), :sign(_)) | (:order, :buy(_))
 }
 
-// Whether the requests now show what the command asked for.
+// Whether the stored data now shows what the command asked for.
 pub spec fn is_done(act: Act, after: State) -> Bool {
   requests = after.purchases.requests
   match act.command {
@@ -48,6 +49,14 @@ pub spec fn is_done(act: Act, after: State) -> Bool {
         (:order, :buy(_)) => request.status is :taken(buyer) and act.caller == :person(buyer)
         else => false
       }
-    :office(_) | :set_absences(_, _) => true
+    :set_absences(name, absences) => act.before.policy.people.row(name) is some(person)
+      and after.policy.people.row(name) == some(Person { ..person, absences })
+    :office(:set_stand_ins(name, stand_ins)) => act.before.policy.people.row(name) is some(person)
+      and after.policy.people.row(name) == some(Person { ..person, stand_ins })
+    :office(:set_person(name, department, limit, is_buyer)) => after.policy.people.row(name)
+        is some(person)
+      and (person.department, person.limit, person.is_buyer) == (department, limit, is_buyer)
+    :office(:set_fund(name, fund)) => after.policy.funds.row(name) == some(fund)
+    :office(:issue_token(_)) => true
   }
 }
