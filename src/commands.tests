@@ -50,6 +50,12 @@ test "a list that makes no sense is refused" {
     ("STANDINS pat{" sam".repeat(21)}", "syntax"),
     ("AWAY pat 2027-03-01/2027-03-08", "syntax"),
     ("AWAY pat 2027-03-08T00:00:00Z/2027-03-08T00:00:00Z", "syntax"),
+    ("AWAY pat 2027-03-08T00:00:00Z", "syntax"),
+    ("AWAY pat{" 2027-03-01T00:00:00Z/2027-03-08T00:00:00Z".repeat(51)}", "syntax"),
+    ("PERSON pat chemistry 1.00 buyr", "syntax"),
+    ("FUND nsf lab:pat", "syntax"),
+    ("TOKEN pat sam", "syntax"),
+    ("WITHDRAW 99999999999999999999", "syntax"),
     ("AWAY nobody", "no_person"),
     ("SHOW FUND nih", "no_fund"),
   ] {
@@ -123,8 +129,9 @@ test "a requester has a daily quota, and a full inbox comes in pages" {
   }
 
   expect u.send("ann", "SUBMIT more gift 5.00 Pen") == "ERR quota"
+  expect u.send("sam", "SUBMIT r1 nsf 5.00 Pen") == "OK 1001"
   u.now += 24h
-  expect u.send("ann", "SUBMIT more gift 5.00 Pen") == "OK 1001"
+  expect u.send("ann", "SUBMIT more gift 5.00 Pen") == "OK 1002"
 
   expect u.send("gus", "INBOX").starts_with("OK 20\n1 sign")
   expect u.send("gus", "INBOX 999").starts_with("OK 2\n1000 sign")
@@ -149,6 +156,16 @@ test "a request reaches the buyers after every stage of every fund, and one buye
   expect u.send("bo", "TAKE 4") == "OK"
   expect u.send("bea", "TAKE 4") == "ERR gone"
   expect u.holders() == ""
+}
+
+test "someone who's no longer a buyer loses the queue at once" {
+  var u = campus.new()
+  expect u.send("ann", "SUBMIT r1 nsf 5.00 Pen") == "OK 1"
+  u.approve(["pat"])
+  u.set("PERSON bo purchasing 0.00")
+  expect u.inbox("bo") == []
+  expect u.send("bo", "TAKE 2") == "ERR forbidden"
+  expect u.send("bea", "TAKE 2") == "OK"
 }
 
 test "a stage isn't needed a cent below its threshold" {
@@ -245,6 +262,7 @@ test "a rejection stops the request until it's amended, and other approvals are 
   expect u.send("ann", "SUBMIT r1 nsf 12000.00 Laser | gift 20.00 Stool") == "OK 1"
   u.approve(["chair"])
   expect u.send("gail", "REJECT 3") == "ERR syntax"
+  expect u.send("gail", "REJECT 3 No | nsf 1.00 Pen") == "ERR syntax"
   expect u.send("gail", "REJECT 3 Not with a stool") == "OK"
   expect u.inbox("ann") == [
     "4 revise request=1 by=ann department=chemistry fund=nsf stage=grants chain=gail | Not with a stool",

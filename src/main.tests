@@ -78,6 +78,7 @@ test "a new token shuts out the old one, even on an open connection, and neither
     old_token = sign_in("pat")
     new_token = send("office", "TOKEN pat").trim_prefix("OK ")
 
+    expect new_token.size == 32  // Guesses aren't limited, so it has to be this long.
     expect send("pat", "TOKEN pat") == "ERR token"
     expect send("old", "AUTH {old_token}") == "ERR token"
     expect send("new", "AUTH {new_token}") == "OK person pat"
@@ -106,6 +107,13 @@ test "a command that can't be saved isn't confirmed" {
     expect send("office", "PERSON pat chemistry 5000.00") == "ERR unavailable"
     set_disk_fault(:ok)
     expect send("office", "PERSON pat chemistry 5000.00") == "OK"
+  })
+}
+
+test "a command that was written but not synced isn't said to have had no effect" {
+  with_server(() => {
+    set_disk_fault(:error)
+    expect send("office", "PERSON pat chemistry 5000.00") == "ERR uncertain"
   })
 }
 
@@ -275,6 +283,7 @@ test "whatever fails, a request is in just one inbox, and a confirmed approval i
 
     counts = [pat, bea].map(token => send_afresh(token, "INBOX").lines().size - 1)
     expect counts == [0, 1] or (counts == [1, 0] and reply != "OK")
+    if reply == "ERR unavailable" { expect counts == [1, 0] }
   })
 }
 

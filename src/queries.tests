@@ -42,6 +42,34 @@ test "people list their own requests, and the office lists them all" {
   expect u.send("office", "REQUESTS 4").starts_with("OK 2\n5 pending")
 }
 
+test "a closed request reads the same whatever the office changes" {
+  var u = campus.new()
+  expect u.send("ann", "SUBMIT r1 nsf 5.00 Pen") == "OK 1"
+  u.approve(["pat"])
+  expect u.send("bea", "TAKE 2") == "OK"
+  record = u.send("ann", "SHOW REQUEST 1")
+  u.set("PERSON pat chemistry 0.00")
+  expect u.send("ann", "SHOW REQUEST 1") == record
+}
+
+// Delivery goes on from a page's last number, so a ticket that's out of order would never be sent.
+test "a buyer who also signs gets both kinds of ticket in one order, with none skipped" {
+  var u = campus.new()
+  u.set("PERSON gus alumni 5000.00 buyer")
+  for n in 1..=25 {
+    expect u.send("ann", "SUBMIT a{n} nsf 5.00 Pen").starts_with("OK")
+    u.approve(["pat"])
+    expect u.send("ann", "SUBMIT b{n} gift 5.00 Pen").starts_with("OK")
+  }
+
+  // Every third ticket was Pat's.
+  theirs = List.filled_by(75, n => n + 1).filter(n => n % 3 != 1)
+  for (after, expected) in [(0, theirs[..20]), (30, theirs[20..40]), (60, theirs[40..])] {
+    expect inbox_page(u.state, :person("gus"), TicketId(after)).map(((id, _)) => Int(id))
+      == expected
+  }
+}
+
 // Says who can see request 1.
 fn readers(edit u: campus.Campus) -> Text {
   everyone: List<Text> = ["ann", "pat", "sam", "chair", "gus", "bea", "bo", "office"]
