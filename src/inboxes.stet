@@ -23,10 +23,6 @@ fn key_of(inbox: Inbox) -> Text {
   }
 }
 
-proof fn keys_differ(one: Inbox, other: Inbox) {
-  claim if key_of(one) == key_of(other) { one == other }
-}
-
 data Counter { last: TicketId }
 
 pub type Inboxes {
@@ -75,13 +71,7 @@ fn Inboxes.page_of(self, inbox: Inbox, after: TicketId, size: Size) -> List<(Tic
     @tickets.row(id) == some(ticket) and ticket.duty.inbox() == inbox
   }
 
-  found = @tickets.all_with_key(it => it.inbox, key_of(inbox)).after(after).limit(size).to_list()
-  prove every (_, ticket) in found { key_of(ticket.duty.inbox()) == key_of(inbox) }
-  prove every (_, ticket) in found { ticket.duty.inbox() == inbox } by {
-    keys_differ(ticket.duty.inbox(), inbox)
-  }
-
-  found
+  @tickets.all_with_key(it => it.inbox, key_of(inbox)).after(after).limit(size).to_list()
 }
 
 // Leaves the request with a ticket for each of these duties, and no others. A duty that already has

@@ -68,12 +68,13 @@ fn nearest_present(
   var chains: List<Chain> = [[signer]], seen = Set<Name>(), next: Size = 0
   seen.add(signer)
   while next < chains.size {
+    // Every chain is lawful, and they're tried from the signer outward, shortest first.
     invariant every found in chains {
       found[0] == signer and is_lawful(found, request, policy, fund, now)
     }
 
-    invariant next <= chains.size and reaches(chains, signer, 1)
-    invariant is_by_level(chains, next)
+    // Nobody who could sign is passed over.
+    invariant next <= chains.size and reaches(chains, signer, 1) and is_by_level(chains, next)
     invariant every name in seen {
       if request.may_be_signed_by(name, fund, policy) { reaches(chains, name, max_chain_size) }
     }
@@ -92,7 +93,6 @@ fn nearest_present(
         found[0] == signer and is_lawful(found, request, policy, fund, now)
       }
 
-      invariant earlier.is_prefix_of(chains)
       invariant every at in earlier.size..chains.size { chains[at].size == chain.size + 1 }
       invariant every name in seen {
         if request.may_be_signed_by(name, fund, policy) { reaches(chains, name, chain.size + 1) }
