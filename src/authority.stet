@@ -20,6 +20,11 @@ pub spec fn Act.keeps_requester(self, after: State, id: RequestId) -> Bool {
       and @command == :submit(made.reference, made.lines)
       and made.approvals.is_empty()
       and made.status is :open
+      and every other: RequestId {
+        if @before.purchases.requests.row(other) is some(request) {
+          request.requester != made.requester or request.reference != made.reference
+        }
+      }
     (some(earlier), later) => later is some(request) and request.is_same_request(earlier)
     (none, none) => true
   }
