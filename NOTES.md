@@ -14,6 +14,8 @@ SPEC.md is a short brief. Each of these was decided here, and the owner may want
    request, it counts only while its signer is listed for the stage and the limits still cover it.
    The end of an absence, or a new list of stand-ins, doesn't undo it.
 5. **May one person sign two stages of a request?** Yes, if both are routed to them.
+6. **Is it a secret that a request exists?** No, only what's in it. Requests and tickets are numbered
+   in order, and `ERR forbidden` tells an outsider that a number is in use.
 
 ## What must always hold
 1. Nobody approves their own request, and nobody approves it as their stand-in, however long the
@@ -25,6 +27,9 @@ SPEC.md is a short brief. Each of these was decided here, and the owner may want
 5. An amendment doesn't bring a request back to me unless it affects what I approved.
 6. No request is lost. Until it's taken or withdrawn it's in somebody's inbox, even after a crash.
 7. No request is bought twice.
+8. Nobody answers, amends or withdraws in my name, though the office may withdraw.
+9. A request doesn't wait for someone who's away while a lawful stand-in is here.
+10. Nobody sees a request that they have no part in.
 
 ## Other rules
 - The office is trusted. It can't submit, approve or take a request, but it can issue anyone's token.
@@ -43,6 +48,8 @@ SPEC.md is a short brief. Each of these was decided here, and the owner may want
 - Tickets move a moment after the lists change or an absence begins or ends, or some seconds if very
   many are open. If the clock is set back across an absence, they may not move until someone next
   changes a person, a fund or an absence. A ticket that should have moved can't be answered.
+- A `stalled` ticket gets a new number when its fund's total changes. One that the first release saved
+  gets a new number the next time that its request is routed.
 - A watcher isn't told when a ticket is taken away. It just isn't delivered again.
 - Sizes: 64 bytes in a name, 500 in a description or a reason (with no `|` or control characters),
   and 64 KiB in a message. 100 lines in a request, each from 0.01 to a trillion. 10 stages in a fund,
