@@ -218,6 +218,22 @@ test "tickets move by themselves when an absence begins, or ends while the serve
   })
 }
 
+test "a ticket goes back to the stand-in when a clock that ran past the absence is put right" {
+  with_campus(["ann", "sam"], () => {
+    expect send("office", "STANDINS pat sam") == "OK"
+    expect send("office", "AWAY pat 2027-03-01T00:00:00Z/2027-03-08T00:00:00Z") == "OK"
+    expect send("ann", "SUBMIT r1 nsf 5.00 Pen") == "OK 1"
+    move_clock(365 * 24h)
+    wait(5s)
+    expect send("sam", "INBOX") == "OK 0"
+
+    move_clock(-365 * 24h)
+    wait(5s)
+    expect send("sam", "INBOX").starts_with("OK 1\n3 sign")
+    expect send("sam", "APPROVE 3") == "OK"
+  })
+}
+
 // ## Races and failures
 
 test "when two buyers take a request at once, one gets it" {
