@@ -1,4 +1,5 @@
 // These tests run the real main on a simulated network, disk and clock.
+import sim
 import tasks
 import server/scenarios {
   checkpoint, close, count_writes_containing, kill, move_clock, power_loss, send_sigterm,
@@ -231,6 +232,31 @@ test "a ticket goes back to the stand-in when a clock that ran past the absence 
     wait(5s)
     expect send("sam", "INBOX").starts_with("OK 1\n3 sign")
     expect send("sam", "APPROVE 3") == "OK"
+  })
+}
+
+// Pat is away on the odd days from the start, up to day 3.
+test "however the date changes, running or stopped, whoever is here soon has the ticket" (
+  _seed: u8,
+) {
+  with_campus(["ann"], () => {
+    (pat, sam) = (sign_in("pat"), sign_in("sam"))
+    absences = "2027-03-02T00:00:00Z/2027-03-03T00:00:00Z 2027-03-04T00:00:00Z/2027-03-05T00:00:00Z"
+    for line in ["STANDINS pat sam", "AWAY pat {absences}"] { expect send("office", line) == "OK" }
+
+    expect send("ann", "SUBMIT r1 nsf 5.00 Pen") == "OK 1"
+    var today = 0
+    for _ in 0..4 {
+      (day, is_stopped) = (Sim.below(5), Sim.below(3) == 0)
+      if is_stopped { kill() }
+      move_clock(24h * (day - today))
+      today = day
+      if is_stopped { start([]) }
+      wait(5s)
+
+      counts = [pat, sam].map(token => send_afresh(token, "INBOX").lines().size - 1)
+      expect counts == if day % 2 == 1 { [0, 1] } else { [1, 0] }
+    }
   })
 }
 
