@@ -45,11 +45,11 @@ SPEC.md is a short brief. Each of these was decided here, and the owner may want
 - A stage is known by its name, so renaming one has it signed again.
 - `SUBMIT` with a reference that's in use gets `ERR exists`, unless the lines are that request's
   current ones.
-- Tickets move a moment after the lists change or an absence begins or ends, or some seconds if very
-  many are open. If the clock is set back across an absence, they may not move until someone next
-  changes a person, a fund or an absence. A ticket that should have moved can't be answered.
+- Tickets move a moment after the lists change, an absence begins or ends, the clock is set back or
+  the server starts, or some seconds if very many are open. A ticket that should have moved can't be
+  answered.
 - A `stalled` ticket gets a new number when its fund's total changes. One that the first release saved
-  gets a new number the next time that its request is routed.
+  gets a new number just after the server starts.
 - A watcher isn't told when a ticket is taken away. It just isn't delivered again.
 - Sizes: 64 bytes in a name, 500 in a description or a reason (with no `|` or control characters),
   and 64 KiB in a message. 100 lines in a request, each from 0.01 to a trillion. 10 stages in a fund,

@@ -9,6 +9,7 @@ import tasks
 import server/config
 import server/jobs
 import server/listener
+import server/rules
 import server/saved_state
 import ./privacy
 import ./state { database }
@@ -33,12 +34,31 @@ data Options is cli.Cli {
   redeliver: Interval = 15m,  // how often unanswered tickets are delivered again
 }
 
-fn run_sweeps() {
+fn run_sweeps() { _ = tasks.all(run_due_sweeps, sweep_when_clock_goes_back) }
+
+fn run_due_sweeps() {
   jobs.when_due(
     database,
     state => state.sweeps.times(),
     (state, tx, _) => state.sweeps.step(edit state.purchases, state.policy, tx.now),
   )
+}
+
+// Each sweep schedules the next by the date, so none comes due when the date goes back. That can
+// also happen while the server is down, so one is owed at every start.
+fn sweep_when_clock_goes_back() {
+  var last_seen = Clock.now(), is_owed = true
+  while tasks.sleep(1s) is :woke {
+    now = Clock.now()
+    if now < last_seen { is_owed = true }
+    last_seen = now
+    if not is_owed { continue }
+    database.change(rules.no_caller(), (state, tx) => state.sweeps.ask_for_one(tx.now)) catch _ {
+      continue  // It's still owed.
+    }
+
+    is_owed = false
+  }
 }
 
 fn serve(address: net.Address, settings: talk.Settings) {

@@ -1,6 +1,6 @@
-// Moves tickets when the policy changes, or an absence begins or ends. A sweep goes through the
-// open requests a batch at a time, so that other writers get their turns. Answers don't depend on
-// it, since each is checked against the policy as it is then.
+// Moves tickets when the policy changes, an absence begins or ends, or the clock is set back. A
+// sweep goes through the open requests a batch at a time, so that other writers get their turns.
+// Answers don't depend on it, since each is checked against the policy as it is then.
 import server/store
 import ./policy { Policy }
 import ./purchases { Purchases }
