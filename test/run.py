@@ -23,10 +23,13 @@ class Client:
     def read(self):
         return self.file.readline().rstrip("\n")
 
+    def send(self, line):
+        self.socket.sendall(f"{line}\n".encode())
+        return self.read()
+
     def ok(self, line):
         """Sends a line that has to be accepted, and returns what follows the OK."""
-        self.socket.sendall(f"{line}\n".encode())
-        reply = self.read()
+        reply = self.send(line)
         assert reply.startswith("OK"), f"{line[:60]} got {reply!r}"
         return reply[3:]
 
@@ -41,12 +44,12 @@ class Client:
 
 
 class Server:
-    def __init__(self, data, *flags):
+    def __init__(self, data, *flags, **settings):
+        self.settings = {**os.environ, "OFFICE_TOKEN": OFFICE_TOKEN, **settings}
         self.command = [os.environ["PROGRAM"], "--listen", f"127.0.0.1:{PORT}", "--data", data, *flags]
 
     def __enter__(self):
-        settings = {**os.environ, "OFFICE_TOKEN": OFFICE_TOKEN}
-        self.process = subprocess.Popen(self.command, env=settings, stdout=subprocess.PIPE)
+        self.process = subprocess.Popen(self.command, env=self.settings, stdout=subprocess.PIPE)
         assert self.process.stdout.readline().startswith(b"listening"), "it didn't start"
         return self
 
@@ -134,7 +137,34 @@ def check_many_clients():
         assert len({sam.delivery() for _ in ids}) == len(ids)
 
 
-for check in [check_kill_and_redelivery, check_many_clients, check_largest_request]:
+def fill_memory(office):
+    """Has one person submit large requests, within their quota, until there's no room for more."""
+    eve = Client(add_person(office, "eve", "arts 0.00"))
+    lines = " | ".join([f"bulk 1.00 {'x' * 500}"] * 100)
+    for n in range(1000):
+        if (reply := eve.send(f"SUBMIT r{n} {lines}")) == "ERR unavailable":
+            return
+        assert reply.startswith("OK"), reply
+
+    assert False, "it never filled"
+
+
+def check_full_memory():
+    """When one person has filled the store, everybody else can still see what they have to do."""
+    with Server("full", STET_MEMORY="64M"):
+        office = Client(OFFICE_TOKEN)
+        ann = Client(add_person(office, "ann", "chemistry 0.00"))
+        pat = Client(add_person(office, "pat", "chemistry 5000.00"))
+        gus = Client(add_person(office, "gus", "arts 5000.00"))
+        office.ok("FUND nsf lab:0.00:pat")
+        office.ok("FUND bulk lab:0.00:gus")
+        ann.ok("SUBMIT r1 nsf 5.00 Pen")
+
+        fill_memory(office)
+        assert len(pat.listing("INBOX")) == 1
+
+
+for check in [check_kill_and_redelivery, check_many_clients, check_largest_request, check_full_memory]:
     began = time.monotonic()
     check()
     print(f"{check.__name__}: {time.monotonic() - began:.1f} s", flush=True)
