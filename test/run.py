@@ -138,12 +138,15 @@ def check_many_clients():
 
 
 def fill_memory(office):
-    """Has one person submit large requests, within their quota, until there's no room for more."""
+    """Has one person submit large requests, within their quota, until there's no room for more.
+
+    Returns how many were accepted.
+    """
     eve = Client(add_person(office, "eve", "arts 0.00"))
     lines = " | ".join([f"bulk 1.00 {'x' * 500}"] * 100)
     for n in range(1000):
         if (reply := eve.send(f"SUBMIT r{n} {lines}")) == "ERR unavailable":
-            return
+            return n
         assert reply.startswith("OK"), reply
 
     assert False, "it never filled"
@@ -160,8 +163,23 @@ def check_full_memory():
         office.ok("FUND bulk lab:0.00:gus")
         ann.ok("SUBMIT r1 nsf 5.00 Pen")
 
-        fill_memory(office)
+        def small_replies():
+            listings = [(client, line) for client in [ann, pat] for line in ["INBOX", "REQUESTS"]]
+            listings += [(office, "INBOX")] + [(client, "SHOW REQUEST 1") for client in [ann, pat, office]]
+            return [client.listing(line) for client, line in listings] + [
+                office.ok("SHOW PERSON pat"),
+                ann.ok("SHOW FUND nsf"),
+            ]
+
+        before = small_replies()
+        count = fill_memory(office)
         assert len(pat.listing("INBOX")) == 1
+        assert small_replies() == before
+        assert len(office.listing("REQUESTS")) == 20
+
+        # Deliveries need no room to spare, however large the tickets are.
+        gus.ok("WATCH")
+        assert [int(gus.delivery()) for _ in range(count)] == list(range(2, 2 + count))
 
 
 for check in [check_kill_and_redelivery, check_many_clients, check_largest_request, check_full_memory]:
