@@ -25,15 +25,14 @@ pub fn Delivery.run_until_input(
   credential: Credential,
 ) {
   loop {
-    connection.reserve_memory(queries.reply_memory)
-    page = unsent(database.state(), credential, @last_sent)
-    for (id, line) in page {
+    if next_unsent(database.state(), credential, @last_sent) is some((id, line)) {
       connection.send("DELIVER {line}\n")
       @last_sent = id
+    } else if Clock.monotonic() >= @next_round {
+      // A round begins only once the last is over, or a long inbox might never be sent to its end.
+      self = Delivery(@interval)
     }
 
-    // A round begins only once the last is over, or a long inbox might never be sent to its end.
-    if page.is_empty() and Clock.monotonic() >= @next_round { self = Delivery(@interval) }
     if @wait(edit connection, credential) is :input { return }
   }
 }
@@ -56,10 +55,11 @@ fn Delivery.wait(
   )
 }
 
-fn unsent(state: State, credential: Credential, last_sent: TicketId) -> List<(TicketId, Text)> {
-  claim before queries.inbox_page(_, caller, _) { state.tokens.vouch_for(credential, caller) }
+// One ticket fits in the connection's own memory, so a delivery never has to wait for more.
+fn next_unsent(state: State, credential: Credential, last_sent: TicketId) -> (TicketId, Text)? {
+  claim before queries.inbox_page(_, caller, _, _) { state.tokens.vouch_for(credential, caller) }
 
-  queries.inbox_page(state, state.tokens.identify(credential), last_sent)
+  queries.inbox_page(state, state.tokens.identify(credential), last_sent, 1).first()
 }
 
 // Losing its token is news too, since that ends the connection.

@@ -8,9 +8,6 @@ import ./values { RequestId, TicketId }
 
 const page_size = 20
 
-// About what it takes to build the largest reply, in bytes.
-pub const reply_memory = 4 << 20
-
 // Returns the reply.
 pub fn run(state: State, caller: Caller, query: Query) -> Text {
   claim if query is :request(id) {
@@ -60,14 +57,19 @@ fn show_request(state: State, caller: Caller, id: RequestId) -> Text {
 }
 
 // Returns the caller's oldest tickets whose numbers are above `after`, each with its line of text.
-pub fn inbox_page(state: State, caller: Caller, after: TicketId) -> List<(TicketId, Text)> {
+pub fn inbox_page(
+  state: State,
+  caller: Caller,
+  after: TicketId,
+  size: Size = page_size,
+) -> List<(TicketId, Text)> {
   claim before replies.ticket(id, ticket, request) {
     state.purchases.inboxes.tickets.row(id) == some(ticket)
       and state.purchases.requests.row(ticket.request) == some(request)
       and caller.is_addressed_by(ticket, state.policy)
   }
 
-  tickets = state.purchases.inboxes.page(caller.inboxes(state.policy), after, page_size)
+  tickets = state.purchases.inboxes.page(caller.inboxes(state.policy), after, size)
   tickets.map(
     ((id, ticket)) => (id, replies.ticket(id, ticket, state.purchases.request(ticket.request)))
   )

@@ -16,6 +16,9 @@ import ./state { database }
 const max_sign_in_size = 1 << 10
 const max_line_size = 64 << 10
 
+const max_small_reply_size = 64 << 10  // It fits in `memory_per_connection`.
+const large_reply_memory = 4 << 20     // about what it takes to build the largest reply
+
 pub const options: listener.Options = listener.Options {
   idle_timeout: 5m,
   request_read_timeout: 30s,
@@ -112,15 +115,26 @@ fn Session.respond(
       "OK"
     }
     :query(query) => {
-      connection.reserve_memory(queries.reply_memory)
-      state = database.state()
-      queries.run(state, state.tokens.identify(credential), query)
+      // A large reply is dropped, and built again once there's memory to hold it for a slow client.
+      // A small one mustn't wait for that, since there's none to be had while the store is full.
+      if only_if_small(reply_to(query, credential)) is some(reply) { return reply }
+      connection.reserve_memory(large_reply_memory)
+      reply_to(query, credential)
     }
     :command(command) => database.change(rules.no_caller(), (state, tx) => {
       caller = state.tokens.identify(credential)
       commands.run(edit state, caller, command, tx.now)
     })
   }
+}
+
+fn reply_to(query: protocol.Query, credential: Credential) -> Text {
+  state = database.state()
+  queries.run(state, state.tokens.identify(credential), query)
+}
+
+fn only_if_small(take reply: Text) -> Text? {
+  if reply.size <= max_small_reply_size { reply } else { none }
 }
 
 // The listener calls this when it ends a connection itself.
