@@ -153,7 +153,7 @@ def fill_memory(office):
 
 
 def check_full_memory():
-    """When one person has filled the store, everybody else can still see what they have to do."""
+    """When one person has filled the store, others can still read, and the office can still act."""
     with Server("full", STET_MEMORY="64M"):
         office = Client(OFFICE_TOKEN)
         ann = Client(add_person(office, "ann", "chemistry 0.00"))
@@ -180,6 +180,15 @@ def check_full_memory():
         # Deliveries need no room to spare, however large the tickets are.
         gus.ok("WATCH")
         assert [int(gus.delivery()) for _ in range(count)] == list(range(2, 2 + count))
+
+        # Pat's limit is cut, so the ticket has to move, to somebody who's new.
+        sam = Client(add_person(office, "sam", "chemistry 5000.00"))
+        for line in ["PERSON pat chemistry 0.00", "STANDINS pat sam", "FUND nsf lab:0.00:pat,sam"]:
+            office.ok(line)
+
+        assert pat.send("APPROVE 1") == "ERR gone"
+        sam.ok("WATCH")
+        assert int(sam.delivery()) > count + 1
 
 
 for check in [check_kill_and_redelivery, check_many_clients, check_largest_request, check_full_memory]:
