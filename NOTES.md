@@ -51,9 +51,9 @@ SPEC.md is a short brief. Each of these was decided here, and the owner may want
 - A `stalled` ticket gets a new number when its fund's total changes. One that the first release saved
   gets a new number just after the server starts.
 - A watcher isn't told when a ticket is taken away. It just isn't delivered again.
-- Requests are kept in memory for good. Once that's three quarters full, a command that adds data
-  gets `ERR unavailable`, and a reply of over 64 KiB may close the connection with `ERR busy`.
-  Smaller replies and deliveries go on.
+- Requests are kept in memory for good. Once that's three quarters full, a person's command that
+  adds data gets `ERR unavailable`, and a reply of over 64 KiB may close the connection with
+  `ERR busy`. Smaller replies, deliveries and the office's commands go on.
 - Sizes: 64 bytes in a name, 500 in a description or a reason (with no `|` or control characters),
   and 64 KiB in a message. 100 lines in a request, each from 0.01 to a trillion. 10 stages in a fund,
   20 people in a list or a chain, and 50 absences. A person may submit 1,000 requests a day (UTC).

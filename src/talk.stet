@@ -123,6 +123,7 @@ fn Session.respond(
     }
     :command(command) => database.change(rules.no_caller(), (state, tx) => {
       caller = state.tokens.identify(credential)
+      if caller is :office { tx.allow_when_full() }  // It may have a limit to cut.
       commands.run(edit state, caller, command, tx.now)
     })
   }
