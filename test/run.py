@@ -191,7 +191,31 @@ def check_full_memory():
         assert int(sam.delivery()) > count + 1
 
 
-for check in [check_kill_and_redelivery, check_many_clients, check_largest_request, check_full_memory]:
+def check_leaky_client():
+    """One person's script opens watchers and never closes them. This server has room for 128."""
+    with Server("leaky", STET_MEMORY="64M"):
+        office = Client(OFFICE_TOKEN)
+        eve = add_person(office, "eve", "arts 0.00")
+        pat = add_person(office, "pat", "chemistry 5000.00")
+        leaked = []
+        for _ in range(200):
+            connection = socket.create_connection(("127.0.0.1", PORT), timeout=60)
+            connection.sendall(f"AUTH {eve}\nWATCH\n".encode())
+            if connection.recv(100).startswith(b"OK"):
+                leaked.append(connection)
+
+        assert leaked
+        assert Client(pat).listing("INBOX") == []
+        Client(OFFICE_TOKEN).ok("TOKEN eve")
+
+
+for check in [
+    check_kill_and_redelivery,
+    check_many_clients,
+    check_largest_request,
+    check_full_memory,
+    check_leaky_client,
+]:
     began = time.monotonic()
     check()
     print(f"{check.__name__}: {time.monotonic() - began:.1f} s", flush=True)
