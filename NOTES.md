@@ -54,6 +54,8 @@ SPEC.md is a short brief. Each of these was decided here, and the owner may want
 - Requests are kept in memory for good. Once that's three quarters full, a person's command that
   adds data gets `ERR unavailable`, and a reply of over 64 KiB may close the connection with
   `ERR busy`. Smaller replies, deliveries and the office's commands go on.
+- A person's token may have 32 connections open at once, and one more gets `ERR busy`. A new token
+  starts with none. The office has no such limit.
 - Sizes: 64 bytes in a name, 500 in a description or a reason (with no `|` or control characters),
   and 64 KiB in a message. 100 lines in a request, each from 0.01 to a trillion. 10 stages in a fund,
   20 people in a list or a chain, and 50 absences. A person may submit 1,000 requests a day (UTC).

@@ -88,6 +88,31 @@ test "a new token shuts out the old one, even on an open connection, and neither
   })
 }
 
+test "a token has room for 32 connections, and gets a place back however one of them ends" {
+  with_campus([], () => {
+    pat = sign_in("pat")
+    for n in 2..=32 {
+      expect send("pat {n}", "AUTH {pat}\nWATCH") == "OK person pat\nOK"
+    }
+
+    refused = write_bytes("one more", "AUTH {pat}\nAWAY pat\n", 1s)
+    expect refused.bytes() == "ERR busy\n" and refused.is_closed()
+    _ = sign_in("sam")
+
+    match each("closes", "hangs up a watcher", "talks nonsense", "says too much", "goes quiet") {
+      "closes" => close("pat")
+      "hangs up a watcher" => close("pat 2")
+      "talks nonsense" => expect send("pat", "HELLO") == "ERR unknown"
+      "says too much" => expect send("pat", "x".repeat(70_000)) == "ERR too_long"
+      else => wait(5m)
+    }
+
+    wait(1s)
+    expect send("in its place", "AUTH {pat}") == "OK person pat"
+    expect send("still one more", "AUTH {pat}") == "ERR busy"
+  })
+}
+
 test "a bad argument keeps the connection open, and a line that isn't a command closes it" {
   with_server(() => {
     expect send("office", "PERSON pat chemistry 5000") == "ERR syntax"

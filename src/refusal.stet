@@ -4,6 +4,7 @@ pub type Refusal =
   | unknown    // The line isn't a command.
   | syntax     // An argument is missing, malformed or out of range.
   | token      // The client hasn't signed in, or its token isn't valid.
+  | busy       // This token has too many connections open.
   | forbidden  // This client may not do that.
   | no_person
   | no_fund
@@ -15,4 +16,4 @@ pub type Refusal =
 
 // A client that sends something other than a command may be speaking another protocol, so its later
 // lines mustn't run.
-pub fn Refusal.ends_connection(self) -> Bool { self is :unknown | :token }
+pub fn Refusal.ends_connection(self) -> Bool { self is :unknown | :token | :busy }

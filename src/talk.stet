@@ -5,6 +5,7 @@ import server/auth_throttle
 import server/config
 import server/listener
 import server/rules
+import server/slots
 import ./access { Credential }
 import ./commands
 import ./delivery { Delivery }
@@ -18,6 +19,9 @@ const max_line_size = 64 << 10
 
 const max_small_reply_size = 64 << 10  // It fits in `memory_per_connection`.
 const large_reply_memory = 4 << 20     // about what it takes to build the largest reply
+
+// A watcher keeps its place for good, so without this one person could take them all.
+const connections_per_token = slots.Limit { name: "connections", max_per_key: 32 }
 
 pub const options: listener.Options = listener.Options {
   idle_timeout: 5m,
@@ -41,9 +45,24 @@ pub fn handle_connection(edit connection: listener.Connection, settings: Setting
 fn converse(edit connection: listener.Connection, settings: Settings) {
   // A connection only ever acts on what it signed in with.
   claim before Session.respond(acting, _, _, _) { last sign_in returned acting.credential }
-  claim before Delivery.run_until_input(_, _, credential) { last sign_in returned credential }
+  claim before Delivery.run_until_input(_, _, watcher) { last sign_in returned watcher }
 
-  var session = Session { credential: sign_in(edit connection, settings.office_token) }
+  credential = sign_in(edit connection, settings.office_token)
+  :token_hash(hash) = credential else return run_session(edit connection, credential, settings)
+  slots.try_run(
+    connections_per_token,
+    hash,
+    () => run_session(edit connection, credential, settings),
+  ) else fail Refusal.busy
+}
+
+fn run_session(edit connection: listener.Connection, credential: Credential, settings: Settings) {
+  connection.send(match database.state().tokens.identify(credential) {
+    :office => "OK office\n"
+    :person(name) => "OK person {name}\n"
+  })
+
+  var session = Session { credential }
   loop {
     if edit session.delivery is some(delivery) {
       delivery.run_until_input(edit connection, session.credential)
@@ -66,6 +85,7 @@ fn converse(edit connection: listener.Connection, settings: Settings) {
   }
 }
 
+// Reads the first line. Whether a person's token is valid is checked at each use.
 fn sign_in(edit connection: listener.Connection, office_token: config.Tokens) -> Credential {
   claim if succeeds {
     any protocol.parse(_) returned :sign_in(sent) {
@@ -80,19 +100,10 @@ fn sign_in(edit connection: listener.Connection, office_token: config.Tokens) ->
   :sign_in(token) = protocol.parse(connection.read_line(max_sign_in_size)) else fail Refusal.token
 
   // A person's token is 16 random bytes, so only the office's needs a limit on guesses.
-  credential: Credential = match auth_throttle.verify_token_text(
-    connection.socket, token, office_token,
-  ) {
+  match auth_throttle.verify_token_text(connection.socket, token, office_token) {
     :valid(_) => :office
     :invalid | :try_later => :token_hash(access.hash_of(token))
   }
-
-  connection.send(match database.state().tokens.identify(credential) {
-    :office => "OK office\n"
-    :person(name) => "OK person {name}\n"
-  })
-
-  credential
 }
 
 fn Session.respond(
