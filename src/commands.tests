@@ -137,6 +137,20 @@ test "a requester has a daily quota, and a full inbox comes in pages" {
   expect u.send("gus", "INBOX 999").starts_with("OK 2\n1000 sign")
 }
 
+test "each person's quota counts their own requests and nobody else's" {
+  var u = campus.new()
+  for n in 1..=1000 {
+    for who in ["sam", "ann"] {
+      expect u.send(who, "SUBMIT r{n} gift 5.00 Pen").starts_with("OK")
+    }
+  }
+
+  for who in ["sam", "ann"] {
+    expect u.send(who, "SUBMIT more gift 5.00 Pen") == "ERR quota"
+    expect u.send(who, "SUBMIT r1000 gift 5.00 Pen").starts_with("OK")  // A retry isn't a new one.
+  }
+}
+
 // ## Approving and buying
 
 test "a request reaches the buyers after every stage of every fund, and one buyer takes it" {
