@@ -3,19 +3,35 @@
 ## Open questions
 SPEC.md is a short brief. Each of these was decided here, and the owner may want it otherwise.
 
-1. **What is a signing limit measured against?** Against all that one request draws on one fund, so
+1. **Must whoever rejected a request see it again?** Only if their stage is still needed, and still
+   routed to them. Any amendment lifts a rejection, even one that just reorders the lines. So if
+   grants rejects $10,000.00 and the requester removes a one-cent line, $9,999.99 goes straight to the
+   buyers on the lab's earlier approval. The alternative is that the stage that rejected has to sign
+   the amended request, whatever its threshold.
+2. **What is a signing limit measured against?** Against all that one request draws on one fund, so
    splitting a purchase into lines doesn't get it under a limit. Separate funds and separate
-   requests aren't added together, even if one person signs for them all.
-2. **Whose limit binds a stand-in?** The lowest in the chain, which includes the absent signer's and
+   requests aren't added together. So someone with a $5,000 limit who signs for two funds, even as a
+   stand-in, can approve a $10,000 request alone. The alternative is to add up all that one person
+   signs in a request.
+3. **Whose limit binds a stand-in?** The lowest in the chain, which includes the absent signer's and
    the stand-in's own. So a stand-in needs a limit of their own.
-3. **Does a lower price need approval again?** Yes, since approval is "to the cent". Removing a whole
-   line doesn't, since each line that's left is still approved as it stands.
-4. **Is an approval still valid after the office changes the rules?** Until a buyer takes the
+4. **Does a lower price need approval again?** Yes, since approval is "to the cent". Removing a whole
+   line doesn't, since each line that's left is still approved as it stands. Nor does putting that
+   line back. An approval stays even when all of its fund's lines go, so its approver can still read
+   the request as it changes. The alternative is to forget the approval of a line once it's removed.
+5. **Is an approval still valid after the office changes the rules?** Until a buyer takes the
    request, it counts only while its signer is listed for the stage and the limits still cover it.
-   The end of an absence, or a new list of stand-ins, doesn't undo it.
-5. **May one person sign two stages of a request?** Yes, if both are routed to them.
-6. **Is it a secret that a request exists?** No, only what's in it. Requests and tickets are numbered
-   in order, and `ERR forbidden` tells an outsider that a number is in use.
+   So setting a leaver's limit to 0.00 takes what they signed out of the buyers' queue. The end of an
+   absence, or a new list of stand-ins, doesn't undo it. The alternative is to judge an approval by
+   the rules of the day that it was given.
+6. **May one person sign two stages of a request?** Yes, if both are routed to them, as when the lab's
+   signer stands in for the one in grants. The alternative is to pass over anyone who has signed an
+   earlier stage, which would stall more requests.
+7. **Is it a secret that a request exists?** No, only what's in it. Requests and tickets are numbered
+   in order, and `ERR forbidden` tells an outsider that a number is in use. The alternative is random
+   numbers, with one refusal for both cases.
+8. **How long are closed requests kept?** For good, in memory. At the largest size, one person's daily
+   quota takes about 125 MB. The alternatives are a quota in bytes, or moving closed requests to disk.
 
 ## What must always hold
 1. Nobody approves their own request, and nobody approves it as their stand-in, however long the
@@ -44,16 +60,18 @@ SPEC.md is a short brief. Each of these was decided here, and the owner may want
   change made invalid counts again if that's reversed, unless its stage has been answered since.
 - A stage is known by its name, so renaming one has it signed again.
 - `SUBMIT` with a reference that's in use gets `ERR exists`, unless the lines are that request's
-  current ones.
+  current ones. Then it gets that request's id and does nothing, even if the request is closed.
+- Reordering the lines that a waiting ticket shows gives the ticket a new number.
 - Tickets move a moment after the lists change, an absence begins or ends, the clock is set back or
   the server starts, or some seconds if very many are open. A ticket that should have moved can't be
   answered.
 - A `stalled` ticket gets a new number when its fund's total changes. One that the first release saved
   gets a new number just after the server starts.
-- A watcher isn't told when a ticket is taken away. It just isn't delivered again.
-- Requests are kept in memory for good. Once that's three quarters full, a person's command that
-  adds data gets `ERR unavailable`, and a reply of over 64 KiB may close the connection with
-  `ERR busy`. Smaller replies, deliveries and the office's commands go on.
+- A watcher isn't told when a ticket is taken away. It just isn't delivered again. One who's made a
+  buyer may not be sent the tickets that were already in the queue until the next redelivery.
+- Once memory is three quarters full, a person's command that adds data gets `ERR unavailable`, and a
+  reply of over 64 KiB may close the connection with `ERR busy`. Smaller replies, deliveries and the
+  office's commands go on.
 - A person's token may have 32 connections open at once, and one more gets `ERR busy`. A new token
   starts with none. The office has no such limit.
 - Sizes: 64 bytes in a name, 500 in a description or a reason (with no `|` or control characters),

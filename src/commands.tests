@@ -299,6 +299,26 @@ test "going back to approved lines doesn't get round a later rejection" {
   expect u.holders() == "pat"
 }
 
+// The owner may want the next two otherwise. See NOTES.md, questions 1 and 4.
+test "a rejection lapses if an amendment takes the request below that stage's threshold" {
+  var u = campus.new()
+  expect u.send("ann", "SUBMIT r1 nsf 9999.99 Laser | nsf 0.01 Clip") == "OK 1"
+  u.approve(["chair"])
+  expect u.send("gail", "REJECT 2 No lasers on this grant") == "OK"
+  expect u.send("ann", "AMEND 1 nsf 9999.99 Laser") == "OK"
+  expect u.holders() == "bea"
+}
+
+test "an approval outlasts the removal of its lines, and counts when they're put back" {
+  var u = campus.new()
+  expect u.send("ann", "SUBMIT r1 gift 20.00 Stool") == "OK 1"
+  u.approve(["gus"])
+  expect u.send("ann", "AMEND 1 nsf 30.00 Pump") == "OK"
+  expect u.send("gus", "SHOW REQUEST 1").contains("line nsf 30.00 Pump")
+  expect u.send("ann", "AMEND 1 gift 20.00 Stool") == "OK"
+  expect u.holders() == "bea"
+}
+
 test "only the requester amends, the office may also withdraw, and a closed request is final" {
   var u = campus.new()
   for n in 1..=3 { expect u.send("ann", "SUBMIT r{n} nsf 5.00 Pen") == "OK {n}" }
