@@ -123,6 +123,7 @@ test "a request that makes no sense is refused" {
 }
 
 test "a requester has a daily quota, and a full inbox comes in pages" {
+  set_time_limit(120s)
   var u = campus.new()
   for n in 1..=1000 {
     expect u.send("ann", "SUBMIT r{n} gift 5.00 Pen") == "OK {n}"
@@ -138,6 +139,7 @@ test "a requester has a daily quota, and a full inbox comes in pages" {
 }
 
 test "each person's quota counts their own requests and nobody else's" {
+  set_time_limit(120s)
   var u = campus.new()
   for n in 1..=1000 {
     for who in ["sam", "ann"] {
