@@ -301,13 +301,14 @@ test "going back to approved lines doesn't get round a later rejection" {
   expect u.holders() == "pat"
 }
 
-// The owner may want the next two otherwise. See NOTES.md, questions 1 and 4.
-test "a rejection lapses if an amendment takes the request below that stage's threshold" {
+test "a stage that rejected is asked again, even below its threshold" {
   var u = campus.new()
   expect u.send("ann", "SUBMIT r1 nsf 9999.99 Laser | nsf 0.01 Clip") == "OK 1"
   u.approve(["chair"])
   expect u.send("gail", "REJECT 2 No lasers on this grant") == "OK"
   expect u.send("ann", "AMEND 1 nsf 9999.99 Laser") == "OK"
+  expect u.holders() == "gail"
+  u.approve(["gail"])
   expect u.holders() == "bea"
 }
 
