@@ -14,7 +14,7 @@ const thresholds: List<Int> = [0, 500, 1000]
 data Item { pot: Pot, cents: Int }
 data Step { threshold: Int, signers: List<Who> }
 
-// A stage's approval, or the question that asks for one. `items` are those on its pot.
+// A stage's answer, or the question that asks for one. `items` are those on its pot.
 data Signature { pot: Pot, step: Int, chain: List<Who>, items: List<Item> }
 
 type Progress = open | rejected | closed
@@ -23,6 +23,7 @@ data Order {
   requester: Who,
   items: List<Item>,
   signatures: List<Signature> = [],
+  rejections: List<Signature> = [],  // every one that it has ever had, oldest first
   progress: Progress = :open,
 }
 
@@ -40,6 +41,21 @@ fn Order.items_on(self, pot: Pot) -> List<Item> { @items.filter(item => item.pot
 
 fn Order.cents_on(self, pot: Pot) -> Int { @items_on(pot).sum(item => item.cents) }
 
+fn Order.last_rejection(self, pot: Pot, step: Int) -> Signature? {
+  @rejections.last_where(rejection => (rejection.pot, rejection.step) == (pot, step))
+}
+
+// Leaves out those that a later one at the same stage has replaced.
+fn Order.listed_rejections(self) -> List<Signature> {
+  var listed = List<Signature>()
+  for rejection in @rejections {
+    listed.retain(earlier => (earlier.pot, earlier.step) != (rejection.pot, rejection.step))
+    listed.push(rejection)
+  }
+
+  listed
+}
+
 fn Model.may_sign(self, who: Who, order: Order, pot: Pot) -> Bool {
   who != order.requester and @limit[who] >= order.cents_on(pot)
 }
@@ -53,7 +69,8 @@ fn Model.waiting_step(self, order: Order, pot: Pot) -> Int? {
         and signed.chain.all(who => @may_sign(who, order, pot))
     })
 
-    if order.cents_on(pot) >= step.threshold and not is_signed { return index }
+    has_rejected = order.last_rejection(pot, index) is not none
+    if (order.cents_on(pot) >= step.threshold or has_rejected) and not is_signed { return index }
   }
 
   none
@@ -113,9 +130,14 @@ fn Model.tickets(self) -> List<Expected> {
       }
 
       chain = asked else continue
+      warning = match order.last_rejection(pot, step) {
+        some(rejection) => " rejected_by={rejection.chain[rejection.chain.size - 1].name}"
+        none => ""
+      }
+
       all.push(Expected {
         holder: chain[chain.size - 1].name,
-        start: "sign {place} chain={names(chain, ",")} {priced(order.items_on(pot))}",
+        start: "sign {place} chain={names(chain, ",")}{warning} {priced(order.items_on(pot))}",
         order: index,
         question: Signature { pot, step, chain, items: order.items_on(pot) },
       })
@@ -173,8 +195,12 @@ fn some_item() -> Item {
 }
 
 fn Model.change_limit(edit self, edit u: Campus, who: Who) {
-  @limit[who] = sim.one_of(limits)
-  u.set("PERSON {who.name} d {dollars(@limit[who])}")
+  @set_limit(edit u, who, sim.one_of(limits))
+}
+
+fn Model.set_limit(edit self, edit u: Campus, who: Who, cents: Int) {
+  @limit[who] = cents
+  u.set("PERSON {who.name} d {dollars(cents)}")
 }
 
 fn Model.change_absence(edit self, edit u: Campus, who: Who) {
@@ -185,13 +211,18 @@ fn Model.change_absence(edit self, edit u: Campus, who: Who) {
 }
 
 fn Model.change_fund(edit self, edit u: Campus, pot: Pot) {
-  @steps[pot] = List.filled_by(1 + Sim.below(2), index => Step {
+  steps = List.filled_by(1 + Sim.below(2), index => Step {
     threshold: if index == 0 { 0 } else { sim.one_of(thresholds) },
     signers: some_people(1 + Sim.below(3)),
   })
 
+  @set_fund(edit u, pot, steps)
+}
+
+fn Model.set_fund(edit self, edit u: Campus, pot: Pot, steps: [Step]) {
+  @steps[pot] = steps
   var line = "FUND {pot.name}"
-  for index, step in @steps[pot] {
+  for index, step in steps {
     line += " s{index}:{dollars(step.threshold)}:{names(step.signers, ",")}"
   }
 
@@ -210,8 +241,7 @@ fn Model.submit(edit self, edit u: Campus) {
 }
 
 // Adds a line, removes one, does both or does neither.
-fn Model.amend(edit self, edit u: Campus) {
-  index = Sim.below(@orders.size)
+fn Model.amend(edit self, edit u: Campus, index: Int) {
   edit order = @orders[index]
   var items = copy order.items
   if Sim.below(2) == 0 { items.push(some_item()) }
@@ -222,7 +252,7 @@ fn Model.amend(edit self, edit u: Campus) {
   if order.progress is not :closed { order.amend(items) }
 }
 
-fn Model.answer(edit self, edit u: Campus) {
+fn Model.answer(edit self, edit u: Campus, rejects_one_in: Int) {
   tickets = @tickets().filter(ticket => ticket.question is not none or ticket.holder == "bea")
   if tickets.is_empty() { return }
   ticket = sim.one_of(tickets)
@@ -235,12 +265,39 @@ fn Model.answer(edit self, edit u: Campus) {
   }
 
   order.signatures.retain(signed => (signed.pot, signed.step) != (question.pot, question.step))
-  if Sim.below(6) == 0 {
+  if Sim.below(rejects_one_in) == 0 {
     expect u.send(ticket.holder, "REJECT {number} No") == "OK"
     order.progress = :rejected
+    order.rejections.push(question)
   } else {
     expect u.send(ticket.holder, "APPROVE {number}") == "OK"
     order.signatures.push(question)
+  }
+}
+
+// ## Histories
+
+// `first_read` has the line that each ticket's number was first seen with.
+fn Model.compare(self, edit u: Campus, edit first_read: Map<Text, Text>) {
+  u.sweep()
+  tickets = @tickets()
+  expect u.state.purchases.inboxes.tickets.size() == tickets.size
+  for ticket in tickets {
+    // A number always reads as it did the first time.
+    line = line_of(edit u, ticket)
+    expect first_read.get_or_insert(number_in(line), line) == line
+  }
+
+  for index, order in @orders {
+    listed = order.listed_rejections()
+    rows = listed.map(given => {
+      "rejection fund={given.pot.name} stage=s{given.step} chain={names(given.chain, ",")} | No"
+    })
+
+    for reader in listed.flat_map(given => given.chain) + [order.requester] {
+      shown = u.send(reader.name, "SHOW REQUEST {index + 1}")
+      expect shown.lines().filter(row => row.starts_with("rejection")).join("\n") == rows.join("\n")
+    }
   }
 }
 
@@ -258,17 +315,36 @@ test "every inbox matches the model, whatever happens" (_seed: u8) {
       1 => model.change_absence(edit u, sim.one_of(Who.all))
       2 => model.change_fund(edit u, sim.one_of(Pot.all))
       3 | 4 => model.submit(edit u)
-      5..=7 => model.amend(edit u)
-      else => model.answer(edit u)
+      5..=7 => model.amend(edit u, Sim.below(model.orders.size))
+      else => model.answer(edit u, rejects_one_in: 6)
     }
 
-    u.sweep()
-    tickets = model.tickets()
-    expect u.state.purchases.inboxes.tickets.size() == tickets.size
-    for ticket in tickets {
-      // A number always reads as it did the first time.
-      line = line_of(edit u, ticket)
-      expect first_read.get_or_insert(number_in(line), line) == line
+    model.compare(edit u, edit first_read)
+  }
+}
+
+// The histories above seldom take one request past a rejection and on to the buyers.
+test "no amendments get round a rejection" (_seed: u8) {
+  var u = Campus {}, model = Model {}, first_read = Map<Text, Text>()
+  u.set("PERSON bea d 0.00 buyer")
+  for who in Who.all { model.set_limit(edit u, who, 5000) }
+  for who in Who.all { model.change_absence(edit u, who) }
+  usual: List<Step> = [
+    Step { threshold: 0, signers: Who.all },
+    Step { threshold: 1000, signers: Who.all },
+  ]
+  for pot in Pot.all { model.set_fund(edit u, pot, usual) }
+
+  model.submit(edit u)
+  for _ in 0..40 {
+    if model.orders.all(order => order.progress is :closed) { model.submit(edit u) }
+    match Sim.below(12) {
+      0 => model.change_absence(edit u, sim.one_of(Who.all))
+      1 => model.set_fund(edit u, sim.one_of(Pot.all), usual[..1 + Sim.below(2)])
+      2..=6 => model.amend(edit u, model.orders.size - 1)
+      else => model.answer(edit u, rejects_one_in: 3)
     }
+
+    model.compare(edit u, edit first_read)
   }
 }
