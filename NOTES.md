@@ -3,11 +3,6 @@
 ## Open questions
 SPEC.md is a short brief. Each of these was decided here, and the owner may want it otherwise.
 
-1. **Must whoever rejected a request see it again?** Only if their stage is still needed, and still
-   routed to them. Any amendment lifts a rejection, even one that just reorders the lines. So if
-   grants rejects $10,000.00 and the requester removes a one-cent line, $9,999.99 goes straight to the
-   buyers on the lab's earlier approval. The alternative is that the stage that rejected has to sign
-   the amended request, whatever its threshold.
 2. **What is a signing limit measured against?** Against all that one request draws on one fund, so
    splitting a purchase into lines doesn't get it under a limit. Separate funds and separate
    requests aren't added together. So someone with a $5,000 limit who signs for two funds, even as a
@@ -46,6 +41,8 @@ SPEC.md is a short brief. Each of these was decided here, and the owner may want
 8. Nobody answers, amends or withdraws in my name, though the office may withdraw.
 9. A request doesn't wait for someone who's away while a lawful stand-in is here.
 10. Nobody sees a request that they have no part in.
+11. Buyers never get a request that draws on a fund where a stage rejected it, unless that stage has
+    since approved the fund's current lines, or the office has taken the stage away.
 
 ## Other rules
 - The office is trusted. It can't submit, approve or take a request, but it can issue anyone's token.
@@ -54,11 +51,15 @@ SPEC.md is a short brief. Each of these was decided here, and the owner may want
 - A request may draw on any fund, whatever the requester's department. Its signers decide.
 - A buyer may take their own request, once others have approved it.
 - A request can be seen by its requester, the office, whoever holds one of its tickets, and anyone in
-  the chain of one of its approvals or its rejection. Once it's taken, every buyer can see it.
+  the chain of one of its approvals or listed rejections. Once it's taken, every buyer can see it.
+- A stage's new rejection replaces its last one, and goes to the end of the list. A rejection stays
+  listed when the office takes its stage away.
+- A request that an earlier release saved as rejected keeps that rejection. One that had already been
+  amended or withdrawn has none.
 - Amending a request to the lines that it already has does nothing, even if it was rejected.
 - An approval that an amendment undid stays undone if the old lines come back. One that the office's
   change made invalid counts again if that's reversed, unless its stage has been answered since.
-- A stage is known by its name, so renaming one has it signed again.
+- A stage is known by its name, so renaming one has it signed again, and frees it from its rejection.
 - `SUBMIT` with a reference that's in use gets `ERR exists`, unless the lines are that request's
   current ones. Then it gets that request's id and does nothing, even if the request is closed.
 - Reordering the lines that a waiting ticket shows gives the ticket a new number.

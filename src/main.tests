@@ -327,6 +327,8 @@ fn with_rejected_laser(scenario: fn()) {
     expect inbox("gil") == ["4 {grants} chain=gil rejected_by=gil {laser}"]
 
     // The server restarts, and Gil goes away.
+    for connection in names + ["office"] { close(connection) }
+
     kill()
     start([])
     expect send("office", "AUTH {office_token}") == "OK office"

@@ -81,7 +81,7 @@ pub spec fn has_part_in(id: RequestId, caller: Caller, state: State) -> Bool {
   request = state.purchases.requests.row(id) else return false
   name == request.requester
     or (any approval in request.approvals { approval.question.chain.has(name) })
-    or (request.status is :rejected(rejection) and rejection.question.chain.has(name))
+    or (any rejection in request.rejections { rejection.question.chain.has(name) })
     or (request.status is :taken(_) and caller.is_buyer(state.policy))
     or any number: TicketId {
       state.purchases.inboxes.tickets.row(number) is some(ticket)

@@ -4,7 +4,7 @@ import ./duties { Stall }
 import ./inboxes { Ticket }
 import ./lines { Line, drawn_on }
 import ./policy { Absence, Fund, Person, Policy }
-import ./requests { Approval, Question, Request }
+import ./requests { Approval, Question, Rejection, Request }
 import ./values { Name, RequestId, TicketId }
 
 pub fn person(name: Name, person: Person) -> Text {
@@ -51,6 +51,7 @@ pub fn details(
   var rows: List<Text> = [summary(id, request, policy)]
   for item in request.lines { rows.push("line {line(item)}") }
   for given in request.approvals { rows.push("approval {approval(given, request, policy)}") }
+  for given in request.rejections { rows.push("rejection {rejection(given)}") }
   for (number, held) in tickets { rows.push("ticket {ticket(number, held, request)}") }
 
   rows
@@ -63,13 +64,14 @@ fn approval(given: Approval, request: Request, policy: Policy) -> Text {
   "{signed} valid={yes_or_no(request.is_valid(policy, given))}"
 }
 
+fn rejection(given: Rejection) -> Text { "{question(given.question)} | {given.reason}" }
+
 pub fn ticket(id: TicketId, ticket: Ticket, request: Request) -> Text {
   about = "request={ticket.request} by={request.requester} department={request.department}"
   match ticket.duty {
-    :sign(asked) => "{id} sign {about} {question(asked)} {priced(asked.lines)}"
+    :sign(asked) => "{id} sign {about} {question(asked)}{rejected_by(asked)} {priced(asked.lines)}"
     :unstall(held) => "{id} stalled {about} {stall(held)}"
-    :revise(_, rejection) =>
-      "{id} revise {about} {question(rejection.question)} | {rejection.reason}"
+    :revise(_, given) => "{id} revise {about} {rejection(given)}"
     :buy(items) => "{id} buy {about} {priced(items)}"
 
     // This total can't change either, since any change to the request replaces such a ticket.
@@ -92,6 +94,10 @@ fn stall(held: Stall) -> Text { "fund={held.fund} stage={held.stage} total={held
 
 fn question(asked: Question) -> Text {
   "fund={asked.fund} stage={asked.stage} chain={asked.chain.join(",")}"
+}
+
+fn rejected_by(asked: Question) -> Text {
+  if asked.rejected_by is some(name) { " rejected_by={name}" } else { "" }
 }
 
 fn priced(items: [Line]) -> Text {

@@ -1,4 +1,4 @@
-// One request and its approvals. Other modules can't write its fields.
+// One request, its approvals and its rejections. Other modules can't write its fields.
 import server/store
 import ./lines { Line, Lines, drawn_on, funds_of, is_covered }
 import ./policy { Policy, Stage }
@@ -12,8 +12,14 @@ pub const max_chain_size = 20
 // stands in for the one before, and the last is the person who answers.
 pub type Chain = List<Name> where 1 <= it.size <= max_chain_size
 
-// One stage's decision on what a request draws on one fund. `lines` is what the approver is shown.
-pub data Question { fund: Name, stage: Name, chain: Chain, lines: List<Line> }
+// One stage's decision on what a request draws on one fund, with what the approver is shown.
+pub data Question {
+  fund: Name,
+  stage: Name,
+  chain: Chain,
+  lines: List<Line>,
+  rejected_by: Name? = none,  // who last rejected the request at this stage
+}
 
 pub fn Question.approver(self) -> Name { @chain[@chain.size - 1] }
 
@@ -33,6 +39,7 @@ pub type Request {
   pub readonly submitted: Moment,
   pub readonly lines: Lines,
   pub readonly approvals: List<Approval> = [],
+  pub readonly rejections: List<Rejection> = [],  // each stage's latest, oldest first
   pub readonly status: Status = :open,
 }
   // **Own requests.** The requester is nowhere in the chain of any approval.
@@ -43,7 +50,43 @@ pub type Request {
     is_covered(approval.question.fund, @lines, approval.question.lines)
   }
 
-pub Request is store.Row
+  // **Rejections.** The one that stops the request is among those that outlast an amendment.
+  claim if @status is :rejected(rejection) { @rejections.has(rejection) }
+
+pub Request is store.Row {
+  version = 2
+
+  fn upgrade(take old: RequestV1) -> Request {
+    Request {
+      requester: old.requester,
+      department: old.department,
+      reference: old.reference,
+      submitted: old.submitted,
+      lines: old.lines,
+      approvals: old.approvals,
+      rejections: if old.status is :rejected(rejection) { [rejection] } else { [] },
+      status: old.status,
+    }
+  }
+}
+
+// Earlier releases saved this, which has a rejection only in its status.
+type RequestV1 {
+  requester: Name,
+  department: Name,
+  reference: Name,
+  submitted: Moment,
+  lines: Lines,
+  approvals: List<Approval> = [],
+  status: Status = :open,
+}
+  claim every approval in @approvals { not approval.question.chain.has(@requester) }
+
+  claim every approval in @approvals {
+    is_covered(approval.question.fund, @lines, approval.question.lines)
+  }
+
+pub RequestV1 is store.Row
 
 pub fn Request.new(
   requester: Name,
@@ -59,26 +102,37 @@ pub fn Request.new(
 pub fn Request.involves(self, name: Name) -> Bool {
   name == @requester
     or @approvals.any(approval => approval.question.chain.has(name))
-    or (@status is :rejected(rejection) and rejection.question.chain.has(name))
+    or @rejections.any(rejection => rejection.question.chain.has(name))
 }
 
 pub fn Request.question(self, fund: Name, stage: Name, chain: Chain) -> Question {
   claim @is_shown_by(result)
   claim every line in result.lines { line.fund == fund and @lines.has(line) }
 
-  Question { fund, stage, chain, lines: @lines.filter(line => line.fund == fund) }
+  lines = @lines.filter(line => line.fund == fund)
+  Question { fund, stage, chain, lines, rejected_by: @rejected_by(fund, stage) }
+}
+
+// Returns who last rejected the request at this stage.
+fn Request.rejected_by(self, fund: Name, stage: Name) -> Name? {
+  rejection = try @rejections.last_where(
+    given => given.question.fund == fund and given.question.stage == stage
+  )
+  rejection.question.approver()
 }
 
 // ## What's been approved
 
-// Returns the first stage that the request needs for this fund and that hasn't approved it.
+// Returns the first stage that the request needs for this fund and that hasn't approved it. One
+// that has ever rejected the request is needed whatever its threshold.
 pub fn Request.next_stage(self, policy: Policy, fund: Name) -> Stage? {
   claim (result is none) == @has_approval_for_fund(policy, fund)
   claim if result is some(stage) { @is_waiting_at(policy, fund, stage) }
 
   amount = drawn_on(fund, @lines)
   policy.stages_of(fund).first_where(stage => {
-    stage.threshold <= amount and not @has_passed(policy, fund, stage)
+    (stage.threshold <= amount or @rejected_by(fund, stage.name) is not none)
+      and not @has_passed(policy, fund, stage)
   })
 }
 
@@ -117,21 +171,31 @@ pub spec fn Request.has_approval_for_every_line(self, policy: Policy) -> Bool {
 
 pub spec fn Request.has_approval_for_fund(self, policy: Policy, fund: Name) -> Bool {
   policy.funds.row(fund) is some(row) and every stage in row.stages {
-    if stage.threshold <= @total_for(fund) { @has_approval_at(policy, fund, stage) }
+    if @needs(fund, stage) { @has_approval_at(policy, fund, stage) }
   }
 }
 
 // Whether it's this stage's turn: it's needed, it has no valid approval, and every needed stage
 // before it has one.
 pub spec fn Request.is_waiting_at(self, policy: Policy, fund: Name, stage: Stage) -> Bool {
-  stage.threshold <= @total_for(fund)
+  @needs(fund, stage)
     and not @has_approval_at(policy, fund, stage)
     and policy.funds.row(fund) is some(row)
     and any at in 0..row.stages.size {
       row.stages[at] == stage and every earlier in row.stages[..at] {
-        if earlier.threshold <= @total_for(fund) { @has_approval_at(policy, fund, earlier) }
+        if @needs(fund, earlier) { @has_approval_at(policy, fund, earlier) }
       }
     }
+}
+
+spec fn Request.needs(self, fund: Name, stage: Stage) -> Bool {
+  stage.threshold <= @total_for(fund) or @was_rejected_at(fund, stage.name)
+}
+
+pub spec fn Request.was_rejected_at(self, fund: Name, stage: Name) -> Bool {
+  any rejection in @rejections {
+    rejection.question.fund == fund and rejection.question.stage == stage
+  }
 }
 
 pub spec fn Request.has_approval_at(self, policy: Policy, fund: Name, stage: Stage) -> Bool {
@@ -202,7 +266,10 @@ pub fn Request.reject(edit self, take question: Question, reason: Description) {
 
   // Otherwise an approval that had stopped being valid could come back and overrule this.
   @approvals.retain(earlier => not earlier.question.is_same_stage(question))
-  @status = :rejected(Rejection { question, reason })
+  @rejections.retain(earlier => not earlier.question.is_same_stage(question))
+  rejection = Rejection { question, reason }
+  @rejections.push(rejection)
+  @status = :rejected(rejection)
 }
 
 fn Question.is_same_stage(self, other: Question) -> Bool {
