@@ -13,12 +13,13 @@ import ./values { Name, RequestId, TicketId }
 pub spec data Act { before: State, caller: Caller, command: Command, now: Moment }
 
 // A request is made only by a SUBMIT from its requester, with the lines that they sent and no
-// approvals, and never twice under one reference. It's never removed or passed to someone else.
+// answers, and never twice under one reference. It's never removed or passed to someone else.
 pub spec fn Act.keeps_requester(self, after: State, id: RequestId) -> Bool {
   match (@before.purchases.requests.row(id), after.purchases.requests.row(id)) {
     (none, some(made)) => @caller == :person(made.requester)
       and @command == :submit(made.reference, made.lines)
       and made.approvals.is_empty()
+      and made.rejections.is_empty()
       and made.status is :open
       and every other: RequestId {
         if @before.purchases.requests.row(other) is some(request) {
@@ -59,6 +60,16 @@ pub spec fn Act.may_drop_approvals(self, after: State, id: RequestId) -> Bool {
         and question.fund == approval.question.fund
         and question.stage == approval.question.stage)
   }
+}
+
+// Only a REJECT changes the rejections. It takes the place of its own stage's, and goes last.
+pub spec fn Act.may_change_rejections(self, after: State, id: RequestId) -> Bool {
+  (earlier, later) = @versions(after, id) else return true
+  later.rejections == earlier.rejections
+    or (later.status is :rejected(rejection)
+      and @command is :answer(number, :reject(_))
+      and @answers(number, id, earlier, rejection.question)
+      and later.rejections == earlier.rejections_apart_from(rejection.question) + [rejection])
 }
 
 pub spec fn Act.may_change_status(self, after: State, id: RequestId) -> Bool {

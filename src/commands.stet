@@ -30,6 +30,10 @@ pub fn run(edit state: State, caller: Caller, command: Command, now: Moment) -> 
   }
 
   claim if succeeds {
+    every id: RequestId { act.may_change_rejections(state, id) }
+  }
+
+  claim if succeeds {
     every id: RequestId { act.may_change_status(state, id) }
   }
 

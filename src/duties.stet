@@ -115,6 +115,7 @@ pub spec fn may_be_asked(
 ) -> Bool {
   opaque
   request.is_shown_by(question)
+    and request.is_last_rejecter(question.rejected_by, question.fund, question.stage)
     and routing.is_lawful(question.chain, request, policy, question.fund, now)
     and stage_in_turn(request, policy, question.fund, question.stage) is some(stage)
     and stage.signers.has(question.chain[0])

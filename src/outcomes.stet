@@ -44,8 +44,11 @@ pub spec fn is_done(act: Act, after: State) -> Bool {
       and requests.row(ticket.request) is some(request)
       and match (answer, ticket.duty) {
         (:approve, :sign(question)) => request.approvals.has(Approval { question, at: act.now })
-        (:reject(reason), :sign(question)) =>
-          request.status == :rejected(Rejection { question, reason })
+        (:reject(reason), :sign(question)) => request.status
+            == :rejected(Rejection { question, reason })
+          and every approval in request.approvals {
+            approval.question.fund != question.fund or approval.question.stage != question.stage
+          }
         (:order, :buy(_)) => request.status is :taken(buyer) and act.caller == :person(buyer)
         else => false
       }

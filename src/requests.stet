@@ -106,7 +106,7 @@ pub fn Request.involves(self, name: Name) -> Bool {
 }
 
 pub fn Request.question(self, fund: Name, stage: Name, chain: Chain) -> Question {
-  claim @is_shown_by(result)
+  claim @is_shown_by(result) and @is_last_rejecter(result.rejected_by, fund, stage)
   claim every line in result.lines { line.fund == fund and @lines.has(line) }
 
   lines = @lines.filter(line => line.fund == fund)
@@ -115,6 +115,8 @@ pub fn Request.question(self, fund: Name, stage: Name, chain: Chain) -> Question
 
 // Returns who last rejected the request at this stage.
 fn Request.rejected_by(self, fund: Name, stage: Name) -> Name? {
+  claim @is_last_rejecter(result, fund, stage)
+
   rejection = try @rejections.last_where(
     given => given.question.fund == fund and given.question.stage == stage
   )
@@ -193,9 +195,22 @@ spec fn Request.needs(self, fund: Name, stage: Stage) -> Bool {
 }
 
 pub spec fn Request.was_rejected_at(self, fund: Name, stage: Name) -> Bool {
-  any rejection in @rejections {
-    rejection.question.fund == fund and rejection.question.stage == stage
+  any rejection in @rejections { rejection.is_at(fund, stage) }
+}
+
+// Whether this person gave the stage's last rejection, or it's nobody and the stage has given none.
+pub spec fn Request.is_last_rejecter(self, who: Name?, fund: Name, stage: Name) -> Bool {
+  name = who else return not @was_rejected_at(fund, stage)
+  any at in 0..@rejections.size {
+    chain = @rejections[at].question.chain
+    @rejections[at].is_at(fund, stage)
+      and name == chain[chain.size - 1]
+      and every later in at + 1..@rejections.size { not @rejections[later].is_at(fund, stage) }
   }
+}
+
+pub spec fn Rejection.is_at(self, fund: Name, stage: Name) -> Bool {
+  @question.fund == fund and @question.stage == stage
 }
 
 pub spec fn Request.has_approval_at(self, policy: Policy, fund: Name, stage: Stage) -> Bool {
@@ -240,6 +255,25 @@ pub proof fn nothing_is_bought_unseen(request: Request, policy: Policy, line: Li
   }
 }
 
+// The harm of a rejection that's got round, whatever the amounts. A rejection drops its stage's
+// approval, so this one was given since.
+pub proof fn nothing_rejected_is_bought(
+  request: Request,
+  policy: Policy,
+  rejection: Rejection,
+  line: Line,
+) {
+  require request.has_approval_for_every_line(policy), request.rejections.has(rejection)
+  require request.lines.has(line), line.fund == rejection.question.fund
+  require policy.funds.row(line.fund) is some(fund)
+    and any stage in fund.stages { stage.name == rejection.question.stage }
+
+  claim any approval in request.approvals {
+    rejection.is_at(approval.question.fund, approval.question.stage)
+      and request.is_shown_by(approval.question)
+  }
+}
+
 // ## Changes
 
 pub fn Request.approve(edit self, take question: Question, policy: ProofOnly<Policy>, now: Moment) {
@@ -262,6 +296,9 @@ pub fn Request.approve(edit self, take question: Question, policy: ProofOnly<Pol
 pub fn Request.reject(edit self, take question: Question, reason: Description) {
   claim @status == :rejected(Rejection { question: old question, reason })
   claim @approvals == (old self).approvals_apart_from(old question)
+  claim @rejections
+    == (old self).rejections_apart_from(old question)
+      + [Rejection { question: old question, reason }]
   claim @is_same_request(old self) and @lines == old @lines
 
   // Otherwise an approval that had stopped being valid could come back and overrule this.
@@ -281,6 +318,10 @@ pub spec fn Request.approvals_apart_from(self, question: Question) -> [Approval]
   @approvals.filter(approval => {
     approval.question.fund != question.fund or approval.question.stage != question.stage
   })
+}
+
+pub spec fn Request.rejections_apart_from(self, question: Question) -> [Rejection] {
+  @rejections.filter(rejection => not rejection.is_at(question.fund, question.stage))
 }
 
 // Whether the two agree on all that's fixed when a request is submitted.
