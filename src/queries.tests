@@ -52,6 +52,28 @@ test "a closed request reads the same whatever the office changes" {
   expect u.send("ann", "SHOW REQUEST 1") == record
 }
 
+test "each stage's latest rejection is listed, oldest first, even once the request is closed" {
+  var u = campus.new()
+  expect u.send("ann", "SUBMIT r1 nsf 5.00 Pen | gift 5.00 Ink") == "OK 1"
+  expect u.send("pat", "REJECT 1 First") == "OK"
+  expect u.send("ann", "AMEND 1 nsf 4.00 Pen | gift 5.00 Ink") == "OK"
+  expect u.send("gus", "REJECT 5 Second") == "OK"
+  u.set("FUND nsf lab:0.00:chair")
+  expect u.send("ann", "AMEND 1 nsf 3.00 Pen") == "OK"
+  expect readers(edit u) == "ann pat chair gus office"
+
+  expect u.send("chair", "REJECT 7 Third") == "OK"
+  expect u.send("ann", "WITHDRAW 1") == "OK"
+  expect readers(edit u) == "ann chair gus office"
+  expect u.send("gus", "SHOW REQUEST 1") == """
+    OK 4
+    1 withdrawn by=ann department=chemistry reference=r1 total=3.00
+    line nsf 3.00 Pen
+    rejection fund=gift stage=donor chain=gus | Second
+    rejection fund=nsf stage=lab chain=chair | Third
+    """
+}
+
 // Delivery goes on from a page's last number, so a ticket that's out of order would never be sent.
 test "a buyer who also signs gets both kinds of ticket in one order, with none skipped" {
   var u = campus.new()

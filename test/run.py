@@ -6,6 +6,7 @@ The test runner starts this in an empty folder, and sets PROGRAM and PORT.
 import os
 import socket
 import subprocess
+import tarfile
 import time
 from concurrent.futures import ThreadPoolExecutor
 
@@ -77,6 +78,45 @@ def check_kill_and_redelivery():
         assert [watcher.delivery() for _ in range(3)] == ["1", "1", "1"]
         server.process.terminate()
         assert server.process.wait(10) == 0
+
+
+def check_earlier_data():
+    """Opens two folders that were saved by the last release that didn't list rejections.
+
+    In "rejected", Gil has just rejected Ann's laser. In "lifted", she has since amended it, and has
+    withdrawn request 2 and amended request 3 after Pat rejected them.
+    """
+    with tarfile.open(os.path.join(os.path.dirname(__file__), "before_rejections.tar.gz")) as saved:
+        saved.extractall()
+
+    def signed_in(*names):
+        office = Client(OFFICE_TOKEN)
+        return [Client(office.ok(f"TOKEN {name}")) for name in names]
+
+    def rejections(client, request):
+        return [row for row in client.listing(f"SHOW REQUEST {request}") if row.startswith("rejection")]
+
+    about = "request=1 by=ann department=chem"
+    laser = "total=9999.99 | nsf 9999.99 Laser"
+    for _ in ["upgraded", "restarted"]:
+        with Server("rejected"):
+            ann, gil, bob = signed_in("ann", "gil", "bob")
+            assert rejections(gil, 1) == ["rejection fund=nsf stage=grants chain=gil | Not allowed"]
+            ann.ok("AMEND 1 nsf 9999.99 Laser")
+            assert bob.listing("INBOX") == []
+            assert gil.listing("INBOX") == [
+                f"4 sign {about} fund=nsf stage=grants chain=gil rejected_by=gil {laser}"
+            ]
+
+    with Server("lifted"):
+        ann, pat, bob = signed_in("ann", "pat", "bob")
+        assert [rejections(ann, request) for request in [1, 2, 3]] == [[], [], []]
+        assert bob.listing("INBOX") == [f"4 buy {about} {laser}"]
+        assert pat.listing("INBOX") == [
+            "9 sign request=3 by=ann department=chem fund=gift stage=lab chain=pat total=4.00 | gift 4.00 Pen"
+        ]
+        pat.ok("APPROVE 9")
+        bob.ok("TAKE 4")
 
 
 def check_largest_request():
@@ -211,6 +251,7 @@ def check_leaky_client():
 
 for check in [
     check_kill_and_redelivery,
+    check_earlier_data,
     check_many_clients,
     check_largest_request,
     check_full_memory,
