@@ -389,6 +389,26 @@ test "a rejection outlasts amendments, a restart, an approval and its stage's re
   with_rejected_laser(() => {})
 }
 
+// Ann has one request taken and withdraws another, and sends each of them again.
+fn resubmit_closed_requests() {
+  mirror = "SUBMIT mirror nsf 9999.99 Mirror"
+  for _ in 0..2 { expect send("ann", mirror) == "OK 2" }
+
+  accept("pat", "APPROVE 16")
+  accept("bob", "TAKE 17")
+  expect send("ann", mirror) == "ERR closed"
+
+  expect send("ann", "SUBMIT gloves gift 40.00 Gloves") == "OK 3"
+  accept("ann", "WITHDRAW 3")
+  expect send("ann", "SUBMIT gloves gift 40.00 Gloves") == "ERR closed"
+  expect send("ann", "SUBMIT gloves gift 41.00 Gloves") == "ERR exists"
+  expect send("ann", "REQUESTS").starts_with("OK 3\n")
+}
+
+test "a new request inherits no rejection, and a closed one can't be submitted again" {
+  with_rejected_laser(resubmit_closed_requests)
+}
+
 // ## Races and failures
 
 test "when two buyers take a request at once, one gets it" {
