@@ -52,6 +52,16 @@ pub fn run(edit state: State, caller: Caller, command: Command, now: Moment) -> 
 
   claim if succeeds { outcomes.is_done(act, state) }
 
+  // **An OK to a SUBMIT** names a request that's in somebody's inbox.
+  claim if succeeds and command is :submit(reference, _) and (old state).purchases.is_in_order() {
+    any id: RequestId {
+      result == "OK {id}"
+        and state.purchases.requests.row(id) is some(request)
+        and (caller, reference) == (:person(request.requester), request.reference)
+        and state.purchases.inboxes.has_any_about(id)
+    }
+  }
+
   // **Tickets** of a request that changed are just its duties.
   claim if succeeds {
     every id: RequestId {

@@ -103,6 +103,32 @@ test "a request that's sent twice is made once" {
   expect u.send("sam", "SUBMIT r1 gift 5.00 Pen") == "OK 2"
 }
 
+test "sending a request again changes nothing, and gets an OK only while it's in an inbox" {
+  for (steps, holder) in [
+    ("", "pat"),
+    ("office PERSON pat chemistry 0.00,office PERSON chair chemistry 0.00", "office"),
+    ("pat REJECT 1 No", "ann"),
+    ("pat APPROVE 1", "bea"),
+    ("pat APPROVE 1,bea TAKE 2", ""),
+    ("ann WITHDRAW 1", ""),
+    ("pat REJECT 1 No,office WITHDRAW 1", ""),
+  ] {
+    var u = campus.new()
+    expect u.send("ann", "SUBMIT r1 nsf 5.00 Pen") == "OK 1"
+    for step in steps.split(',') {
+      (who, some(line)) = step.cut(' ') else continue
+      expect u.send(who, line) == "OK"
+    }
+
+    u.sweep()
+    before = u.send("office", "SHOW REQUEST 1")
+    expect u.send("ann", "SUBMIT r1 nsf 5.00 Pen")
+      == if holder == "" { "ERR closed" } else { "OK 1" }
+    expect u.send("ann", "SUBMIT r1 nsf 6.00 Pen") == "ERR exists"
+    expect u.holders() == holder and u.send("office", "SHOW REQUEST 1") == before
+  }
+}
+
 test "a request that makes no sense is refused" {
   var u = campus.new()
   expect u.send("office", "SUBMIT r1 gift 5.00 Pen") == "ERR forbidden"

@@ -37,6 +37,7 @@ pub spec fn is_done(act: Act, after: State) -> Bool {
         and act.caller == :person(request.requester)
         and request.reference == reference
         and request.lines == lines
+        and request.status is :open | :rejected(_)
     }
     :amend(id, lines) => requests.row(id) is some(request) and request.lines == lines
     :withdraw(id) => requests.row(id) is some(request) and request.status is :withdrawn
