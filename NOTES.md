@@ -43,6 +43,7 @@ SPEC.md is a short brief. Each of these was decided here, and the owner may want
 10. Nobody sees a request that they have no part in.
 11. Buyers never get a request that draws on a fund where a stage rejected it, unless that stage has
     since approved the fund's current lines, or the office has taken the stage away.
+12. `OK` to a `SUBMIT` means that the request is in somebody's inbox.
 
 ## Other rules
 - The office is trusted. It can't submit, approve or take a request, but it can issue anyone's token.
@@ -61,7 +62,8 @@ SPEC.md is a short brief. Each of these was decided here, and the owner may want
   change made invalid counts again if that's reversed, unless its stage has been answered since.
 - A stage is known by its name, so renaming one has it signed again, and frees it from its rejection.
 - `SUBMIT` with a reference that's in use gets `ERR exists`, unless the lines are that request's
-  current ones. Then it gets that request's id and does nothing, even if the request is closed.
+  current ones. Then it does nothing, and gets that request's id, or `ERR closed` if it's closed.
+- The buyers' queue counts as somebody's inbox, even while nobody is a buyer.
 - Reordering the lines that a waiting ticket shows gives the ticket a new number.
 - Tickets move a moment after the lists change, an absence begins or ends, the clock is set back or
   the server starts, or some seconds if very many are open. A ticket that should have moved can't be

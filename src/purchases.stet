@@ -75,7 +75,7 @@ pub fn Purchases.open_requests(self, after: RequestId, count: Size) -> List<Requ
   @requests.all_by(it => it.open).after(after).limit(count).keys()
 }
 
-// Sending the same request again returns the first one's id.
+// Sending the same request again returns the first one's id, unless that's closed.
 pub fn Purchases.submit(
   edit self,
   policy: Policy,
@@ -86,6 +86,7 @@ pub fn Purchases.submit(
 ) -> RequestId {
   if @requests.find(it => it.reference, (requester, reference)) is some((id, earlier)) {
     if earlier.lines != lines { fail Refusal.exists }
+    earlier.check_not_closed()
     return id
   }
 

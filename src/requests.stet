@@ -419,7 +419,7 @@ pub fn Request.withdraw(edit self) {
   @status = :withdrawn
 }
 
-fn Request.check_not_closed(self) {
+pub fn Request.check_not_closed(self) {
   if @status.is_closed() { fail Refusal.closed }
 }
 
