@@ -18,7 +18,7 @@ const max_sign_in_size = 1 << 10
 const max_line_size = 64 << 10
 
 const max_small_reply_size = 64 << 10  // It fits in `memory_per_connection`.
-const large_reply_memory = 4 << 20     // about what it takes to build the largest reply
+const large_reply_memory = 8 << 20     // about what it takes to build the largest reply
 
 // A watcher keeps its place for good, so without this one person could take them all.
 const connections_per_token = slots.Limit { name: "connections", max_per_key: 32 }

@@ -119,27 +119,34 @@ def check_earlier_data():
         bob.ok("TAKE 4")
 
 
+def submit_largest_request():
+    """The most lines, each on a fund with the most stages, signed at the end of the longest chain.
+
+    Returns its lines, and the clients of its requester, its signer and a buyer.
+    """
+    office = Client(OFFICE_TOKEN)
+    most = "1000000000000.00"
+    people = [f"{n:064}" for n in range(20)]
+    tokens = [add_person(office, name, f"chemistry {most}") for name in people]
+    for name, stand_in in zip(people, people[1:]):
+        office.ok(f"STANDINS {name} {' '.join([stand_in] + [people[0]] * 19)}")
+        office.ok(f"AWAY {name} {' '.join([ALWAYS] * 50)}")
+
+    funds = [f"{n:064}" for n in range(100)]
+    stages = " ".join(f"{n:064}:0.00:{','.join(people)}" for n in range(10))
+    for fund in funds:
+        office.ok(f"FUND {fund} {stages}")
+
+    ann = Client(add_person(office, "ann", "chemistry 0.00"))
+    bea = Client(add_person(office, "bea", "purchasing 0.00 buyer"))
+    lines = [f"{fund} {most} {'x' * 500}" for fund in funds]
+    ann.ok(f"SUBMIT r1 {' | '.join(lines)}")
+    return lines, ann, Client(tokens[-1]), bea
+
+
 def check_largest_request():
-    """The most lines, each on a fund with the most stages, signed at the end of the longest chain."""
     with Server("largest"):
-        office = Client(OFFICE_TOKEN)
-        most = "1000000000000.00"
-        people = [f"{n:064}" for n in range(20)]
-        tokens = [add_person(office, name, f"chemistry {most}") for name in people]
-        for name, stand_in in zip(people, people[1:]):
-            office.ok(f"STANDINS {name} {' '.join([stand_in] + [people[0]] * 19)}")
-            office.ok(f"AWAY {name} {' '.join([ALWAYS] * 50)}")
-
-        funds = [f"{n:064}" for n in range(100)]
-        stages = " ".join(f"{n:064}:0.00:{','.join(people)}" for n in range(10))
-        for fund in funds:
-            office.ok(f"FUND {fund} {stages}")
-
-        ann = Client(add_person(office, "ann", "chemistry 0.00"))
-        bea = Client(add_person(office, "bea", "purchasing 0.00 buyer"))
-        lines = [f"{fund} {most} {'x' * 500}" for fund in funds]
-        ann.ok(f"SUBMIT r1 {' | '.join(lines)}")
-        signer = Client(tokens[-1])
+        lines, ann, signer, bea = submit_largest_request()
         while tickets := signer.listing("INBOX"):
             for ticket in tickets:
                 signer.ok(f"APPROVE {ticket.split()[0]}")
@@ -249,14 +256,15 @@ def check_leaky_client():
         Client(OFFICE_TOKEN).ok("TOKEN eve")
 
 
-for check in [
-    check_kill_and_redelivery,
-    check_earlier_data,
-    check_many_clients,
-    check_largest_request,
-    check_full_memory,
-    check_leaky_client,
-]:
-    began = time.monotonic()
-    check()
-    print(f"{check.__name__}: {time.monotonic() - began:.1f} s", flush=True)
+if __name__ == "__main__":
+    for check in [
+        check_kill_and_redelivery,
+        check_earlier_data,
+        check_many_clients,
+        check_largest_request,
+        check_full_memory,
+        check_leaky_client,
+    ]:
+        began = time.monotonic()
+        check()
+        print(f"{check.__name__}: {time.monotonic() - began:.1f} s", flush=True)
