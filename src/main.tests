@@ -409,6 +409,24 @@ test "a new request inherits no rejection, and a closed one can't be submitted a
   with_rejected_laser(resubmit_closed_requests)
 }
 
+fn office_lists() -> List<Text> {
+  people = ["ann", "pat", "gil", "sam", "bob"].map(name => send("office", "SHOW PERSON {name}"))
+  people + ["nsf", "gift"].map(name => send("office", "SHOW FUND {name}"))
+}
+
+test "a new token for an absent signer leaves the lists and everyone else's token alone" {
+  with_rejected_laser(() => {
+    resubmit_closed_requests()
+    before = office_lists()
+    expect before[2].contains(" stand_ins=sam away=2020-")
+
+    expect send("office", "TOKEN gil").starts_with("OK ")
+    expect office_lists() == before
+    expect inbox("sam") is [ticket] and ticket.starts_with("15 sign request=1 ")
+    for name in ["ann", "pat", "bob"] { expect send(name, "INBOX") == "OK 0" }
+  })
+}
+
 // ## Races and failures
 
 test "when two buyers take a request at once, one gets it" {
