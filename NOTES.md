@@ -44,6 +44,7 @@ SPEC.md is a short brief. Each of these was decided here, and the owner may want
 11. Buyers never get a request that draws on a fund where a stage rejected it, unless that stage has
     since approved the fund's current lines, or the office has taken the stage away.
 12. `OK` to a `SUBMIT` means that the request is in somebody's inbox.
+13. An office command changes nothing in the lists or the tokens but what it names.
 
 ## Other rules
 - The office is trusted. It can't submit, approve or take a request, but it can issue anyone's token.

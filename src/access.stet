@@ -62,6 +62,10 @@ pub spec fn Tokens.vouch_for(self, credential: Credential, caller: Caller) -> Bo
   }
 }
 
+pub spec fn Tokens.agree_on(self, other: Tokens, owner: Name) -> Bool {
+  @issued.row(owner) == other.issued.row(owner)
+}
+
 pub fn Caller.check_is_office(self) {
   if self is not :office { fail Refusal.forbidden }
 }

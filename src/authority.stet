@@ -109,6 +109,34 @@ pub spec fn Act.may_change_lists(self, after: State) -> Bool {
       })
 }
 
+// Whoever sends it, a command changes only the token, the fund or the parts of a person that it
+// names. Someone new has no stand-ins or absences.
+pub spec fn Act.names_what_changed(self, after: State, name: Name) -> Bool {
+  (@command == :office(:issue_token(name)) or after.tokens.agree_on(@before.tokens, name))
+    and ((@command is :office(:set_fund(named, _)) and named == name)
+      or after.policy.funds.row(name) == @before.policy.funds.row(name))
+    and after.policy.people.row(name) == @person_after(name)
+}
+
+spec fn Act.person_after(self, name: Name) -> Person? {
+  earlier = @before.policy.people.row(name)
+  match @command {
+    :office(:set_person(named, department, limit, is_buyer)) if named == name => Person {
+      department,
+      limit,
+      is_buyer,
+      stand_ins: earlier?.stand_ins else [],
+      absences: earlier?.absences else [],
+    }
+    :office(:set_stand_ins(named, stand_ins)) if named == name => Person {
+      ..try earlier,
+      stand_ins,
+    }
+    :set_absences(named, absences) if named == name => Person { ..try earlier, absences }
+    else => earlier
+  }
+}
+
 // Returns the request as it was and as it is, unless it's new or there's no such request.
 spec fn Act.versions(self, after: State, id: RequestId) -> (Request, Request)? {
   (try @before.purchases.requests.row(id), try after.purchases.requests.row(id))

@@ -6,7 +6,7 @@ import ./duties { duties_for }
 import ./outcomes
 import ./protocol { Command, OfficeCommand }
 import ./state { State }
-import ./values { RequestId }
+import ./values { Name, RequestId }
 
 // Returns the reply.
 pub fn run(edit state: State, caller: Caller, command: Command, now: Moment) -> Text {
@@ -38,6 +38,9 @@ pub fn run(edit state: State, caller: Caller, command: Command, now: Moment) -> 
   }
 
   claim if succeeds { act.may_change_lists(state) }
+  claim if succeeds {
+    every name: Name { act.names_what_changed(state, name) }
+  }
 
   // **Nothing proper is refused,** and an OK means that it was done.
   claim if outcomes.is_proper(act) { succeeds }
