@@ -1,32 +1,7 @@
 # Notes
 
 ## Open questions
-SPEC.md is a short brief. Each of these was decided here, and the owner may want it otherwise.
-
-2. **What is a signing limit measured against?** Against all that one request draws on one fund, so
-   splitting a purchase into lines doesn't get it under a limit. Separate funds and separate
-   requests aren't added together. So someone with a $5,000 limit who signs for two funds, even as a
-   stand-in, can approve a $10,000 request alone. The alternative is to add up all that one person
-   signs in a request.
-3. **Whose limit binds a stand-in?** The lowest in the chain, which includes the absent signer's and
-   the stand-in's own. So a stand-in needs a limit of their own.
-4. **Does a lower price need approval again?** Yes, since approval is "to the cent". Removing a whole
-   line doesn't, since each line that's left is still approved as it stands. Nor does putting that
-   line back. An approval stays even when all of its fund's lines go, so its approver can still read
-   the request as it changes. The alternative is to forget the approval of a line once it's removed.
-5. **Is an approval still valid after the office changes the rules?** Until a buyer takes the
-   request, it counts only while its signer is listed for the stage and the limits still cover it.
-   So setting a leaver's limit to 0.00 takes what they signed out of the buyers' queue. The end of an
-   absence, or a new list of stand-ins, doesn't undo it. The alternative is to judge an approval by
-   the rules of the day that it was given.
-6. **May one person sign two stages of a request?** Yes, if both are routed to them, as when the lab's
-   signer stands in for the one in grants. The alternative is to pass over anyone who has signed an
-   earlier stage, which would stall more requests.
-7. **Is it a secret that a request exists?** No, only what's in it. Requests and tickets are numbered
-   in order, and `ERR forbidden` tells an outsider that a number is in use. The alternative is random
-   numbers, with one refusal for both cases.
-8. **How long are closed requests kept?** For good, in memory. At the largest size, one person's daily
-   quota takes about 125 MB. The alternatives are a quota in bytes, or moving closed requests to disk.
+None.
 
 ## What must always hold
 1. Nobody approves their own request, and nobody approves it as their stand-in, however long the
@@ -47,6 +22,19 @@ SPEC.md is a short brief. Each of these was decided here, and the owner may want
 13. An office command changes nothing in the lists or the tokens but what it names.
 
 ## Other rules
+- A signing limit is measured against all that one request draws on one fund. Separate funds and
+  separate requests aren't added together, so someone with a $5,000 limit who signs for two funds can
+  approve a $10,000 request alone.
+- A stand-in is bound by the lowest limit in the chain, which includes the absent signer's and their
+  own. So a stand-in needs a limit of their own.
+- A lower price needs approval again. Removing a whole line doesn't, and nor does putting it back. An
+  approval stays even when all of its fund's lines go, so its approver can still read the request.
+- Until a buyer takes the request, an approval counts only while its signer is listed for the stage
+  and the limits still cover it. So setting a leaver's limit to 0.00 takes what they signed out of the
+  buyers' queue. The end of an absence, or a new list of stand-ins, doesn't undo it.
+- One person may sign two stages of a request, if both are routed to them.
+- What's in a request is secret, but not that it exists. Requests and tickets are numbered in order,
+  and `ERR forbidden` tells an outsider that a number is in use.
 - The office is trusted. It can't submit, approve or take a request, but it can issue anyone's token.
 - Nobody is ever removed. For someone who leaves, the office sets their limit to 0.00 and issues a
   token that it doesn't hand over.
