@@ -20,11 +20,22 @@ None.
     since approved the fund's current lines, or the office has taken the stage away.
 12. `OK` to a `SUBMIT` means that the request is in somebody's inbox.
 13. An office command changes nothing in the lists or the tokens but what it names.
+14. However a request is split across funds, buyers get it only when every oversight stage that it
+    needs has validly approved all of its current lines.
+15. Nobody oversees their own request, or a total above the limit of anyone in their chain.
+16. An amendment that only removes or reorders lines undoes no oversight approval.
+17. Buyers never get a request that an oversight stage rejected, whatever its total and its funds,
+    unless that stage has since approved its current lines, or the office has taken the stage away.
 
 ## Other rules
-- A signing limit is measured against all that one request draws on one fund. Separate funds and
-  separate requests aren't added together, so someone with a $5,000 limit who signs for two funds can
-  approve a $10,000 request alone.
+- At a fund's stage, a signing limit is measured against all that one request draws on that fund, and
+  at an oversight stage against the request's whole total. So where no oversight stage is needed,
+  someone with a $5,000 limit who signs for two funds can approve a $10,000 request alone.
+- A request comes under the campus's oversight list, and that of the department it was submitted
+  from, even if its requester later moves. A list may be set for a department that has nobody in it.
+- A new oversight list applies to every request that isn't closed, even in the buyers' queue.
+- If an earlier stage has to sign again, a later one's waiting ticket is taken away, but that alone
+  undoes no approval.
 - A stand-in is bound by the lowest limit in the chain, which includes the absent signer's and their
   own. So a stand-in needs a limit of their own.
 - A lower price needs approval again. Removing a whole line doesn't, and nor does putting it back. An
@@ -49,7 +60,8 @@ None.
 - Amending a request to the lines that it already has does nothing, even if it was rejected.
 - An approval that an amendment undid stays undone if the old lines come back. One that the office's
   change made invalid counts again if that's reversed, unless its stage has been answered since.
-- A stage is known by its name, so renaming one has it signed again, and frees it from its rejection.
+- A stage is known by its list and its name, so renaming one has it signed again, and frees it from
+  its rejection. A fund and a department that share a name have nothing to do with each other.
 - `SUBMIT` with a reference that's in use gets `ERR exists`, unless the lines are that request's
   current ones. Then it does nothing, and gets that request's id, or `ERR closed` if it's closed.
 - The buyers' queue counts as somebody's inbox, even while nobody is a buyer.
@@ -57,8 +69,8 @@ None.
 - Tickets move a moment after the lists change, an absence begins or ends, the clock is set back or
   the server starts, or some seconds if very many are open. A ticket that should have moved can't be
   answered.
-- A `stalled` ticket gets a new number when its fund's total changes. One that the first release saved
-  gets a new number just after the server starts.
+- A `stalled` ticket gets a new number when the total that it gives changes. One that the first
+  release saved gets a new number just after the server starts.
 - A watcher isn't told when a ticket is taken away. It just isn't delivered again. One who's made a
   buyer may not be sent the tickets that were already in the queue until the next redelivery.
 - Once memory is three quarters full, a person's command that adds data gets `ERR unavailable`, and a
@@ -67,5 +79,6 @@ None.
 - A person's token may have 32 connections open at once, and one more gets `ERR busy`. A new token
   starts with none. The office has no such limit.
 - Sizes: 64 bytes in a name, 500 in a description or a reason (with no `|` or control characters),
-  and 64 KiB in a message. 100 lines in a request, each from 0.01 to a trillion. 10 stages in a fund,
-  20 people in a list or a chain, and 50 absences. A person may submit 1,000 requests a day (UTC).
+  and 64 KiB in a message. 100 lines in a request, each from 0.01 to a trillion. 10 stages in a fund
+  or an oversight list, 20 people in a list or a chain, and 50 absences. A person may submit 1,000
+  requests a day (UTC).
