@@ -7,7 +7,7 @@ import ./policy { Person }
 import ./protocol { Command }
 import ./requests { Question, Request }
 import ./state { State }
-import ./values { Name, RequestId, TicketId }
+import ./values { Name, RequestId, Scope, TicketId }
 
 // A command, with who gave it and what was stored at the time.
 pub spec data Act { before: State, caller: Caller, command: Command, now: Moment }
@@ -95,11 +95,13 @@ pub spec fn Act.may_change_status(self, after: State, id: RequestId) -> Bool {
   }
 }
 
-// Only the office changes a token, a fund or a person, except that people set their own absences.
+// Only the office changes a token, a fund, an oversight list or a person, except that people set
+// their own absences.
 pub spec fn Act.may_change_lists(self, after: State) -> Bool {
   @caller is :office
     or (identical(after.tokens, @before.tokens)
       and identical(after.policy.funds, @before.policy.funds)
+      and identical(after.policy.oversight, @before.policy.oversight)
       and every name: Name {
         match (@before.policy.people.row(name), after.policy.people.row(name)) {
           (some(earlier), some(later)) if @caller == :person(name) => later
@@ -116,6 +118,12 @@ pub spec fn Act.names_what_changed(self, after: State, name: Name) -> Bool {
     and ((@command is :office(:set_fund(named, _)) and named == name)
       or after.policy.funds.row(name) == @before.policy.funds.row(name))
     and after.policy.people.row(name) == @person_after(name)
+}
+
+// Likewise, an oversight list is changed only by an OVERSIGHT that names its scope.
+pub spec fn Act.names_changed_oversight(self, after: State, scope: Scope) -> Bool {
+  (@command is :office(:set_oversight(named, _)) and named == scope)
+    or after.policy.oversight.row(scope) == @before.policy.oversight.row(scope)
 }
 
 spec fn Act.person_after(self, name: Name) -> Person? {

@@ -6,7 +6,7 @@ import ./duties { duties_for }
 import ./outcomes
 import ./protocol { Command, OfficeCommand }
 import ./state { State }
-import ./values { Name, RequestId }
+import ./values { Name, RequestId, Scope }
 
 // Returns the reply.
 pub fn run(edit state: State, caller: Caller, command: Command, now: Moment) -> Text {
@@ -40,6 +40,10 @@ pub fn run(edit state: State, caller: Caller, command: Command, now: Moment) -> 
   claim if succeeds { act.may_change_lists(state) }
   claim if succeeds {
     every name: Name { act.names_what_changed(state, name) }
+  }
+
+  claim if succeeds {
+    every scope: Scope { act.names_changed_oversight(state, scope) }
   }
 
   // **Nothing proper is refused,** and an OK means that it was done.
@@ -103,6 +107,7 @@ fn run_for_office(edit state: State, command: OfficeCommand, now: Moment) -> Tex
       state.policy.set_person(name, department, limit, is_buyer)
     :set_stand_ins(name, stand_ins) => state.policy.set_stand_ins(name, stand_ins)
     :set_fund(name, fund) => state.policy.set_fund(name, fund)
+    :set_oversight(scope, oversight) => state.policy.set_oversight(scope, oversight)
     :issue_token(name) => {
       state.policy.check_has_person(name)
       return "OK {state.tokens.issue(name)}"

@@ -18,6 +18,21 @@ test "what the office supplies reads back, and a new limit keeps the rest" {
   expect u.send("office", "SHOW PERSON pat").ends_with("stand_ins= away=")
 }
 
+test "an oversight list starts empty, and is replaced or cleared apart from every other list" {
+  var u = campus.new()
+  expect u.send("ann", "SHOW OVERSIGHT *") == "OK *"
+  u.set("OVERSIGHT * provost:25000.00:gail")
+  u.set("OVERSIGHT nsf head:0.00:pat")
+  u.set("OVERSIGHT nsf dean:10000.00:chair,gail audit:0.00:gus")
+  expect u.send("office", "OVERSIGHT nsf dean:0.00:nobody") == "ERR no_person"
+  expect u.send("ann", "SHOW OVERSIGHT nsf") == "OK nsf dean:10000.00:chair,gail audit:0.00:gus"
+
+  u.set("OVERSIGHT nsf")
+  expect u.send("ann", "SHOW OVERSIGHT nsf") == "OK nsf"
+  expect u.send("ann", "SHOW OVERSIGHT *") == "OK * provost:25000.00:gail"
+  expect u.send("ann", "SHOW FUND nsf") == "OK nsf lab:0.00:pat,chair grants:10000.00:gail"
+}
+
 test "people set their own absences, but nobody else's, and only the office sets the rest" {
   var u = campus.new()
   for line in [
@@ -26,6 +41,7 @@ test "people set their own absences, but nobody else's, and only the office sets
     "STANDINS pat sam",
     "PERSON pat chemistry 9000.00",
     "FUND gift donor:0.00:pat",
+    "OVERSIGHT chemistry",
     "TOKEN sam",
   ] {
     expect u.send("pat", line) == "ERR forbidden"
@@ -45,6 +61,18 @@ test "a list that makes no sense is refused" {
     ("FUND nsf lab:0.01:pat", "syntax"),
     ("FUND nsf lab:0.00:pat lab:5.00:gail", "syntax"),
     ("FUND nsf lab:0.00:pat,nobody", "no_person"),
+    ("OVERSIGHT", "syntax"),
+    ("OVERSIGHT Chemistry", "syntax"),
+    ("OVERSIGHT ** dean:0.00:pat", "syntax"),
+    ("OVERSIGHT dean:0.00:pat", "syntax"),
+    ("OVERSIGHT * dean:0.00:", "syntax"),
+    ("OVERSIGHT * dean:0.00:pat dean:5.00:gail", "syntax"),
+    ("OVERSIGHT *{List.filled_by(11, n => " s{n}:0.00:pat").join("")}", "syntax"),
+    ("OVERSIGHT * dean:0.00:pat,nobody", "no_person"),
+    ("SHOW OVERSIGHT", "syntax"),
+    ("SHOW OVERSIGHT Chemistry", "syntax"),
+    ("PERSON pat * 1.00", "syntax"),
+    ("FUND * lab:0.00:pat", "syntax"),
     ("STANDINS pat nobody", "no_person"),
     ("STANDINS nobody pat", "no_person"),
     ("STANDINS pat{" sam".repeat(21)}", "syntax"),

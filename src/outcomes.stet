@@ -61,6 +61,8 @@ pub spec fn is_done(act: Act, after: State) -> Bool {
         is some(person)
       and (person.department, person.limit, person.is_buyer) == (department, limit, is_buyer)
     :office(:set_fund(name, fund)) => after.policy.funds.row(name) == some(fund)
+    :office(:set_oversight(scope, oversight)) =>
+      after.policy.oversight.row(scope) == some(oversight)
     :office(:issue_token(_)) => true
   }
 }

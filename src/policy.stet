@@ -1,7 +1,7 @@
-// What decides a request's route: signing limits, each fund's stages, stand-ins and absences.
+// What decides a request's route: signing limits, the lists of stages, stand-ins and absences.
 import server/store
 import ./refusal { Refusal }
-import ./values { Limit, Name }
+import ./values { Limit, Name, Scope }
 
 // These are generous sizes, which keep rows small.
 const max_listed_people = 20
@@ -39,6 +39,14 @@ pub type Stages = List<Stage>
 
 pub data Fund { stages: Stages }
 
+// These judge a request as a whole, after its funds have, so a request may need none of them.
+pub type OversightStages = List<Stage>
+  where it.size <= max_stages and every i in 0..it.size {
+    every j in 0..i { it[i].name != it[j].name }
+  }
+
+pub data Oversight { stages: OversightStages }
+
 pub data PersonIndexes { leaves_or_returns: store.Index<Moment> }
 
 pub PersonIndexes is store.Indexes<Name, Person> {
@@ -53,6 +61,7 @@ pub PersonIndexes is store.Indexes<Name, Person> {
 pub type Policy {
   pub readonly people: store.Table<Name, Person, store.InMemory, PersonIndexes> = store.Table(),
   pub readonly funds: store.Table<Name, Fund> = store.Table(),
+  pub readonly oversight: store.Table<Scope, Oversight> = store.Table(),
 }
 
 pub Policy is store.Tables
@@ -62,6 +71,11 @@ pub fn Policy.new() -> Policy { Policy {} }
 pub fn Policy.person(self, name: Name) -> Person { @people.get(name) else fail Refusal.no_person }
 
 pub fn Policy.fund(self, name: Name) -> Fund { @funds.get(name) else fail Refusal.no_fund }
+
+// Every scope has a list, which is empty until the office sets it.
+pub fn Policy.oversight_of(self, scope: Scope) -> Oversight {
+  @oversight.get(scope) else Oversight { stages: [] }
+}
 
 // This and the next two are for names that were checked before they were stored.
 pub fn Policy.stages_of(self, fund: Name) -> Stages {
@@ -107,9 +121,17 @@ pub fn Policy.set_absences(edit self, name: Name, absences: Absences) {
 }
 
 pub fn Policy.set_fund(edit self, name: Name, fund: Fund) {
-  for stage in fund.stages {
+  @check_has_signers(fund.stages)
+  @funds.put(name, fund)
+}
+
+pub fn Policy.set_oversight(edit self, scope: Scope, oversight: Oversight) {
+  @check_has_signers(oversight.stages)
+  @oversight.put(scope, oversight)
+}
+
+fn Policy.check_has_signers(self, stages: [Stage]) {
+  for stage in stages {
     for signer in stage.signers { @check_has_person(signer) }
   }
-
-  @funds.put(name, fund)
 }

@@ -33,6 +33,7 @@ fn probes() -> List<Text> {
     "SHOW REQUEST 2",
     "SHOW PERSON ann",
     "SHOW FUND nsf",
+    "SHOW OVERSIGHT chemistry",
     "SUBMIT pen nih 5.00 Pen",
     "AMEND 2 nsf 5.00 Pen",
     "WITHDRAW 2",

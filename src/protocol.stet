@@ -2,15 +2,16 @@
 import time
 import ./duties { Answer }
 import ./lines { Line, Lines }
-import ./policy { Absence, Absences, Fund, Names, Stage, Stages }
+import ./policy { Absence, Absences, Fund, Names, Oversight, OversightStages, Stage, Stages }
 import ./refusal { Refusal }
-import ./values { Amount, Description, Limit, Name, RequestId, TicketId, Usd }
+import ./values { Amount, Description, Limit, Name, RequestId, Scope, TicketId, Usd }
 
 pub type Message = sign_in(token: Text) | watch | query(Query) | command(Command)
 
 pub type Query =
   | person(Name)
   | fund(Name)
+  | oversight(Scope)
   | request(RequestId)
   | requests(after: RequestId)
   | inbox(after: TicketId)
@@ -30,6 +31,7 @@ pub type OfficeCommand =
   | issue_token(name: Name)
   | set_stand_ins(name: Name, stand_ins: Names)
   | set_fund(name: Name, fund: Fund)
+  | set_oversight(scope: Scope, oversight: Oversight)
 
 pub fn parse(line: [u8]) -> Message {
   text = line.utf8() else fail Refusal.unknown
@@ -41,6 +43,7 @@ pub fn parse(line: [u8]) -> Message {
     "TOKEN" => :command(:office(:issue_token(parse_name(only_word(arguments)))))
     "STANDINS" => :command(:office(parse_stand_ins(arguments)))
     "FUND" => :command(:office(parse_fund(arguments)))
+    "OVERSIGHT" => :command(:office(parse_oversight(arguments)))
     "AWAY" => :command(parse_away(arguments))
     "SUBMIT" => :command(parse_submit(arguments))
     "AMEND" => :command(parse_amend(arguments))
@@ -78,6 +81,13 @@ fn parse_fund(arguments: Str) -> OfficeCommand {
   :set_fund(parse_name(name), Fund { stages: Stages.of(stages) else fail Refusal.syntax })
 }
 
+fn parse_oversight(arguments: Str) -> OfficeCommand {
+  (scope, rest) = first_word(arguments)
+  listed = rest.words().list().map(word => parse_stage(word))
+  stages = OversightStages.of(listed) else fail Refusal.syntax
+  :set_oversight(parse_scope(scope), Oversight { stages })
+}
+
 fn parse_away(arguments: Str) -> Command {
   (name, rest) = first_word(arguments)
   absences = rest.words().list().map(word => parse_absence(word))
@@ -104,6 +114,7 @@ fn parse_show(arguments: Str) -> Query {
     ["PERSON", name] => :person(parse_name(name))
     ["REQUEST", id] => :request(RequestId(parse_number(id)))
     ["FUND", name] => :fund(parse_name(name))
+    ["OVERSIGHT", scope] => :oversight(parse_scope(scope))
     else => fail Refusal.syntax
   }
 }
@@ -129,6 +140,8 @@ fn parse_position(arguments: Str) -> Int {
 }
 
 fn parse_name(word: Str) -> Name { Name.of(word) else fail Refusal.syntax }
+
+fn parse_scope(word: Str) -> Scope { Scope.of(word) else fail Refusal.syntax }
 
 fn parse_names(words: [Str]) -> Names {
   Names.of(words.map(word => parse_name(word))) else fail Refusal.syntax

@@ -38,7 +38,8 @@ pub fn run(state: State, caller: Caller, query: Query) -> Text {
       caller.check_is_office_or(name)
       "OK {replies.person(name, state.policy.person(name))}"
     }
-    :fund(name) => "OK {replies.fund(name, state.policy.fund(name))}"
+    :fund(name) => "OK {replies.stages(name, state.policy.fund(name).stages)}"
+    :oversight(scope) => "OK {replies.stages(scope, state.policy.oversight_of(scope).stages)}"
     :request(id) => show_request(state, caller, id)
     :requests(after) =>
       replies.summaries(state.purchases.page(caller, after, page_size), state.policy)

@@ -3,7 +3,7 @@ import time
 import ./duties { Stall }
 import ./inboxes { Ticket }
 import ./lines { Line, drawn_on }
-import ./policy { Absence, Fund, Person, Policy }
+import ./policy { Absence, Person, Policy, Stage }
 import ./requests { Approval, Question, Rejection, Request }
 import ./values { Name, RequestId, TicketId }
 
@@ -18,9 +18,10 @@ fn yes_or_no(is_so: Bool) -> Str {
 
 fn absence(period: Absence) -> Text { "{time.format(period.from)}/{time.format(period.until)}" }
 
-pub fn fund(name: Name, fund: Fund) -> Text {
-  stages = fund.stages.map(stage => "{stage.name}:{stage.threshold}:{stage.signers.join(",")}")
-  "{name} {stages.join(" ")}"
+// A fund's name or a scope, and then its stages, if it has any.
+pub fn stages(owner: Str, listed: [Stage]) -> Text {
+  words = listed.map(stage => " {stage.name}:{stage.threshold}:{stage.signers.join(",")}")
+  "{owner}{words.join("")}"
 }
 
 // A count, and then that many lines.

@@ -17,6 +17,11 @@ pub type TicketId = distinct Int
 // capitals, so that one person can't go by two spellings.
 pub type Name = Text where is_name(it)
 
+// Whose requests a list of oversight stages judges: one department's, or everyone's.
+pub type Scope = Text where it == "*" or is_name(it)
+
+pub const whole_campus: Scope = "*"
+
 // Words for people to read, which can't pass for the end of a field or of a line.
 pub type Description = Text where is_description(it)
 
