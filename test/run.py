@@ -80,18 +80,23 @@ def check_kill_and_redelivery():
         assert server.process.wait(10) == 0
 
 
-def check_earlier_data():
+def unpack(archive):
+    with tarfile.open(os.path.join(os.path.dirname(__file__), archive)) as saved:
+        saved.extractall()
+
+
+def signed_in(*names):
+    office = Client(OFFICE_TOKEN)
+    return [Client(office.ok(f"TOKEN {name}")) for name in names]
+
+
+def check_data_before_rejections():
     """Opens two folders that were saved by the last release that didn't list rejections.
 
     In "rejected", Gil has just rejected Ann's laser. In "lifted", she has since amended it, and has
     withdrawn request 2 and amended request 3 after Pat rejected them.
     """
-    with tarfile.open(os.path.join(os.path.dirname(__file__), "before_rejections.tar.gz")) as saved:
-        saved.extractall()
-
-    def signed_in(*names):
-        office = Client(OFFICE_TOKEN)
-        return [Client(office.ok(f"TOKEN {name}")) for name in names]
+    unpack("before_rejections.tar.gz")
 
     def rejections(client, request):
         return [row for row in client.listing(f"SHOW REQUEST {request}") if row.startswith("rejection")]
@@ -117,6 +122,47 @@ def check_earlier_data():
         ]
         pat.ok("APPROVE 9")
         bob.ok("TAKE 4")
+
+
+def check_data_before_oversight():
+    """Opens two folders that were saved by the last release that had no oversight.
+
+    In "split", Pat has approved all three funds of Ann's laser. "waiting" has every other kind of
+    ticket, and the rows below are what that release showed.
+    """
+    unpack("before_oversight.tar.gz")
+    about = "request=1 by=ann department=chem"
+    laser = "total=27000.00 | nsf 9000.00 Laser | gift 9000.00 Optics | state 9000.00 Table"
+    with Server("split"):
+        [bob] = signed_in("bob")
+        assert bob.listing("INBOX") == [f"4 buy {about} {laser}"]
+
+    with Server("waiting"):
+        office = Client(OFFICE_TOKEN)
+        ann, pat, sam = signed_in("ann", "pat", "sam")
+
+        # Once Sam has this later request, a sweep has been through the old ones.
+        office.ok("FUND spare lab:0.00:dee")
+        ann.ok("SUBMIT r3 spare 1.00 Tape")
+        office.ok("FUND spare lab:0.00:sam")
+        sam.ok("WATCH")
+        sam.delivery()
+
+        assert ann.listing("SHOW REQUEST 1") + ann.listing("SHOW REQUEST 2") == [
+            "1 pending by=ann department=chem reference=r1 total=10009.01",
+            "line nsf 5.00 Pen",
+            "line gift 4.00 Ink",
+            "line state 10000.01 Desk",
+            "approval fund=nsf stage=lab chain=pat at=2027-01-06T10:59:10.860Z valid=yes",
+            "rejection fund=gift stage=lab chain=pat | No ink",
+            f"ticket 5 sign {about} fund=gift stage=lab chain=pat rejected_by=pat total=4.00 | gift 4.00 Ink",
+            f"ticket 6 stalled {about} fund=state stage=lab total=10000.01",
+            "2 rejected by=ann department=chem reference=r2 total=7.00",
+            "line nsf 7.00 Cork",
+            "rejection fund=nsf stage=lab chain=pat | No cork",
+            "ticket 8 revise request=2 by=ann department=chem fund=nsf stage=lab chain=pat | No cork",
+        ]
+        pat.ok("APPROVE 5")
 
 
 def submit_largest_request():
@@ -259,7 +305,8 @@ def check_leaky_client():
 if __name__ == "__main__":
     for check in [
         check_kill_and_redelivery,
-        check_earlier_data,
+        check_data_before_rejections,
+        check_data_before_oversight,
         check_many_clients,
         check_largest_request,
         check_full_memory,
