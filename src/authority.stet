@@ -57,7 +57,7 @@ pub spec fn Act.may_drop_approvals(self, after: State, id: RequestId) -> Bool {
         and @before.purchases.inboxes.tickets.row(number)
           is some(Ticket { duty: :sign(question), .. })
         and @answers(number, id, earlier, question)
-        and question.fund == approval.question.fund
+        and question.list == approval.question.list
         and question.stage == approval.question.stage)
   }
 }

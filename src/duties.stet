@@ -1,12 +1,26 @@
 // Works out what a request is waiting for, and from whom.
-import ./lines { Lines, drawn_on, funds_of }
+import server/store
+import ./lines { Lines, StageList, funds_of, total_under }
 import ./policy { Policy, Stage }
 import ./requests { Question, Rejection, Request }
 import ./routing
 import ./values { Description, Name, Usd }
 
 // Nobody who's here can sign for `total` at this stage, which the office has to mend.
-pub data Stall { fund: Name, stage: Name, total: Usd }
+pub data Stall { list: StageList, stage: Name, total: Usd }
+
+pub Stall is store.Row {
+  version = 2
+
+  fn upgrade(take old: StallV1) -> Stall {
+    Stall { list: :fund(old.fund), stage: old.stage, total: old.total }
+  }
+}
+
+// Earlier releases saved this, when only funds had stages.
+data StallV1 { fund: Name, stage: Name, total: Usd }
+
+pub StallV1 is store.Row
 
 pub type Duty =
   | sign(Question)
@@ -52,15 +66,15 @@ pub fn duties_for(request: Request, policy: Policy, now: Moment) -> List<Duty> {
   // Neither hears of a fund that the request doesn't draw on.
   claim every duty in result {
     if duty is :sign(_) | :unstall(_) {
-      any line in request.lines { is_about(duty, line.fund) }
+      any line in request.lines { is_about(duty, :fund(line.fund)) }
     }
   }
 
   // **No fund is left waiting** without someone who's here being asked, or the office being told.
   claim every line in request.lines {
-    if request.status is :open and not request.has_approval_for_fund(policy, line.fund) {
+    if request.status is :open and not request.has_approval_from(policy, :fund(line.fund)) {
       any duty in result {
-        is_about(duty, line.fund) and can_be_done(duty, request, policy, now)
+        is_about(duty, :fund(line.fund)) and can_be_done(duty, request, policy, now)
       }
     }
   }
@@ -78,31 +92,32 @@ pub fn duties_for(request: Request, policy: Policy, now: Moment) -> List<Duty> {
   match request.status {
     :open => {
       if request.is_approved(policy) { return [:buy(request.lines)] }
-      funds_of(request.lines).flat_map(fund => duties_for_fund(request, policy, fund, now))
+
+      // Each fund goes through its own stages, without waiting for the others.
+      funds_of(request.lines).flat_map(fund => duties_for_list(request, policy, :fund(fund), now))
     }
     :rejected(rejection) => [:revise(request.requester, rejection)]
     :taken(_) | :withdrawn => []
   }
 }
 
-// Each fund goes through its own stages, without waiting for the others.
-fn duties_for_fund(request: Request, policy: Policy, fund: Name, now: Moment) -> List<Duty> {
-  claim result.is_empty() == request.has_approval_for_fund(policy, fund)
+fn duties_for_list(request: Request, policy: Policy, list: StageList, now: Moment) -> List<Duty> {
+  claim result.is_empty() == request.has_approval_from(policy, list)
   claim every duty in result {
     if duty is :unstall(stall) { is_stalled(stall, request, policy, now) }
   }
 
-  claim every duty in result { is_about(duty, fund) }
+  claim every duty in result { is_about(duty, list) }
   claim result.is_empty() or any duty in result { can_be_done(duty, request, policy, now) }
   claim every duty in result {
     if duty is :sign(question) { may_be_asked(question, request, policy, now) }
   }
 
-  stage = request.next_stage(policy, fund) else return []
-  stall = Stall { fund, stage: stage.name, total: drawn_on(fund, request.lines) }
-  match routing.route(request, policy, fund, stage, now) {
-    :present(chain) => [:sign(request.question(fund, stage.name, chain))]
-    :absent(chain) => [:sign(request.question(fund, stage.name, chain)), :unstall(stall)]
+  stage = request.next_stage(policy, list) else return []
+  stall = Stall { list, stage: stage.name, total: total_under(list, request.lines) }
+  match routing.route(request, policy, list, stage, now) {
+    :present(chain) => [:sign(request.question(list, stage.name, chain))]
+    :absent(chain) => [:sign(request.question(list, stage.name, chain)), :unstall(stall)]
     :nobody => [:unstall(stall)]
   }
 }
@@ -115,34 +130,34 @@ pub spec fn may_be_asked(
 ) -> Bool {
   opaque
   request.is_shown_by(question)
-    and request.is_last_rejecter(question.rejected_by, question.fund, question.stage)
-    and routing.is_lawful(question.chain, request, policy, question.fund, now)
-    and stage_in_turn(request, policy, question.fund, question.stage) is some(stage)
+    and request.is_last_rejecter(question.rejected_by, question.list, question.stage)
+    and routing.is_lawful(question.chain, request, policy, question.list, now)
+    and stage_in_turn(request, policy, question.list, question.stage) is some(stage)
     and stage.signers.has(question.chain[0])
-    and (routing.can_answer(question.chain, request, policy, question.fund, now)
-      or routing.is_stalled_at(stage, request, policy, question.fund, now))
+    and (routing.can_answer(question.chain, request, policy, question.list, now)
+      or routing.is_stalled_at(stage, request, policy, question.list, now))
 }
 
-spec fn is_about(duty: Duty, fund: Name) -> Bool {
-  (duty is :sign(question) and question.fund == fund)
-    or (duty is :unstall(stall) and stall.fund == fund)
+spec fn is_about(duty: Duty, list: StageList) -> Bool {
+  (duty is :sign(question) and question.list == list)
+    or (duty is :unstall(stall) and stall.list == list)
 }
 
 spec fn can_be_done(duty: Duty, request: Request, policy: Policy, now: Moment) -> Bool {
   if duty is :sign(question) {
-    routing.can_answer(question.chain, request, policy, question.fund, now)
+    routing.can_answer(question.chain, request, policy, question.list, now)
   }
 }
 
 spec fn is_stalled(stall: Stall, request: Request, policy: Policy, now: Moment) -> Bool {
-  stall.total == request.total_for(stall.fund)
-    and stage_in_turn(request, policy, stall.fund, stall.stage) is some(stage)
-    and routing.is_stalled_at(stage, request, policy, stall.fund, now)
+  stall.total == request.total_for(stall.list)
+    and stage_in_turn(request, policy, stall.list, stall.stage) is some(stage)
+    and routing.is_stalled_at(stage, request, policy, stall.list, now)
 }
 
-// Returns the fund's stage of this name, if the request is waiting there.
-spec fn stage_in_turn(request: Request, policy: Policy, fund: Name, name: Name) -> Stage? {
+// Returns the list's stage of this name, if the request is waiting there.
+spec fn stage_in_turn(request: Request, policy: Policy, list: StageList, name: Name) -> Stage? {
   opaque
-  stage = try (try policy.funds.row(fund)).stages.first_where(listed => listed.name == name)
-  if request.is_waiting_at(policy, fund, stage) { stage } else { none }
+  stage = try (try policy.listed_stages(list)).first_where(listed => listed.name == name)
+  if request.is_waiting_at(policy, list, stage) { stage } else { none }
 }

@@ -48,7 +48,7 @@ pub spec fn is_done(act: Act, after: State) -> Bool {
         (:reject(reason), :sign(question)) => request.status
             == :rejected(Rejection { question, reason })
           and every approval in request.approvals {
-            approval.question.fund != question.fund or approval.question.stage != question.stage
+            approval.question.list != question.list or approval.question.stage != question.stage
           }
         (:order, :buy(_)) => request.status is :taken(buyer) and act.caller == :person(buyer)
         else => false

@@ -1,5 +1,6 @@
 // What decides a request's route: signing limits, the lists of stages, stand-ins and absences.
 import server/store
+import ./lines { StageList }
 import ./refusal { Refusal }
 import ./values { Limit, Name, Scope }
 
@@ -28,7 +29,8 @@ pub fn Person.is_away_at(self, now: Moment) -> Bool {
   @absences.any(absence => absence.from <= now and now < absence.until)
 }
 
-// One of `signers` has to approve any request that draws `threshold` or more on the fund.
+// One of `signers` has to approve a request if the lines that its list judges add up to `threshold`
+// or more.
 pub data Stage { name: Name, threshold: Limit, signers: Names }
 
 // The first stage applies to every amount, so nothing is bought without an approval.
@@ -78,8 +80,13 @@ pub fn Policy.oversight_of(self, scope: Scope) -> Oversight {
 }
 
 // This and the next two are for names that were checked before they were stored.
-pub fn Policy.stages_of(self, fund: Name) -> Stages {
-  (@funds.get(fund) else panic("funds are never removed")).stages
+pub fn Policy.stages_of(self, list: StageList) -> List<Stage> {
+  claim @listed_stages(list) == some(result)
+
+  match list {
+    :fund(name) => (@funds.get(name) else panic("funds are never removed")).stages
+    :oversight(scope) => @oversight_of(scope).stages
+  }
 }
 
 pub fn Policy.known_person(self, name: Name) -> Person {
@@ -88,6 +95,14 @@ pub fn Policy.known_person(self, name: Name) -> Person {
 
 pub fn Policy.limit_of(self, name: Name) -> Limit {
   @people.read(name, person => person.limit) else panic("people are never removed")
+}
+
+// The stages that the office has set for this list, or none if there's no such fund.
+pub spec fn Policy.listed_stages(self, list: StageList) -> List<Stage>? {
+  match list {
+    :fund(name) => (try @funds.row(name)).stages
+    :oversight(scope) => if @oversight.row(scope) is some(row) { row.stages } else { [] }
+  }
 }
 
 pub fn Policy.check_has_person(self, name: Name) {

@@ -39,7 +39,9 @@ test "an open request can't be lost, and a closed one can't come back" {
   expect not is_allowed(purchases => {
     request = purchases.request(1)
     purchases.requests.put(3, Request("ann", "chemistry", "r3", request.lines, request.submitted))
-    purchases.inboxes.assign(3, [:unstall(duties.Stall { fund: "nsf", stage: "lab", total: 1 })])
+    purchases.inboxes.assign(3, [
+      :unstall(duties.Stall { list: :fund("nsf"), stage: "lab", total: 1 }),
+    ])
   })
 }
 

@@ -2,7 +2,7 @@
 import time
 import ./duties { Stall }
 import ./inboxes { Ticket }
-import ./lines { Line, drawn_on }
+import ./lines { Line, StageList, total_under }
 import ./policy { Absence, Person, Policy, Stage }
 import ./requests { Approval, Question, Rejection, Request }
 import ./values { Name, RequestId, TicketId }
@@ -76,9 +76,9 @@ pub fn ticket(id: TicketId, ticket: Ticket, request: Request) -> Text {
     :buy(items) => "{id} buy {about} {priced(items)}"
 
     // This total can't change either, since any change to the request replaces such a ticket.
-    :stalled(fund_name, stage) => {
-      total = drawn_on(fund_name, request.lines)
-      "{id} stalled {about} {stall(Stall { fund: fund_name, stage, total })}"
+    :stalled(fund, stage) => {
+      total = total_under(:fund(fund), request.lines)
+      "{id} stalled {about} {stall(Stall { list: :fund(fund), stage, total })}"
     }
   }
 }
@@ -91,10 +91,19 @@ pub proof fn ticket_reads_the_same(id: TicketId, held: Ticket, earlier: Request,
   claim ticket(id, held, earlier) == ticket(id, held, later)
 }
 
-fn stall(held: Stall) -> Text { "fund={held.fund} stage={held.stage} total={held.total}" }
+fn stall(held: Stall) -> Text {
+  "{stage_list(held.list)} stage={held.stage} total={held.total}"
+}
 
 fn question(asked: Question) -> Text {
-  "fund={asked.fund} stage={asked.stage} chain={asked.chain.join(",")}"
+  "{stage_list(asked.list)} stage={asked.stage} chain={asked.chain.join(",")}"
+}
+
+fn stage_list(list: StageList) -> Text {
+  match list {
+    :fund(name) => "fund={name}"
+    :oversight(scope) => "oversight={scope}"
+  }
 }
 
 fn rejected_by(asked: Question) -> Text {

@@ -1,6 +1,6 @@
 // One request, its approvals and its rejections. Other modules can't write its fields.
 import server/store
-import ./lines { Line, Lines, drawn_on, funds_of, is_covered }
+import ./lines { Line, Lines, StageList, funds_of, is_covered, total_under }
 import ./policy { Policy, Stage }
 import ./refusal { Refusal }
 import ./values { Description, Name, Usd }
@@ -12,14 +12,39 @@ pub const max_chain_size = 20
 // stands in for the one before, and the last is the person who answers.
 pub type Chain = List<Name> where 1 <= it.size <= max_chain_size
 
-// One stage's decision on what a request draws on one fund, with what the approver is shown.
+// One stage's decision on the lines that its list judges, with what the approver is shown.
 pub data Question {
-  fund: Name,
+  list: StageList,
   stage: Name,
   chain: Chain,
   lines: List<Line>,
   rejected_by: Name? = none,  // who last rejected the request at this stage
 }
+
+pub Question is store.Row {
+  version = 2
+
+  fn upgrade(take old: QuestionV1) -> Question {
+    Question {
+      list: :fund(old.fund),
+      stage: old.stage,
+      chain: old.chain,
+      lines: old.lines,
+      rejected_by: old.rejected_by,
+    }
+  }
+}
+
+// Earlier releases saved this, when only funds had stages.
+data QuestionV1 {
+  fund: Name,
+  stage: Name,
+  chain: Chain,
+  lines: List<Line>,
+  rejected_by: Name? = none,
+}
+
+pub QuestionV1 is store.Row
 
 pub fn Question.approver(self) -> Name { @chain[@chain.size - 1] }
 
@@ -45,9 +70,9 @@ pub type Request {
   // **Own requests.** The requester is nowhere in the chain of any approval.
   claim every approval in @approvals { not approval.question.chain.has(@requester) }
 
-  // **To the cent.** Whoever gave an approval was shown every line that's now on its fund.
+  // **To the cent.** Whoever gave an approval was shown every line that its list now judges.
   claim every approval in @approvals {
-    is_covered(approval.question.fund, @lines, approval.question.lines)
+    is_covered(approval.question.list, @lines, approval.question.lines)
   }
 
   // **Rejections.** The one that stops the request is among those that outlast an amendment.
@@ -83,7 +108,7 @@ type RequestV1 {
   claim every approval in @approvals { not approval.question.chain.has(@requester) }
 
   claim every approval in @approvals {
-    is_covered(approval.question.fund, @lines, approval.question.lines)
+    is_covered(approval.question.list, @lines, approval.question.lines)
   }
 
 pub RequestV1 is store.Row
@@ -105,47 +130,47 @@ pub fn Request.involves(self, name: Name) -> Bool {
     or @rejections.any(rejection => rejection.question.chain.has(name))
 }
 
-pub fn Request.question(self, fund: Name, stage: Name, chain: Chain) -> Question {
-  claim @is_shown_by(result) and @is_last_rejecter(result.rejected_by, fund, stage)
-  claim every line in result.lines { line.fund == fund and @lines.has(line) }
+pub fn Request.question(self, list: StageList, stage: Name, chain: Chain) -> Question {
+  claim @is_shown_by(result) and @is_last_rejecter(result.rejected_by, list, stage)
+  claim every line in result.lines { line.is_under(list) and @lines.has(line) }
 
-  lines = @lines.filter(line => line.fund == fund)
-  Question { fund, stage, chain, lines, rejected_by: @rejected_by(fund, stage) }
+  lines = @lines.filter(line => list.judges(line))
+  Question { list, stage, chain, lines, rejected_by: @rejected_by(list, stage) }
 }
 
 // Returns who last rejected the request at this stage.
-fn Request.rejected_by(self, fund: Name, stage: Name) -> Name? {
-  claim @is_last_rejecter(result, fund, stage)
+fn Request.rejected_by(self, list: StageList, stage: Name) -> Name? {
+  claim @is_last_rejecter(result, list, stage)
 
   rejection = try @rejections.last_where(
-    given => given.question.fund == fund and given.question.stage == stage
+    given => given.question.list == list and given.question.stage == stage
   )
   rejection.question.approver()
 }
 
 // ## What's been approved
 
-// Returns the first stage that the request needs for this fund and that hasn't approved it. One
+// Returns the first stage that the request needs in this list and that hasn't approved it. One
 // that has ever rejected the request is needed whatever its threshold.
-pub fn Request.next_stage(self, policy: Policy, fund: Name) -> Stage? {
-  claim (result is none) == @has_approval_for_fund(policy, fund)
-  claim if result is some(stage) { @is_waiting_at(policy, fund, stage) }
+pub fn Request.next_stage(self, policy: Policy, list: StageList) -> Stage? {
+  claim (result is none) == @has_approval_from(policy, list)
+  claim if result is some(stage) { @is_waiting_at(policy, list, stage) }
 
-  amount = drawn_on(fund, @lines)
-  policy.stages_of(fund).first_where(stage => {
-    (stage.threshold <= amount or @rejected_by(fund, stage.name) is not none)
-      and not @has_passed(policy, fund, stage)
+  amount = total_under(list, @lines)
+  policy.stages_of(list).first_where(stage => {
+    (stage.threshold <= amount or @rejected_by(list, stage.name) is not none)
+      and not @has_passed(policy, list, stage)
   })
 }
 
 // An approval is judged by the policy as it is now, and not as it was when it was given.
-fn Request.has_passed(self, policy: Policy, fund: Name, stage: Stage) -> Bool {
-  claim result == @has_approval_at(policy, fund, stage)
+fn Request.has_passed(self, policy: Policy, list: StageList, stage: Stage) -> Bool {
+  claim result == @has_approval_at(policy, list, stage)
 
-  amount = drawn_on(fund, @lines)
+  amount = total_under(list, @lines)
   @approvals.any(approval => {
     question = approval.question
-    question.fund == fund
+    question.list == list
       and question.stage == stage.name
       and stage.signers.has(question.chain[0])
       and question.chain.all(name => amount <= policy.limit_of(name))
@@ -154,93 +179,93 @@ fn Request.has_passed(self, policy: Policy, fund: Name, stage: Stage) -> Bool {
 
 // Whether one of this request's approvals still counts.
 pub fn Request.is_valid(self, policy: Policy, approval: Approval) -> Bool {
-  Question { fund, stage: name, .. } = approval.question
-  policy.stages_of(fund).any(stage => stage.name == name and @has_passed(policy, fund, stage))
+  Question { list, stage: name, .. } = approval.question
+  policy.stages_of(list).any(stage => stage.name == name and @has_passed(policy, list, stage))
 }
 
 pub fn Request.is_approved(self, policy: Policy) -> Bool {
   claim result == @has_approval_for_every_line(policy)
 
-  funds_of(@lines).all(fund => @next_stage(policy, fund) is none)
+  funds_of(@lines).all(fund => @next_stage(policy, :fund(fund)) is none)
 }
 
 // ## The rule for the buyers' queue
 // These call none of the code above.
 
 pub spec fn Request.has_approval_for_every_line(self, policy: Policy) -> Bool {
-  every line in @lines { @has_approval_for_fund(policy, line.fund) }
+  every line in @lines { @has_approval_from(policy, :fund(line.fund)) }
 }
 
-pub spec fn Request.has_approval_for_fund(self, policy: Policy, fund: Name) -> Bool {
-  policy.funds.row(fund) is some(row) and every stage in row.stages {
-    if @needs(fund, stage) { @has_approval_at(policy, fund, stage) }
+pub spec fn Request.has_approval_from(self, policy: Policy, list: StageList) -> Bool {
+  policy.listed_stages(list) is some(stages) and every stage in stages {
+    if @needs(list, stage) { @has_approval_at(policy, list, stage) }
   }
 }
 
 // Whether it's this stage's turn: it's needed, it has no valid approval, and every needed stage
 // before it has one.
-pub spec fn Request.is_waiting_at(self, policy: Policy, fund: Name, stage: Stage) -> Bool {
-  @needs(fund, stage)
-    and not @has_approval_at(policy, fund, stage)
-    and policy.funds.row(fund) is some(row)
-    and any at in 0..row.stages.size {
-      row.stages[at] == stage and every earlier in row.stages[..at] {
-        if @needs(fund, earlier) { @has_approval_at(policy, fund, earlier) }
+pub spec fn Request.is_waiting_at(self, policy: Policy, list: StageList, stage: Stage) -> Bool {
+  @needs(list, stage)
+    and not @has_approval_at(policy, list, stage)
+    and policy.listed_stages(list) is some(stages)
+    and any at in 0..stages.size {
+      stages[at] == stage and every earlier in stages[..at] {
+        if @needs(list, earlier) { @has_approval_at(policy, list, earlier) }
       }
     }
 }
 
-spec fn Request.needs(self, fund: Name, stage: Stage) -> Bool {
-  stage.threshold <= @total_for(fund) or @was_rejected_at(fund, stage.name)
+spec fn Request.needs(self, list: StageList, stage: Stage) -> Bool {
+  stage.threshold <= @total_for(list) or @was_rejected_at(list, stage.name)
 }
 
-pub spec fn Request.was_rejected_at(self, fund: Name, stage: Name) -> Bool {
-  any rejection in @rejections { rejection.is_at(fund, stage) }
+pub spec fn Request.was_rejected_at(self, list: StageList, stage: Name) -> Bool {
+  any rejection in @rejections { rejection.is_at(list, stage) }
 }
 
 // Whether this person gave the stage's last rejection, or it's nobody and the stage has given none.
-pub spec fn Request.is_last_rejecter(self, who: Name?, fund: Name, stage: Name) -> Bool {
-  name = who else return not @was_rejected_at(fund, stage)
+pub spec fn Request.is_last_rejecter(self, who: Name?, list: StageList, stage: Name) -> Bool {
+  name = who else return not @was_rejected_at(list, stage)
   any at in 0..@rejections.size {
     chain = @rejections[at].question.chain
-    @rejections[at].is_at(fund, stage)
+    @rejections[at].is_at(list, stage)
       and name == chain[chain.size - 1]
-      and every later in at + 1..@rejections.size { not @rejections[later].is_at(fund, stage) }
+      and every later in at + 1..@rejections.size { not @rejections[later].is_at(list, stage) }
   }
 }
 
-pub spec fn Rejection.is_at(self, fund: Name, stage: Name) -> Bool {
-  @question.fund == fund and @question.stage == stage
+pub spec fn Rejection.is_at(self, list: StageList, stage: Name) -> Bool {
+  @question.list == list and @question.stage == stage
 }
 
-pub spec fn Request.has_approval_at(self, policy: Policy, fund: Name, stage: Stage) -> Bool {
+pub spec fn Request.has_approval_at(self, policy: Policy, list: StageList, stage: Stage) -> Bool {
   any approval in @approvals {
-    approval.question.fund == fund
+    approval.question.list == list
       and approval.question.stage == stage.name
       and stage.signers.has(approval.question.chain[0])
       and @is_shown_by(approval.question)
-      and every name in approval.question.chain { @may_be_signed_by(name, fund, policy) }
+      and every name in approval.question.chain { @may_be_signed_by(name, list, policy) }
   }
 }
 
-// Whether the question has each line on its fund, as it now stands and as many times.
+// Whether the question has each line under its list, as it now stands and as many times.
 pub spec fn Request.is_shown_by(self, question: Question) -> Bool {
   every line in @lines {
-    if line.fund == question.fund {
+    if line.is_under(question.list) {
       question.lines.count(shown => shown == line) >= @lines.count(asked => asked == line)
     }
   }
 }
 
-// Whether this person isn't the requester, and has a limit that covers the fund's lines together.
-pub spec fn Request.may_be_signed_by(self, name: Name, fund: Name, policy: Policy) -> Bool {
+// Whether this person isn't the requester, and has a limit that covers the list's lines together.
+pub spec fn Request.may_be_signed_by(self, name: Name, list: StageList, policy: Policy) -> Bool {
   name != @requester
     and policy.people.row(name) is some(person)
-    and @total_for(fund) <= person.limit
+    and @total_for(list) <= person.limit
 }
 
-pub spec fn Request.total_for(self, fund: Name) -> Usd {
-  @lines.sum(line => if line.fund == fund { line.amount } else { 0 })
+pub spec fn Request.total_for(self, list: StageList) -> Usd {
+  @lines.sum(line => if line.is_under(list) { line.amount } else { 0 })
 }
 
 // The harm that the rule is there to prevent, whatever stages and thresholds the office has set.
@@ -264,12 +289,12 @@ pub proof fn nothing_rejected_is_bought(
   line: Line,
 ) {
   require request.has_approval_for_every_line(policy), request.rejections.has(rejection)
-  require request.lines.has(line), line.fund == rejection.question.fund
+  require request.lines.has(line), rejection.question.list == :fund(line.fund)
   require policy.funds.row(line.fund) is some(fund)
     and any stage in fund.stages { stage.name == rejection.question.stage }
 
   claim any approval in request.approvals {
-    rejection.is_at(approval.question.fund, approval.question.stage)
+    rejection.is_at(approval.question.list, approval.question.stage)
       and request.is_shown_by(approval.question)
   }
 }
@@ -278,7 +303,7 @@ pub proof fn nothing_rejected_is_bought(
 
 pub fn Request.approve(edit self, take question: Question, policy: ProofOnly<Policy>, now: Moment) {
   // **Limits.** No approval is recorded unless everyone in its chain could have given it alone.
-  proved require every name in question.chain { @may_be_signed_by(name, question.fund, policy) }
+  proved require every name in question.chain { @may_be_signed_by(name, question.list, policy) }
   proved require @is_shown_by(question)
 
   // **Answers.** It's recorded, in place of any earlier one for its stage, and nothing else
@@ -310,18 +335,18 @@ pub fn Request.reject(edit self, take question: Question, reason: Description) {
 }
 
 fn Question.is_same_stage(self, other: Question) -> Bool {
-  @fund == other.fund and @stage == other.stage
+  @list == other.list and @stage == other.stage
 }
 
-// The approvals of every other stage and fund.
+// The approvals of every other stage, in any list.
 pub spec fn Request.approvals_apart_from(self, question: Question) -> [Approval] {
   @approvals.filter(approval => {
-    approval.question.fund != question.fund or approval.question.stage != question.stage
+    approval.question.list != question.list or approval.question.stage != question.stage
   })
 }
 
 pub spec fn Request.rejections_apart_from(self, question: Question) -> [Rejection] {
-  @rejections.filter(rejection => not rejection.is_at(question.fund, question.stage))
+  @rejections.filter(rejection => not rejection.is_at(question.list, question.stage))
 }
 
 // Whether the two agree on all that's fixed when a request is submitted.
@@ -342,7 +367,7 @@ pub fn Request.amend(edit self, take lines: Lines) {
 
   claim @is_same_request(old self)
 
-  // **Amendments.** An approval is kept exactly if it was given for every line now on its fund.
+  // **Amendments.** An approval is kept exactly if it was given for all that its list now judges.
   claim every approval in old @approvals {
     @approvals.has(approval) == @is_shown_by(approval.question)
   }
@@ -351,61 +376,61 @@ pub fn Request.amend(edit self, take lines: Lines) {
 
   @check_not_closed()
   if lines == @lines { return }  // A retry mustn't undo a rejection that came in between.
-  @approvals.retain(approval => is_covered(approval.question.fund, lines, approval.question.lines))
+  @approvals.retain(approval => is_covered(approval.question.list, lines, approval.question.lines))
   @lines = lines
   @status = :open
 }
 
 // The harm is being asked again for nothing. An approval that was valid is still valid after an
-// amendment that adds nothing to its fund, whatever it removes, reorders or does to other funds.
+// amendment that adds nothing under its list, whatever it removes, reorders or does to other lines.
 pub fn amending_elsewhere_keeps_approval(
   request: Request,
   lines: Lines,
   policy: Policy,
-  fund: Name,
+  list: StageList,
   stage: Stage,
 ) -> ProofOnly<Bool> fails nothing {
-  proved require request.has_approval_at(policy, fund, stage)
+  proved require request.has_approval_at(policy, list, stage)
   proved require every line in lines {
-    if line.fund == fund { lines.count_of(line) <= request.lines.count_of(line) }
+    if line.is_under(list) { lines.count_of(line) <= request.lines.count_of(line) }
   }
 
   claim result
 
   var amended = copy request
   amended.amend(lines) catch _ { return proof_only(true) }
-  proof fewer_lines_draw_less(fund, lines, request.lines)
-  prove amended.total_for(fund) <= request.total_for(fund)
+  proof fewer_lines_draw_less(list, lines, request.lines)
+  prove amended.total_for(list) <= request.total_for(list)
   prove every approval in request.approvals {
-    if approval.question.fund == fund { amended.is_shown_by(approval.question) }
+    if approval.question.list == list { amended.is_shown_by(approval.question) }
   }
 
   prove every approval in request.approvals {
-    if approval.question.fund == fund { amended.approvals.has(approval) }
+    if approval.question.list == list { amended.approvals.has(approval) }
   }
 
   prove every name: Name {
-    if request.may_be_signed_by(name, fund, policy) { amended.may_be_signed_by(name, fund, policy) }
+    if request.may_be_signed_by(name, list, policy) { amended.may_be_signed_by(name, list, policy) }
   }
 
-  proof_only(amended.has_approval_at(policy, fund, stage))
+  proof_only(amended.has_approval_at(policy, list, stage))
 }
 
-proof fn fewer_lines_draw_less(fund: Name, fewer: [Line], more: [Line]) {
+proof fn fewer_lines_draw_less(list: StageList, fewer: [Line], more: [Line]) {
   require every line in fewer {
-    if line.fund == fund { fewer.count_of(line) <= more.count_of(line) }
+    if line.is_under(list) { fewer.count_of(line) <= more.count_of(line) }
   }
 
-  claim fewer.sum(line => if line.fund == fund { line.amount } else { 0 })
-    <= more.sum(line => if line.fund == fund { line.amount } else { 0 })
+  claim fewer.sum(line => if line.is_under(list) { line.amount } else { 0 })
+    <= more.sum(line => if line.is_under(list) { line.amount } else { 0 })
   decreases fewer.size
 
   if fewer.last() is some(last) {
     rest = fewer[..fewer.size - 1]
-    if last.fund == fund and more.find(last) is some(at) {
-      fewer_lines_draw_less(fund, rest, more.without(at))
+    if last.is_under(list) and more.find(last) is some(at) {
+      fewer_lines_draw_less(list, rest, more.without(at))
     } else {
-      fewer_lines_draw_less(fund, rest, more)
+      fewer_lines_draw_less(list, rest, more)
     }
   }
 }

@@ -7,16 +7,16 @@ fn request_for(lines: [(Name, values.Amount)]) -> Request {
 
 // Records any approval at all, as one that was given under an earlier policy might now look.
 fn Request.sign(edit self, fund: Name, stage: Name, chain: Chain) {
-  @approve(@question(fund, stage, chain), proof_only(Policy.new()), Moment.epoch())
+  @approve(@question(:fund(fund), stage, chain), proof_only(Policy.new()), Moment.epoch())
 }
 
 test "a fund's stages go in order, and a threshold counts all of its lines" {
   policy = campus.new().state.policy
   var request = request_for([("nsf", 9_999.99), ("gift", 5), ("nsf", 0.01)])
-  expect request.next_stage(policy, "nsf")?.name == "lab"
+  expect request.next_stage(policy, :fund("nsf"))?.name == "lab"
 
   request.sign("nsf", "lab", ["chair"])
-  expect request.next_stage(policy, "nsf")?.name == "grants"
+  expect request.next_stage(policy, :fund("nsf"))?.name == "grants"
 
   request.sign("nsf", "grants", ["gail"])
   expect request.hand_to("bea", policy) fails :gone

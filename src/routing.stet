@@ -1,7 +1,7 @@
 // Chooses who is asked to sign one stage of a request.
 part proofs/routing
 
-import ./lines { drawn_on }
+import ./lines { StageList, total_under }
 import ./policy { Policy, Stage }
 import ./requests { Chain, Request, max_chain_size }
 import ./values { Name }
@@ -12,32 +12,38 @@ pub type Route =
   | nobody          // Each signer is the requester, or has too low a limit.
 
 // Tries the stage's signers in order, and each one's stand-ins before the next signer.
-pub fn route(request: Request, policy: Policy, fund: Name, stage: Stage, now: Moment) -> Route {
+pub fn route(
+  request: Request,
+  policy: Policy,
+  list: StageList,
+  stage: Stage,
+  now: Moment,
+) -> Route {
   // **Delegation.** Nobody in the chain is the requester or has too low a limit, and each is a
   // listed stand-in for someone who's away.
   claim if result is :present(chain) | :absent(chain) {
-    stage.signers.has(chain[0]) and is_lawful(chain, request, policy, fund, now)
+    stage.signers.has(chain[0]) and is_lawful(chain, request, policy, list, now)
   }
 
   claim if result is :present(chain) { not is_away(chain[chain.size - 1], policy, now) }
   claim (result is :nobody)
-    == every name in stage.signers { not request.may_be_signed_by(name, fund, policy) }
+    == every name in stage.signers { not request.may_be_signed_by(name, list, policy) }
 
   // **No needless stall.** If any lawful chain leads to someone who's here, such a person is asked.
-  claim (result is :present(_)) == not is_stalled_at(stage, request, policy, fund, now)
+  claim (result is :present(_)) == not is_stalled_at(stage, request, policy, list, now)
 
   // It's a chain from the first signer who has one, and none of theirs is shorter.
   claim if result is :present(chain) {
     every other: Chain {
-      if stage.signers.has(other[0]) and can_answer(other, request, policy, fund, now) {
+      if stage.signers.has(other[0]) and can_answer(other, request, policy, list, now) {
         is_no_worse(chain, other, stage)
       }
     }
   }
 
-  signers = stage.signers.filter(name => may_sign(name, request, policy, fund))
+  signers = stage.signers.filter(name => may_sign(name, request, policy, list))
   for signer in signers {
-    if nearest_present(signer, request, policy, fund, now) is some(chain) { return :present(chain) }
+    if nearest_present(signer, request, policy, list, now) is some(chain) { return :present(chain) }
   }
 
   :absent([signers.first() else return :nobody])
@@ -49,18 +55,18 @@ fn nearest_present(
   signer: Name,
   request: Request,
   policy: Policy,
-  fund: Name,
+  list: StageList,
   now: Moment,
 ) -> Chain? {
-  proved require request.may_be_signed_by(signer, fund, policy)
+  proved require request.may_be_signed_by(signer, list, policy)
   claim if result is some(chain) {
     chain[0] == signer
-      and is_lawful(chain, request, policy, fund, now)
+      and is_lawful(chain, request, policy, list, now)
       and not is_away(chain[chain.size - 1], policy, now)
   }
 
   claim every other: Chain {
-    if other[0] == signer and can_answer(other, request, policy, fund, now) {
+    if other[0] == signer and can_answer(other, request, policy, list, now) {
       result is some(chain) and chain.size <= other.size
     }
   }
@@ -70,18 +76,18 @@ fn nearest_present(
   while next < chains.size {
     // Every chain is lawful, and they're tried from the signer outward, shortest first.
     invariant every found in chains {
-      found[0] == signer and is_lawful(found, request, policy, fund, now)
+      found[0] == signer and is_lawful(found, request, policy, list, now)
     }
 
     // Nobody who could sign is passed over.
     invariant next <= chains.size and reaches(chains, signer, 1) and is_by_level(chains, next)
     invariant every name in seen {
-      if request.may_be_signed_by(name, fund, policy) { reaches(chains, name, max_chain_size) }
+      if request.may_be_signed_by(name, list, policy) { reaches(chains, name, max_chain_size) }
     }
 
-    invariant every at in 0..next { is_followed(chains[at], chains, request, policy, fund, now) }
+    invariant every at in 0..next { is_followed(chains[at], chains, request, policy, list, now) }
 
-    proof none_is_nearer(signer, chains, next, request, policy, fund, now)
+    proof none_is_nearer(signer, chains, next, request, policy, list, now)
     chain = chains[next]
     next += 1
     person = policy.known_person(chain[chain.size - 1])
@@ -90,41 +96,41 @@ fn nearest_present(
     spec earlier = chains
     for done, stand_in in person.stand_ins {
       invariant every found in chains {
-        found[0] == signer and is_lawful(found, request, policy, fund, now)
+        found[0] == signer and is_lawful(found, request, policy, list, now)
       }
 
       invariant every at in earlier.size..chains.size { chains[at].size == chain.size + 1 }
       invariant every name in seen {
-        if request.may_be_signed_by(name, fund, policy) { reaches(chains, name, chain.size + 1) }
+        if request.may_be_signed_by(name, list, policy) { reaches(chains, name, chain.size + 1) }
       }
 
       invariant every name in person.stand_ins[..done] { seen.has(name) }
 
-      if seen.add(stand_in) and may_sign(stand_in, request, policy, fund) {
+      if seen.add(stand_in) and may_sign(stand_in, request, policy, list) {
         chains.push(chain + [stand_in])
       }
     }
   }
 
-  proof none_is_nearer(signer, chains, next, request, policy, fund, now)
+  proof none_is_nearer(signer, chains, next, request, policy, list, now)
   none
 }
 
 // This is asked of every link, since nobody can pass on an authority that they don't have.
-fn may_sign(name: Name, request: Request, policy: Policy, fund: Name) -> Bool {
-  claim result == request.may_be_signed_by(name, fund, policy)
+fn may_sign(name: Name, request: Request, policy: Policy, list: StageList) -> Bool {
+  claim result == request.may_be_signed_by(name, list, policy)
 
-  drawn_on(fund, request.lines) <= policy.limit_of(name) and name != request.requester
+  total_under(list, request.lines) <= policy.limit_of(name) and name != request.requester
 }
 
 pub spec fn is_lawful(
   chain: [Name],
   request: Request,
   policy: Policy,
-  fund: Name,
+  list: StageList,
   now: Moment,
 ) -> Bool {
-  (every name in chain { request.may_be_signed_by(name, fund, policy) })
+  (every name in chain { request.may_be_signed_by(name, list, policy) })
     and every i in 1..chain.size {
       is_away(chain[i - 1], policy, now)
         and policy.people.row(chain[i - 1]) is some(person)
@@ -137,10 +143,10 @@ pub spec fn can_answer(
   chain: Chain,
   request: Request,
   policy: Policy,
-  fund: Name,
+  list: StageList,
   now: Moment,
 ) -> Bool {
-  is_lawful(chain, request, policy, fund, now) and not is_away(chain[chain.size - 1], policy, now)
+  is_lawful(chain, request, policy, list, now) and not is_away(chain[chain.size - 1], policy, now)
 }
 
 // Whether there's no such chain from any of the stage's signers.
@@ -148,11 +154,11 @@ pub spec fn is_stalled_at(
   stage: Stage,
   request: Request,
   policy: Policy,
-  fund: Name,
+  list: StageList,
   now: Moment,
 ) -> Bool {
   every chain: Chain {
-    not (stage.signers.has(chain[0]) and can_answer(chain, request, policy, fund, now))
+    not (stage.signers.has(chain[0]) and can_answer(chain, request, policy, list, now))
   }
 }
 

@@ -5,7 +5,8 @@ import ./lines { Line }
 fn lab_route(u: Campus, requester: Name, amount: values.Amount) -> Text {
   line = Line { fund: "nsf", amount, description: "flask" }
   request = Request(requester, "chemistry", "r1", [line], u.now)
-  match route(request, u.state.policy, "nsf", u.state.policy.stages_of("nsf")[0], u.now) {
+  nsf = StageList.fund("nsf")
+  match route(request, u.state.policy, nsf, u.state.policy.stages_of(nsf)[0], u.now) {
     :present(chain) => "present {chain.join(",")}"
     :absent(chain) => "absent {chain.join(",")}"
     :nobody => "nobody"

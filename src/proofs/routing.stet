@@ -24,13 +24,13 @@ spec fn is_followed(
   chains: [Chain],
   request: Request,
   policy: Policy,
-  fund: Name,
+  list: StageList,
   now: Moment,
 ) -> Bool {
   is_away(chain[chain.size - 1], policy, now)
     and policy.people.row(chain[chain.size - 1]) is some(person)
     and every name in person.stand_ins {
-      if chain.size < max_chain_size and request.may_be_signed_by(name, fund, policy) {
+      if chain.size < max_chain_size and request.may_be_signed_by(name, list, policy) {
         reaches(chains, name, chain.size + 1)
       }
     }
@@ -43,17 +43,17 @@ proof fn none_is_nearer(
   next: Size,
   request: Request,
   policy: Policy,
-  fund: Name,
+  list: StageList,
   now: Moment,
 ) {
   require next <= chains.size, reaches(chains, signer, 1), is_by_level(chains, next)
-  require every at in 0..next { is_followed(chains[at], chains, request, policy, fund, now) }
+  require every at in 0..next { is_followed(chains[at], chains, request, policy, list, now) }
   claim every other: Chain {
-    if other[0] == signer and can_answer(other, request, policy, fund, now) {
+    if other[0] == signer and can_answer(other, request, policy, list, now) {
       next < chains.size and chains[next].size <= other.size
     }
   } by {
-    keeps_up(other, other.size - 1, chains, next, request, policy, fund, now)
+    keeps_up(other, other.size - 1, chains, next, request, policy, list, now)
   }
 }
 
@@ -66,16 +66,16 @@ proof fn keeps_up(
   next: Size,
   request: Request,
   policy: Policy,
-  fund: Name,
+  list: StageList,
   now: Moment,
 ) {
-  require 0 <= link < other.size, is_lawful(other, request, policy, fund, now)
+  require 0 <= link < other.size, is_lawful(other, request, policy, list, now)
   require next <= chains.size, reaches(chains, other[0], 1), is_by_level(chains, next)
-  require every at in 0..next { is_followed(chains[at], chains, request, policy, fund, now) }
+  require every at in 0..next { is_followed(chains[at], chains, request, policy, list, now) }
   claim reaches(chains, other[link], link + 1) or (next < chains.size and chains[next].size <= link)
   decreases link
 
   if link > 0 {
-    keeps_up(other, link - 1, chains, next, request, policy, fund, now)
+    keeps_up(other, link - 1, chains, next, request, policy, list, now)
   }
 }
