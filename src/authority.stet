@@ -84,14 +84,14 @@ pub spec fn Act.may_change_status(self, after: State, id: RequestId) -> Bool {
     :withdrawn =>
       @command == :withdraw(id) and (@caller is :office or @caller == :person(earlier.requester))
 
-    // The buyer is handed the lines that were in their ticket, and every one has valid approval.
+    // The buyer is handed the lines that were in their ticket, and they have every approval.
     :taken(buyer) => @caller == :person(buyer)
       and @caller.is_buyer(@before.policy)
       and @command is :answer(number, :order)
       and @before.purchases.inboxes.tickets.row(number)
         == some(Ticket { request: id, duty: :buy(later.lines) })
       and earlier.status is :open
-      and later.has_approval_for_every_line(@before.policy)
+      and later.has_every_approval(@before.policy)
   }
 }
 

@@ -43,9 +43,9 @@ pub fn Duty.inbox(self) -> Inbox {
 }
 
 pub fn duties_for(request: Request, policy: Policy, now: Moment) -> List<Duty> {
-  // **The buyers' queue** gets a request exactly when it's open and every line has valid approval.
+  // **The buyers' queue** gets a request exactly when it's open and has every approval it needs.
   claim result.has(:buy(request.lines))
-    == (request.status is :open and request.has_approval_for_every_line(policy))
+    == (request.status is :open and request.has_every_approval(policy))
   claim every duty in result {
     if duty is :buy(lines) { lines == request.lines }
   }
@@ -63,18 +63,22 @@ pub fn duties_for(request: Request, policy: Policy, now: Moment) -> List<Duty> {
 
   claim every duty in result { duty is not :stalled(_, _) }
 
-  // Neither hears of a fund that the request doesn't draw on.
+  // Neither hears of a list that the request doesn't come under, or hasn't yet reached.
   claim every duty in result {
-    if duty is :sign(_) | :unstall(_) {
-      any line in request.lines { is_about(duty, :fund(line.fund)) }
+    match duty {
+      :sign(Question { list, .. }) | :unstall(Stall { list, .. }) =>
+        request.has_reached(policy, list)
+      else => true
     }
   }
 
-  // **No fund is left waiting** without someone who's here being asked, or the office being told.
-  claim every line in request.lines {
-    if request.status is :open and not request.has_approval_from(policy, :fund(line.fund)) {
+  // **No list is left waiting** without someone who's here being asked, or the office being told.
+  claim every list: StageList {
+    if request.status is :open
+        and request.has_reached(policy, list)
+        and not request.has_approval_from(policy, list) {
       any duty in result {
-        is_about(duty, :fund(line.fund)) and can_be_done(duty, request, policy, now)
+        is_about(duty, list) and can_be_done(duty, request, policy, now)
       }
     }
   }
@@ -90,12 +94,14 @@ pub fn duties_for(request: Request, policy: Policy, now: Moment) -> List<Duty> {
   claim result.is_empty() == (request.status is :taken(_) | :withdrawn)
 
   match request.status {
-    :open => {
-      if request.is_approved(policy) { return [:buy(request.lines)] }
-
-      // Each fund goes through its own stages, without waiting for the others.
-      funds_of(request.lines).flat_map(fund => duties_for_list(request, policy, :fund(fund), now))
+    :open if request.is_approved_by_funds(policy) => match request.next_scope(policy) {
+      some(scope) => duties_for_list(request, policy, :oversight(scope), now)
+      none => [:buy(request.lines)]
     }
+
+    // Each fund goes through its own stages, without waiting for the others.
+    :open =>
+      funds_of(request.lines).flat_map(fund => duties_for_list(request, policy, :fund(fund), now))
     :rejected(rejection) => [:revise(request.requester, rejection)]
     :taken(_) | :withdrawn => []
   }

@@ -3,7 +3,7 @@ import server/store
 import ./lines { Line, Lines, StageList, funds_of, is_covered, total_under }
 import ./policy { Policy, Stage }
 import ./refusal { Refusal }
-import ./values { Description, Name, Usd }
+import ./values { Description, Name, Scope, Usd, whole_campus }
 
 // This is a generous size. Every approval stores its chain, so it bounds a request's row.
 pub const max_chain_size = 20
@@ -183,14 +183,42 @@ pub fn Request.is_valid(self, policy: Policy, approval: Approval) -> Bool {
   policy.stages_of(list).any(stage => stage.name == name and @has_passed(policy, list, stage))
 }
 
-pub fn Request.is_approved(self, policy: Policy) -> Bool {
+pub fn Request.is_approved_by_funds(self, policy: Policy) -> Bool {
   claim result == @has_approval_for_every_line(policy)
 
   funds_of(@lines).all(fund => @next_stage(policy, :fund(fund)) is none)
 }
 
+// Returns whose oversight the request needs next, once its funds have finished.
+pub fn Request.next_scope(self, policy: Policy) -> Scope? {
+  scopes: List<Scope> = [@department, whole_campus]
+  scopes.first_where(scope => @next_stage(policy, :oversight(scope)) is not none)
+}
+
+pub fn Request.is_approved(self, policy: Policy) -> Bool {
+  claim result == @has_every_approval(policy)
+
+  @is_approved_by_funds(policy) and @next_scope(policy) is none
+}
+
 // ## The rule for the buyers' queue
 // These call none of the code above.
+
+pub spec fn Request.has_every_approval(self, policy: Policy) -> Bool {
+  @has_approval_for_every_line(policy)
+    and @has_approval_from(policy, :oversight(@department))
+    and @has_approval_from(policy, :oversight("*"))
+}
+
+// Whether the request comes under this list, and every list that goes before it has finished.
+pub spec fn Request.has_reached(self, policy: Policy, list: StageList) -> Bool {
+  match list {
+    :fund(name) => any line in @lines { line.fund == name }
+    :oversight(scope) => @has_approval_for_every_line(policy)
+      and (scope == @department
+        or (scope == "*" and @has_approval_from(policy, :oversight(@department))))
+  }
+}
 
 pub spec fn Request.has_approval_for_every_line(self, policy: Policy) -> Bool {
   every line in @lines { @has_approval_from(policy, :fund(line.fund)) }
@@ -450,7 +478,7 @@ pub fn Request.check_not_closed(self) {
 
 // Gives the request to a buyer, after which nothing about it changes.
 pub fn Request.hand_to(edit self, buyer: Name, policy: Policy) {
-  claim succeeds == (old @status is :open and (old self).has_approval_for_every_line(policy))
+  claim succeeds == (old @status is :open and (old self).has_every_approval(policy))
   claim if succeeds { @status == :taken(buyer) }
   claim @is_same_request(old self) and @lines == old @lines and @approvals == old @approvals
 

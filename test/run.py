@@ -134,8 +134,12 @@ def check_data_before_oversight():
     about = "request=1 by=ann department=chem"
     laser = "total=27000.00 | nsf 9000.00 Laser | gift 9000.00 Optics | state 9000.00 Table"
     with Server("split"):
-        [bob] = signed_in("bob")
+        bob, dee = signed_in("bob", "dee")
         assert bob.listing("INBOX") == [f"4 buy {about} {laser}"]
+        dee.ok("WATCH")
+        Client(OFFICE_TOKEN).ok("OVERSIGHT chem dean:10000.00:dee")
+        assert dee.read() == f"DELIVER 5 sign {about} oversight=chem stage=dean chain=dee {laser}"
+        assert bob.listing("INBOX") == []
 
     with Server("waiting"):
         office = Client(OFFICE_TOKEN)
