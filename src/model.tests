@@ -6,6 +6,11 @@ import ./campus { Campus }
 type Who = a | b | c | d | e
 type Pot = x | y
 
+// A list of stages. The departments have the same names as the pots, and nothing to do with them.
+type Panel = fund(Pot) | department(Pot) | whole_campus
+
+const overseers: List<Panel> = [:department(:x), :department(:y), :whole_campus]
+
 // These are on both sides of each limit and threshold.
 const amounts: List<Int> = [1, 499, 500, 501, 1000]
 const limits: List<Int> = [0, 500, 1000, 1000, 5000, 5000]
@@ -14,13 +19,14 @@ const thresholds: List<Int> = [0, 500, 1000]
 data Item { pot: Pot, cents: Int }
 data Step { threshold: Int, signers: List<Who> }
 
-// A stage's answer, or the question that asks for one. `items` are those on its pot.
-data Signature { pot: Pot, step: Int, chain: List<Who>, items: List<Item> }
+// A stage's answer, or the question that asks for one. `items` are those that its panel sees.
+data Signature { panel: Panel, step: Int, chain: List<Who>, items: List<Item> }
 
 type Progress = open | rejected | closed
 
 data Order {
   requester: Who,
+  department: Pot,
   items: List<Item>,
   signatures: List<Signature> = [],
   rejections: List<Signature> = [],  // every one that it has ever had, oldest first
@@ -29,51 +35,70 @@ data Order {
 
 data Model {
   limit: Map<Who, Int> = Map(),
+  department: Map<Who, Pot> = Map(),
   stand_ins: Map<Who, List<Who>> = Map(),
   is_away: Map<Who, Bool> = Map(),
-  steps: Map<Pot, List<Step>> = Map(),
+  steps: Map<Panel, List<Step>> = Map.of(overseers, panel => (panel, [])),
   orders: List<Order> = [],
 }
 
 // ## The model
 
-fn Order.items_on(self, pot: Pot) -> List<Item> { @items.filter(item => item.pot == pot) }
+fn Order.items_on(self, panel: Panel) -> List<Item> {
+  :fund(pot) = panel else return @items
+  @items.filter(item => item.pot == pot)
+}
 
-fn Order.cents_on(self, pot: Pot) -> Int { @items_on(pot).sum(item => item.cents) }
+fn Order.cents_on(self, panel: Panel) -> Int { @items_on(panel).sum(item => item.cents) }
 
-fn Order.last_rejection(self, pot: Pot, step: Int) -> Signature? {
-  @rejections.last_where(rejection => (rejection.pot, rejection.step) == (pot, step))
+fn Order.last_rejection(self, panel: Panel, step: Int) -> Signature? {
+  @rejections.last_where(rejection => (rejection.panel, rejection.step) == (panel, step))
 }
 
 // Leaves out those that a later one at the same stage has replaced.
 fn Order.listed_rejections(self) -> List<Signature> {
   var listed = List<Signature>()
   for rejection in @rejections {
-    listed.retain(earlier => (earlier.pot, earlier.step) != (rejection.pot, rejection.step))
+    listed.retain(earlier => (earlier.panel, earlier.step) != (rejection.panel, rejection.step))
     listed.push(rejection)
   }
 
   listed
 }
 
-fn Model.may_sign(self, who: Who, order: Order, pot: Pot) -> Bool {
-  who != order.requester and @limit[who] >= order.cents_on(pot)
+fn Model.may_sign(self, who: Who, order: Order, panel: Panel) -> Bool {
+  who != order.requester and @limit[who] >= order.cents_on(panel)
 }
 
-fn Model.waiting_step(self, order: Order, pot: Pot) -> Int? {
-  if order.items_on(pot).is_empty() { return none }
-  for index, step in @steps[pot] {
+fn Model.waiting_step(self, order: Order, panel: Panel) -> Int? {
+  if order.items_on(panel).is_empty() { return none }
+  for index, step in @steps[panel] {
     is_signed = order.signatures.any(signed => {
-      (signed.pot, signed.step) == (pot, index)
+      (signed.panel, signed.step) == (panel, index)
         and step.signers.has(signed.chain[0])
-        and signed.chain.all(who => @may_sign(who, order, pot))
+        and signed.chain.all(who => @may_sign(who, order, panel))
     })
 
-    has_rejected = order.last_rejection(pot, index) is not none
-    if (order.cents_on(pot) >= step.threshold or has_rejected) and not is_signed { return index }
+    has_rejected = order.last_rejection(panel, index) is not none
+    if (order.cents_on(panel) >= step.threshold or has_rejected) and not is_signed { return index }
   }
 
   none
+}
+
+// Returns each stage that's being asked.
+fn Model.turns(self, order: Order) -> List<(Panel, Int)> {
+  rounds: List<List<Panel>> = [
+    [:fund(:x), :fund(:y)],
+    [:department(order.department)],
+    [:whole_campus],
+  ]
+  for round in rounds {
+    waiting = round.filter_map(panel => @waiting_step(order, panel).map(step => (panel, step)))
+    if not waiting.is_empty() { return waiting }
+  }
+
+  []
 }
 
 // Lists every chain from the signer that doesn't repeat a person, shortest first.
@@ -91,10 +116,10 @@ fn Model.chains_from(self, signer: Who) -> List<List<Who>> {
 }
 
 // Returns who's asked, if anyone can be, and whether the office is told that it's stalled.
-fn Model.route(self, order: Order, pot: Pot, step: Int) -> (List<Who>?, Bool) {
-  lawful = @steps[pot][step].signers
+fn Model.route(self, order: Order, panel: Panel, step: Int) -> (List<Who>?, Bool) {
+  lawful = @steps[panel][step].signers
     .flat_map(signer => @chains_from(signer))
-    .filter(chain => chain.all(who => @may_sign(who, order, pot)))
+    .filter(chain => chain.all(who => @may_sign(who, order, panel)))
   match lawful.first_where(chain => not @is_away[chain[chain.size - 1]]) {
     some(chain) => (chain, false)
     none => (lawful.first(), true)
@@ -107,39 +132,38 @@ data Expected { holder: Text, start: Text, order: Int, question: Signature? = no
 fn Model.tickets(self) -> List<Expected> {
   var all = List<Expected>()
   for index, order in @orders {
-    about = "request={index + 1} by={order.requester.name} department=d"
+    about = "request={index + 1} by={order.requester.name} department={order.department.name}"
     if order.progress is :rejected {
       all.push(Expected { holder: order.requester.name, start: "revise {about}", order: index })
     }
 
     if order.progress is not :open { continue }
-    if Pot.all.all(pot => @waiting_step(order, pot) is none) {
+    if @turns(order).is_empty() {
       all.push(Expected { holder: "bea", start: "buy {about} {priced(order.items)}", order: index })
     }
 
-    for pot in Pot.all {
-      step = @waiting_step(order, pot) else continue
-      place = "{about} fund={pot.name} stage=s{step}"
-      (asked, is_stalled) = @route(order, pot, step)
+    for (panel, step) in @turns(order) {
+      place = "{about} {panel.field()} stage=s{step}"
+      (asked, is_stalled) = @route(order, panel, step)
       if is_stalled {
         all.push(Expected {
           holder: "office",
-          start: "stalled {place} total={dollars(order.cents_on(pot))}",
+          start: "stalled {place} total={dollars(order.cents_on(panel))}",
           order: index,
         })
       }
 
       chain = asked else continue
-      warning = match order.last_rejection(pot, step) {
+      warning = match order.last_rejection(panel, step) {
         some(rejection) => " rejected_by={rejection.chain[rejection.chain.size - 1].name}"
         none => ""
       }
 
       all.push(Expected {
         holder: chain[chain.size - 1].name,
-        start: "sign {place} chain={names(chain, ",")}{warning} {priced(order.items_on(pot))}",
+        start: "sign {place} chain={names(chain, ",")}{warning} {priced(order.items_on(panel))}",
         order: index,
-        question: Signature { pot, step, chain, items: order.items_on(pot) },
+        question: Signature { panel, step, chain, items: order.items_on(panel) },
       })
     }
   }
@@ -151,11 +175,9 @@ fn Order.amend(edit self, items: List<Item>) {
   if items == @items { return }
   @items = items
   @progress = :open
-  @signatures.retain(signed => {
+  @signatures = @signatures.filter(signed => {
     var unused = copy signed.items
-    for item in items.filter(item => item.pot == signed.pot) {
-      _ = unused.remove(unused.find(item) else return false)
-    }
+    for item in @items_on(signed.panel) { _ = unused.remove(unused.find(item) else return false) }
 
     true
   })
@@ -167,6 +189,17 @@ fn dollars(cents: Int) -> Text { "{cents / 100}.{(cents % 100).zero_pad(2)}" }
 
 fn names(people: [Who], separator: Str) -> Text {
   people.map(who => Text(who.name)).join(separator)
+}
+
+fn Panel.owner(self) -> Text {
+  match self {
+    :fund(pot) | :department(pot) => pot.name
+    :whole_campus => "*"
+  }
+}
+
+fn Panel.field(self) -> Text {
+  if self is :fund(_) { "fund={@owner()}" } else { "oversight={@owner()}" }
 }
 
 fn written(items: [Item]) -> Text {
@@ -198,9 +231,11 @@ fn Model.change_limit(edit self, edit u: Campus, who: Who) {
   @set_limit(edit u, who, sim.one_of(limits))
 }
 
+// They may change departments too.
 fn Model.set_limit(edit self, edit u: Campus, who: Who, cents: Int) {
   @limit[who] = cents
-  u.set("PERSON {who.name} d {dollars(cents)}")
+  @department[who] = sim.one_of(Pot.all)
+  u.set("PERSON {who.name} {@department[who].name} {dollars(cents)}")
 }
 
 fn Model.change_absence(edit self, edit u: Campus, who: Who) {
@@ -216,12 +251,21 @@ fn Model.change_fund(edit self, edit u: Campus, pot: Pot) {
     signers: some_people(1 + Sim.below(3)),
   })
 
-  @set_fund(edit u, pot, steps)
+  @set_steps(edit u, :fund(pot), steps)
 }
 
-fn Model.set_fund(edit self, edit u: Campus, pot: Pot, steps: [Step]) {
-  @steps[pot] = steps
-  var line = "FUND {pot.name}"
+fn Model.change_oversight(edit self, edit u: Campus, panel: Panel) {
+  steps = List.filled_by(Sim.below(3), _ => Step {
+    threshold: sim.one_of(thresholds),
+    signers: some_people(1 + Sim.below(3)),
+  })
+
+  @set_steps(edit u, panel, steps)
+}
+
+fn Model.set_steps(edit self, edit u: Campus, panel: Panel, steps: [Step]) {
+  @steps[panel] = steps
+  var line = "{if panel is :fund(_) { "FUND" } else { "OVERSIGHT" }} {panel.owner()}"
   for index, step in steps {
     line += " s{index}:{dollars(step.threshold)}:{names(step.signers, ",")}"
   }
@@ -230,8 +274,10 @@ fn Model.set_fund(edit self, edit u: Campus, pot: Pot, steps: [Step]) {
 }
 
 fn Model.submit(edit self, edit u: Campus) {
+  requester = sim.one_of(Who.all)
   order = Order {
-    requester: sim.one_of(Who.all),
+    requester,
+    department: @department[requester],
     items: List.filled_by(1 + Sim.below(3), _ => some_item()),
   }
 
@@ -264,7 +310,7 @@ fn Model.answer(edit self, edit u: Campus, rejects_one_in: Int) {
     return
   }
 
-  order.signatures.retain(signed => (signed.pot, signed.step) != (question.pot, question.step))
+  order.signatures.retain(signed => (signed.panel, signed.step) != (question.panel, question.step))
   if Sim.below(rejects_one_in) == 0 {
     expect u.send(ticket.holder, "REJECT {number} No") == "OK"
     order.progress = :rejected
@@ -291,7 +337,7 @@ fn Model.compare(self, edit u: Campus, edit first_read: Map<Text, Text>) {
   for index, order in @orders {
     listed = order.listed_rejections()
     rows = listed.map(given => {
-      "rejection fund={given.pot.name} stage=s{given.step} chain={names(given.chain, ",")} | No"
+      "rejection {given.panel.field()} stage=s{given.step} chain={names(given.chain, ",")} | No"
     })
 
     for reader in listed.flat_map(given => given.chain) + [order.requester] {
@@ -333,16 +379,42 @@ test "no amendments get round a rejection" (_seed: u8) {
     Step { threshold: 0, signers: Who.all },
     Step { threshold: 1000, signers: Who.all },
   ]
-  for pot in Pot.all { model.set_fund(edit u, pot, usual) }
+  for pot in Pot.all { model.set_steps(edit u, :fund(pot), usual) }
 
   model.submit(edit u)
   for _ in 0..40 {
     if model.orders.all(order => order.progress is :closed) { model.submit(edit u) }
     match Sim.below(12) {
       0 => model.change_absence(edit u, sim.one_of(Who.all))
-      1 => model.set_fund(edit u, sim.one_of(Pot.all), usual[..1 + Sim.below(2)])
+      1 => model.set_steps(edit u, :fund(sim.one_of(Pot.all)), usual[..1 + Sim.below(2)])
       2..=6 => model.amend(edit u, model.orders.size - 1)
       else => model.answer(edit u, rejects_one_in: 3)
+    }
+
+    model.compare(edit u, edit first_read)
+  }
+}
+
+// Oversight comes last, so here the funds are quick to finish, and most steps are answers.
+test "no amendments, moves or new lists get round oversight" (_seed: u8) {
+  var u = Campus {}, model = Model {}, first_read = Map<Text, Text>()
+  u.set("PERSON bea d 0.00 buyer")
+  for who in Who.all { model.set_limit(edit u, who, sim.one_of([1000, 5000, 5000])) }
+  for who in Who.all { model.change_absence(edit u, who) }
+  for pot in Pot.all {
+    model.set_steps(edit u, :fund(pot), [Step { threshold: 0, signers: Who.all }])
+  }
+
+  for panel in overseers { model.change_oversight(edit u, panel) }
+
+  for _ in 0..50 {
+    if model.orders.all(order => order.progress is :closed) { model.submit(edit u) }
+    match Sim.below(16) {
+      0 => model.change_limit(edit u, sim.one_of(Who.all))
+      1 => model.change_absence(edit u, sim.one_of(Who.all))
+      2 | 3 => model.change_oversight(edit u, sim.one_of(overseers))
+      4..=7 => model.amend(edit u, model.orders.size - 1)
+      else => model.answer(edit u, rejects_one_in: 6)
     }
 
     model.compare(edit u, edit first_read)
