@@ -398,3 +398,116 @@ test "only the requester amends, the office may also withdraw, and a closed requ
     expect u.send("ann", "WITHDRAW {id}") == "ERR closed"
   }
 }
+
+// ## Oversight
+
+// Chair oversees chemistry and Gail the campus, both from $50. Both funds have approved request 1.
+fn campus_with_overseen_request() -> campus.Campus {
+  var u = campus.new()
+  u.set("OVERSIGHT chemistry dean:50.00:chair")
+  u.set("OVERSIGHT * provost:50.00:gail")
+  expect u.send("ann", "SUBMIT r1 nsf 30.00 Pump | nsf 4.00 Hose | gift 20.00 Stool") == "OK 1"
+  u.approve(["pat", "gus"])
+  u
+}
+
+test "an oversight approval is kept exactly when its approver saw every line, as many times" {
+  for (lines, signers) in [
+    ("gift 20.00 Stool | nsf 4.00 Hose | nsf 30.00 Pump", ""),
+    ("nsf 30.00 Pump | gift 20.00 Stool", ""),
+    ("nsf 30.00 Pump | nsf 4.00 Hose | gift 19.99 Stool", "gus chair gail"),
+    ("nsf 30.00 Wine | nsf 4.00 Hose | gift 20.00 Stool", "pat chair gail"),
+    ("nsf 30.00 Pump | gift 4.00 Hose | gift 20.00 Stool", "gus chair gail"),
+    ("nsf 30.00 Pump | nsf 30.00 Pump", "pat chair gail"),
+  ] {
+    var u = campus_with_overseen_request()
+    u.approve(["chair", "gail"])
+    expect u.send("ann", "AMEND 1 {lines}") == "OK"
+    for signer in signers.words() {
+      expect u.holders() == signer
+      u.approve([signer])
+    }
+
+    expect u.holders() == "bea"
+  }
+}
+
+test "an oversight approval that an amendment undid stays undone when its lines come back" {
+  var u = campus_with_overseen_request()
+  lines = "nsf 30.00 Pump | nsf 4.00 Hose | gift 20.00 Stool"
+  u.approve(["chair"])
+  expect u.send("ann", "AMEND 1 {lines} | gift 1.00 Pen") == "OK"
+  expect u.send("chair", "SHOW REQUEST 1") == "ERR forbidden"
+  expect u.send("ann", "AMEND 1 {lines}") == "OK"
+  u.approve(["gus"])
+  expect u.holders() == "chair"
+}
+
+test "a line that's put back needs no new approval from the overseer, unless it's over her limit" {
+  var u = campus_with_overseen_request()
+  u.approve(["chair", "gail"])
+  expect u.send("ann", "AMEND 1 nsf 30.00 Pump | gift 20.00 Stool") == "OK"
+  u.set("PERSON chair chemistry 53.99")
+  u.sweep()
+  expect u.holders() == "bea"
+
+  expect u.send("ann", "AMEND 1 nsf 30.00 Pump | nsf 4.00 Hose | gift 20.00 Stool") == "OK"
+  expect u.holders() == "office"
+  expect u.send("chair", "SHOW REQUEST 1")
+    .contains("chain=chair at=2027-03-01T09:00:00.000Z valid=no")
+}
+
+test "when a fund has to sign again, the provost's ticket goes and the dean's approval stays" {
+  var u = campus_with_overseen_request()
+  u.approve(["chair"])
+  u.set("FUND gift donor:0.00:sam")
+  expect u.send("gail", "APPROVE 4") == "ERR gone"
+  u.sweep()
+  expect u.holders() == "sam"
+  u.approve(["sam"])
+  expect u.holders() == "gail"
+}
+
+test "an overseer's rejection follows the lines to another fund, while the stage has its name" {
+  var u = campus_with_overseen_request()
+  expect u.send("chair", "REJECT 3 No") == "OK"
+  expect u.send("ann", "AMEND 1 gift 30.00 Pump") == "OK"
+  u.approve(["gus"])
+  expect u.holders() == "chair"
+
+  for (stages, holder) in [("head:50.00:chair", "bea"), ("dean:9000.00:sam", "sam")] {
+    u.set("OVERSIGHT chemistry {stages}")
+    u.sweep()
+    expect u.holders() == holder
+  }
+}
+
+test "stages of one name in a fund, its namesake department and the campus each have to sign" {
+  var u = campus.new()
+  for list in ["FUND chemistry", "OVERSIGHT chemistry", "OVERSIGHT *"] {
+    u.set("{list} dean:0.00:ann,pat")
+  }
+
+  u.set("PERSON ann chemistry 5000.00")  // She's passed over only because it's her request.
+  expect u.send("ann", "SUBMIT r1 chemistry 5.00 Pen") == "OK 1"
+  for list in ["fund=chemistry", "oversight=chemistry", "oversight=*"] {
+    expect u.inbox("pat") is [ticket] and ticket.contains(" {list} stage=dean chain=pat ")
+    u.approve(["pat"])
+  }
+
+  expect u.holders() == "bea"
+}
+
+test "a new oversight list changes a request in the buyers' queue, but not one that was taken" {
+  var u = campus.new()
+  for n in 1..=2 { expect u.send("ann", "SUBMIT r{n} nsf 5.00 Pen") == "OK {n}" }
+
+  u.approve(["pat", "pat"])
+  expect u.send("bea", "TAKE 3") == "OK"
+  record = u.send("ann", "SHOW REQUEST 1")
+  u.set("OVERSIGHT * provost:0.00:gail")
+  expect u.send("bea", "TAKE 4") == "ERR gone"
+  expect u.send("ann", "REQUESTS 1").contains("2 pending")
+  u.sweep()
+  expect u.holders() == "gail" and u.send("ann", "SHOW REQUEST 1") == record
+}

@@ -632,6 +632,20 @@ test "a request that's amended as a buyer takes it goes one way or the other" {
   })
 }
 
+test "a request that's taken as an oversight list is set goes one way or the other" {
+  with_campus(["ann", "pat", "sam", "bea"], () => {
+    expect send("ann", "SUBMIT r1 nsf 5.00 Pen") == "OK 1"
+    expect send("pat", "APPROVE 1") == "OK"
+    (taken, listed) = simulate(only: [], () => {
+      tasks.all(() => send("bea", "TAKE 2"), () => send("office", "OVERSIGHT * dean:0.00:sam"))
+    })
+
+    expect listed == "OK"
+    expect (taken, inbox("sam").size) is ("OK", 0) | ("ERR gone", 1)
+    expect inbox("bea") == []
+  })
+}
+
 // Sends a line on a new connection, since a crash closes those that were open.
 fn send_afresh(token: Str, line: Str) -> Text {
   expect send("afresh", "AUTH {token}").starts_with("OK")
@@ -675,5 +689,20 @@ test "whatever fails, tickets follow a change of policy that was saved" {
     was_saved = send_afresh(sam, "SHOW FUND nsf") == "OK nsf lab:0.00:sam"
     expect was_saved or reply != "OK"
     expect send_afresh(sam, "INBOX").starts_with("OK 1") == was_saved
+  })
+}
+
+test "whatever fails, an oversight list that was saved takes a request from the buyers" {
+  with_campus(["ann", "pat"], () => {
+    (sam, bea) = (sign_in("sam"), sign_in("bea"))
+    expect send("ann", "SUBMIT r1 nsf 5.00 Pen") == "OK 1"
+    expect send("pat", "APPROVE 1") == "OK"
+    reply = simulate(() => send("office", "OVERSIGHT * dean:0.00:sam"))
+    wait(2m, jumps: 10)
+
+    was_saved = send_afresh(sam, "SHOW OVERSIGHT *") == "OK * dean:0.00:sam"
+    expect was_saved or reply != "OK"
+    counts = [sam, bea].map(token => send_afresh(token, "INBOX").lines().size - 1)
+    expect counts == if was_saved { [1, 0] } else { [0, 1] }
   })
 }
