@@ -4,7 +4,7 @@ import ./lines { Lines, StageList, funds_of, total_under }
 import ./policy { Policy, Stage }
 import ./requests { Question, Rejection, Request }
 import ./routing
-import ./values { Description, Name, Usd }
+import ./values { Description, Name, Scope, Usd }
 
 // Nobody who's here can sign for `total` at this stage, which the office has to mend.
 pub data Stall { list: StageList, stage: Name, total: Usd }
@@ -73,12 +73,20 @@ pub fn duties_for(request: Request, policy: Policy, now: Moment) -> List<Duty> {
   }
 
   // **No list is left waiting** without someone who's here being asked, or the office being told.
-  claim every list: StageList {
-    if request.status is :open
-        and request.has_reached(policy, list)
-        and not request.has_approval_from(policy, list) {
+  claim every line in request.lines {
+    if request.status is :open and not request.has_approval_from(policy, :fund(line.fund)) {
       any duty in result {
-        is_about(duty, list) and can_be_done(duty, request, policy, now)
+        is_about(duty, :fund(line.fund)) and can_be_done(duty, request, policy, now)
+      }
+    }
+  }
+
+  claim every scope: Scope {
+    if request.status is :open
+        and request.has_reached(policy, :oversight(scope))
+        and not request.has_approval_from(policy, :oversight(scope)) {
+      any duty in result {
+        is_about(duty, :oversight(scope)) and can_be_done(duty, request, policy, now)
       }
     }
   }

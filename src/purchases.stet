@@ -170,6 +170,8 @@ fn check_funds(policy: Policy, lines: Lines) {
 
 fn Purchases.save(edit self, policy: Policy, id: RequestId, take request: Request, now: Moment) {
   claim if (old self).is_in_order() { @is_in_order() }
+  claim @requests.row(id) is some(saved)
+    and @inboxes.are_assigned(id, duties_for(saved, policy, now))
 
   @inboxes.assign(id, duties_for(request, policy, now))
   @requests.put(id, request)

@@ -479,7 +479,7 @@ pub fn Request.check_not_closed(self) {
 // Gives the request to a buyer, after which nothing about it changes.
 pub fn Request.hand_to(edit self, buyer: Name, policy: Policy) {
   claim succeeds == (old @status is :open and (old self).has_every_approval(policy))
-  claim if succeeds { @status == :taken(buyer) }
+  claim if succeeds { @status == :taken(buyer) and @has_every_approval(policy) }
   claim @is_same_request(old self) and @lines == old @lines and @approvals == old @approvals
 
   if @status is not :open or not @is_approved(policy) { fail Refusal.gone }
