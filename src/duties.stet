@@ -56,6 +56,13 @@ pub fn duties_for(request: Request, policy: Policy, now: Moment) -> List<Duty> {
     if duty is :sign(question) { may_be_asked(question, request, policy, now) }
   }
 
+  // **Overseers** are shown just the request's lines, and never their own or too large a total.
+  claim every duty in result {
+    if duty is :sign(question) and question.list is :oversight(_) {
+      question.lines == request.lines and request.may_be_overseen_by(question.chain, policy)
+    }
+  }
+
   // **The office** hears only of a stage whose turn it is, and that nobody who's here could sign.
   claim every duty in result {
     if duty is :unstall(stall) { is_stalled(stall, request, policy, now) }
@@ -125,6 +132,12 @@ fn duties_for_list(request: Request, policy: Policy, list: StageList, now: Momen
   claim result.is_empty() or any duty in result { can_be_done(duty, request, policy, now) }
   claim every duty in result {
     if duty is :sign(question) { may_be_asked(question, request, policy, now) }
+  }
+
+  claim every duty in result {
+    if duty is :sign(question) and list is :oversight(_) {
+      question.lines == request.lines and request.may_be_overseen_by(question.chain, policy)
+    }
   }
 
   stage = request.next_stage(policy, list) else return []

@@ -133,6 +133,7 @@ pub fn Request.involves(self, name: Name) -> Bool {
 pub fn Request.question(self, list: StageList, stage: Name, chain: Chain) -> Question {
   claim @is_shown_by(result) and @is_last_rejecter(result.rejected_by, list, stage)
   claim every line in result.lines { line.is_under(list) and @lines.has(line) }
+  claim if list is :oversight(_) { result.lines == @lines }
 
   lines = @lines.filter(line => list.judges(line))
   Question { list, stage, chain, lines, rejected_by: @rejected_by(list, stage) }
@@ -327,6 +328,57 @@ pub proof fn nothing_rejected_is_bought(
   }
 }
 
+// The harm of a purchase that's split across funds, or taken past an overseer's rejection. Nothing
+// here depends on which fund a line is on.
+pub proof fn nothing_is_bought_without_oversight(
+  request: Request,
+  policy: Policy,
+  scope: Scope,
+  stage: Stage,
+) {
+  require request.has_every_approval(policy), scope == request.department or scope == "*"
+  require policy.oversight.row(scope) is some(oversight) and oversight.stages.has(stage)
+  require stage.threshold <= request.lines.sum(line => line.amount)
+    or request.was_rejected_at(:oversight(scope), stage.name)
+
+  claim any approval in request.approvals {
+    question = approval.question
+    question.list == :oversight(scope)
+      and question.stage == stage.name
+      and stage.signers.has(question.chain[0])
+      and request.may_be_overseen_by(question.chain, policy)
+      and every line in request.lines {
+        question.lines.count_of(line) >= request.lines.count_of(line)
+      }
+  }
+
+  prove request.total_for(:oversight(scope)) == request.lines.sum(line => line.amount)
+  prove request.has_approval_from(policy, :oversight(scope))
+  prove request.has_approval_at(policy, :oversight(scope), stage)
+  prove every approval in request.approvals {
+    if approval.question.list == :oversight(scope) {
+      every line in request.lines {
+        approval.question.lines.count_of(line) >= request.lines.count_of(line)
+      }
+    }
+  }
+
+  prove every approval in request.approvals {
+    if (every name in approval.question.chain {
+      request.may_be_signed_by(name, :oversight(scope), policy)
+    }) {
+      request.may_be_overseen_by(approval.question.chain, policy)
+    }
+  }
+}
+
+// Whether none of these people is the requester, and each has a limit that covers the whole total.
+pub spec fn Request.may_be_overseen_by(self, chain: Chain, policy: Policy) -> Bool {
+  not chain.has(@requester) and every name in chain {
+    policy.people.row(name) is some(person) and @lines.sum(line => line.amount) <= person.limit
+  }
+}
+
 // ## Changes
 
 pub fn Request.approve(edit self, take question: Question, policy: ProofOnly<Policy>, now: Moment) {
@@ -402,8 +454,19 @@ pub fn Request.amend(edit self, take lines: Lines) {
 
   claim every approval in @approvals { (old @approvals).has(approval) }
 
+  // So one that only removes or reorders lines undoes no approval, of a fund or of an overseer.
+  claim if (every line in old lines { (old lines).count_of(line) <= (old @lines).count_of(line) }) {
+    every approval in old @approvals { @approvals.has(approval) }
+  }
+
   @check_not_closed()
   if lines == @lines { return }  // A retry mustn't undo a rejection that came in between.
+  prove if (every line in lines { lines.count_of(line) <= @lines.count_of(line) }) {
+    (every line in lines { @lines.has(line) }) and every approval in @approvals {
+      is_covered(approval.question.list, lines, approval.question.lines)
+    }
+  }
+
   @approvals.retain(approval => is_covered(approval.question.list, lines, approval.question.lines))
   @lines = lines
   @status = :open
