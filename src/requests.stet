@@ -352,22 +352,11 @@ pub proof fn nothing_is_bought_without_oversight(
       }
   }
 
-  prove request.total_for(:oversight(scope)) == request.lines.sum(line => line.amount)
-  prove request.has_approval_from(policy, :oversight(scope))
-  prove request.has_approval_at(policy, :oversight(scope), stage)
   prove every approval in request.approvals {
     if approval.question.list == :oversight(scope) {
       every line in request.lines {
         approval.question.lines.count_of(line) >= request.lines.count_of(line)
       }
-    }
-  }
-
-  prove every approval in request.approvals {
-    if (every name in approval.question.chain {
-      request.may_be_signed_by(name, :oversight(scope), policy)
-    }) {
-      request.may_be_overseen_by(approval.question.chain, policy)
     }
   }
 }
@@ -491,17 +480,15 @@ pub fn amending_elsewhere_keeps_approval(
   var amended = copy request
   amended.amend(lines) catch _ { return proof_only(true) }
   proof fewer_lines_draw_less(list, lines, request.lines)
-  prove amended.total_for(list) <= request.total_for(list)
+
+  // These two keep the search for the next step short.
+  prove every approval in request.approvals { request.is_shown_by(approval.question) }
+  prove every line in lines {
+    if line.is_under(list) { request.lines.has(line) }
+  }
+
   prove every approval in request.approvals {
     if approval.question.list == list { amended.is_shown_by(approval.question) }
-  }
-
-  prove every approval in request.approvals {
-    if approval.question.list == list { amended.approvals.has(approval) }
-  }
-
-  prove every name: Name {
-    if request.may_be_signed_by(name, list, policy) { amended.may_be_signed_by(name, list, policy) }
   }
 
   proof_only(amended.has_approval_at(policy, list, stage))
