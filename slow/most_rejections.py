@@ -10,7 +10,7 @@ sys.path.insert(0, os.path.join(os.path.dirname(__file__), "..", "test"))
 from run import Server, submit_largest_request
 
 with Server("data"):
-    lines, ann, signer, bea = submit_largest_request()
+    lines, ann, signer, bea = submit_largest_request(is_overseen=True)
     bea.ok("WATCH")  # Otherwise her connection would be closed as idle.
     while tickets := signer.listing("INBOX"):
         number = tickets[0].split()[0]
@@ -22,6 +22,6 @@ with Server("data"):
             ann.ok(f"AMEND 1 {' | '.join(lines)}")
 
     rows = ann.listing("SHOW REQUEST 1")
-    assert len(rows) == 1 + 100 + 2 * 100 * 10 + 1
+    assert len(rows) == 1 + 100 + 2 * (100 * 10 + 20) + 1
     assert rows[-1].startswith(f"ticket {bea.delivery()} buy ")
     print(f"the largest reply has {sum(len(row) + 1 for row in rows)} bytes")

@@ -169,9 +169,10 @@ def check_data_before_oversight():
         pat.ok("APPROVE 5")
 
 
-def submit_largest_request():
+def submit_largest_request(fund_stages=10, is_overseen=False):
     """The most lines, each on a fund with the most stages, signed at the end of the longest chain.
 
+    If it's overseen, both lists have the most stages too, and its total is the highest limit.
     Returns its lines, and the clients of its requester, its signer and a buyer.
     """
     office = Client(OFFICE_TOKEN)
@@ -183,13 +184,19 @@ def submit_largest_request():
         office.ok(f"AWAY {name} {' '.join([ALWAYS] * 50)}")
 
     funds = [f"{n:064}" for n in range(100)]
-    stages = " ".join(f"{n:064}:0.00:{','.join(people)}" for n in range(10))
+    stages = [f"{n:064}:0.00:{','.join(people)}" for n in range(10)]
     for fund in funds:
-        office.ok(f"FUND {fund} {stages}")
+        office.ok(f"FUND {fund} {' '.join(stages[:fund_stages])}")
+
+    if is_overseen:
+        for scope in ["chemistry", "*"]:
+            office.ok(f"OVERSIGHT {scope} {' '.join(stages)}")
+            assert office.ok(f"SHOW OVERSIGHT {scope}").split() == [scope] + stages
 
     ann = Client(add_person(office, "ann", "chemistry 0.00"))
     bea = Client(add_person(office, "bea", "purchasing 0.00 buyer"))
-    lines = [f"{fund} {most} {'x' * 500}" for fund in funds]
+    amount = "10000000000.00" if is_overseen else most
+    lines = [f"{fund} {amount} {'x' * 500}" for fund in funds]
     ann.ok(f"SUBMIT r1 {' | '.join(lines)}")
     return lines, ann, Client(tokens[-1]), bea
 
@@ -205,6 +212,27 @@ def check_largest_request():
         ann.ok(f"AMEND 1 {' | '.join(reversed(lines))}")
         [ticket] = bea.listing("INBOX")
         assert " total=100000000000000.00 " in ticket
+        bea.ok(f"TAKE {ticket.split()[0]}")
+
+
+def check_largest_oversight():
+    """Each oversight stage rejects the largest request, and then approves it."""
+    with Server("overseen"):
+        lines, ann, signer, bea = submit_largest_request(fund_stages=1, is_overseen=True)
+        while tickets := signer.listing("INBOX"):
+            number = tickets[0].split()[0]
+            if " oversight=" in tickets[0]:
+                assert tickets[0].endswith(f" total=1000000000000.00 | {' | '.join(lines)}")
+
+            if " fund=" in tickets[0] or " rejected_by=" in tickets[0]:
+                signer.ok(f"APPROVE {number}")
+            else:
+                signer.ok(f"REJECT {number} {'x' * 500}")
+                lines.reverse()
+                ann.ok(f"AMEND 1 {' | '.join(lines)}")
+
+        assert len(ann.listing("SHOW REQUEST 1")) == 1 + 100 + 100 + 2 * 20 + 1
+        [ticket] = bea.listing("INBOX")
         bea.ok(f"TAKE {ticket.split()[0]}")
 
 
@@ -313,6 +341,7 @@ if __name__ == "__main__":
         check_data_before_oversight,
         check_many_clients,
         check_largest_request,
+        check_largest_oversight,
         check_full_memory,
         check_leaky_client,
     ]:
