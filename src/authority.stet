@@ -12,12 +12,14 @@ import ./values { Name, RequestId, Scope, TicketId }
 // A command, with who gave it and what was stored at the time.
 pub spec data Act { before: State, caller: Caller, command: Command, now: Moment }
 
-// A request is made only by a SUBMIT from its requester, with the lines that they sent and no
-// answers, and never twice under one reference. It's never removed or passed to someone else.
+// A request is made only by a SUBMIT from its requester, in their department, with the lines that
+// they sent and no answers, and never twice under one reference. It's never removed or passed to
+// someone else.
 pub spec fn Act.keeps_requester(self, after: State, id: RequestId) -> Bool {
   match (@before.purchases.requests.row(id), after.purchases.requests.row(id)) {
     (none, some(made)) => @caller == :person(made.requester)
       and @command == :submit(made.reference, made.lines)
+      and @before.policy.people.row(made.requester)?.department == some(made.department)
       and made.approvals.is_empty()
       and made.rejections.is_empty()
       and made.status is :open
