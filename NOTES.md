@@ -75,7 +75,8 @@ None.
   buyer may not be sent the tickets that were already in the queue until the next redelivery.
 - Once memory is three quarters full, a person's command that adds data gets `ERR unavailable`, and a
   reply of over 64 KiB may close the connection with `ERR busy`. Smaller replies, deliveries and the
-  office's commands go on.
+  office's commands go on. A sweep whose new tickets need more room, as after a new oversight list,
+  waits until there's more memory, and the tickets that it hasn't moved can't be answered.
 - A person's token may have 32 connections open at once, and one more gets `ERR busy`. A new token
   starts with none. The office has no such limit.
 - Sizes: 64 bytes in a name, 500 in a description or a reason (with no `|` or control characters),
