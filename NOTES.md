@@ -1,11 +1,18 @@
 # Notes
 
 ## Open questions
-None.
+Both come from a handover meeting rule 1, which was kept. Are these the right readings?
+- **A request is handed to someone who approved it.** The ticket says that approvals are kept, but
+  then the buyers would get a request that its own requester had approved. For now the handover goes
+  ahead, and drops just the approvals that have the new requester anywhere in their chain.
+- **A former requester is one of its signers.** The ticket doesn't say whether they may now sign, but
+  they'd be approving lines that they wrote. For now whoever submitted a request, or has changed its
+  lines, is never asked to sign it, even if it stalls as a result.
 
 ## What must always hold
 1. Nobody approves their own request, and nobody approves it as their stand-in, however long the
-   chain.
+   chain. A request is my own while I'm its requester, and for good if I submitted it or have
+   changed its lines.
 2. Nobody signs for more than their own limit, or than the limit of anyone they stand in for.
 3. Buyers get a request only when every line is approved, at every stage that it needs, for its
    current amount to the cent.
@@ -26,13 +33,17 @@ None.
 16. An amendment that only removes or reorders lines undoes no oversight approval.
 17. Buyers never get a request that an oversight stage rejected, whatever its total and its funds,
     unless that stage has since approved its current lines, or the office has taken the stage away.
+18. Only the office hands a request over, and only its present requester can amend it.
+19. A handover changes no line, and lifts no rejection.
+20. Repeating a `SUBMIT` never makes a second request, whoever now has the first.
 
 ## Other rules
 - At a fund's stage, a signing limit is measured against all that one request draws on that fund, and
   at an oversight stage against the request's whole total. So where no oversight stage is needed,
   someone with a $5,000 limit who signs for two funds can approve a $10,000 request alone.
 - A request comes under the campus's oversight list, and that of the department it was submitted
-  from, even if its requester later moves. A list may be set for a department that has nobody in it.
+  from, even if its requester later moves or it's handed over. A list may be set for a department
+  that has nobody in it.
 - A new oversight list applies to every request that isn't closed, even in the buyers' queue.
 - If an earlier stage has to sign again, a later one's waiting ticket is taken away, but that alone
   undoes no approval.
@@ -48,7 +59,14 @@ None.
   and `ERR forbidden` tells an outsider that a number is in use.
 - The office is trusted. It can't submit, approve or take a request, but it can issue anyone's token.
 - Nobody is ever removed. For someone who leaves, the office sets their limit to 0.00 and issues a
-  token that it doesn't hand over.
+  token that it keeps to itself. It can hand each of their requests to a colleague.
+- An approval that a handover dropped stays dropped when the request is handed on. Someone who only
+  held the request, and changed no line, may then be asked to sign it.
+- A request may be handed to someone who rejected it. The rejection stands, and after an amendment
+  somebody else has to sign at that stage.
+- A former requester can still see a request if they have another part in it, as a buyer may.
+- `HANDOVER` gets `ERR no_request`, `ERR no_person` or `ERR closed`, in that order. Otherwise, handing
+  a request to its present requester does nothing.
 - A request may draw on any fund, whatever the requester's department. Its signers decide.
 - A buyer may take their own request, once others have approved it.
 - A request can be seen by its requester, the office, whoever holds one of its tickets, and anyone in
@@ -63,7 +81,10 @@ None.
 - A stage is known by its list and its name, so renaming one has it signed again, and frees it from
   its rejection. A fund and a department that share a name have nothing to do with each other.
 - `SUBMIT` with a reference that's in use gets `ERR exists`, unless the lines are that request's
-  current ones. Then it does nothing, and gets that request's id, or `ERR closed` if it's closed.
+  current ones and the sender is its requester. Then it does nothing, and gets that request's id, or
+  `ERR closed` if it's closed.
+- A request's reference, and its place in the daily quota, stay with the person who submitted it. So
+  someone who's handed requests may have several with one reference, and can still use it themselves.
 - The buyers' queue counts as somebody's inbox, even while nobody is a buyer.
 - Reordering the lines that a waiting ticket shows gives the ticket a new number.
 - Tickets move a moment after the lists change, an absence begins or ends, the clock is set back or
