@@ -112,6 +112,10 @@ fn run_for_office(edit state: State, command: OfficeCommand, now: Moment) -> Tex
       state.policy.check_has_person(name)
       return "OK {state.tokens.issue(name)}"
     }
+    :hand_over(id, name) => {
+      state.purchases.hand_over(state.policy, id, name, now)
+      return "OK"
+    }
   }
 
   state.sweeps.ask_for_one(now)

@@ -43,6 +43,7 @@ test "people set their own absences, but nobody else's, and only the office sets
     "FUND gift donor:0.00:pat",
     "OVERSIGHT chemistry",
     "TOKEN sam",
+    "HANDOVER 1 pat",
   ] {
     expect u.send("pat", line) == "ERR forbidden"
   }
@@ -83,6 +84,9 @@ test "a list that makes no sense is refused" {
     ("PERSON pat chemistry 1.00 buyr", "syntax"),
     ("FUND nsf lab:pat", "syntax"),
     ("TOKEN pat sam", "syntax"),
+    ("HANDOVER 1 pat sam", "syntax"),
+    ("HANDOVER pat 1", "syntax"),
+    ("HANDOVER 1 Pat", "syntax"),
     ("WITHDRAW 99999999999999999999", "syntax"),
     ("AWAY nobody", "no_person"),
     ("SHOW FUND nih", "no_fund"),
@@ -510,4 +514,71 @@ test "a new oversight list changes a request in the buyers' queue, but not one t
   expect u.send("ann", "REQUESTS 1").contains("2 pending")
   u.sweep()
   expect u.holders() == "gail" and u.send("ann", "SHOW REQUEST 1") == record
+}
+
+// ## Handovers
+
+test "a request that's handed over stays in its submitter's quota, and takes none of another's" {
+  set_time_limit(120s)
+  var u = campus.new()
+  for n in 1..=1000 {
+    expect u.send("ann", "SUBMIT r{n} gift 5.00 Pen") == "OK {n}"
+    u.set("HANDOVER {n} sam")
+  }
+
+  expect u.send("ann", "SUBMIT more gift 5.00 Pen") == "ERR quota"
+  expect u.send("sam", "SUBMIT r1 gift 5.00 Pen") == "OK 1001"
+}
+
+test "a handover drops just the approvals that rest on the new requester" {
+  // Sam signs for nsf in Pat's name, and Chair is that stage's other signer.
+  for (name, approvals, holder) in [
+    ("tess", "pat,sam gus chair gail", "bea"),
+    ("pat", "gus chair gail", "chair"),
+    ("sam", "gus chair gail", "chair"),
+    ("gus", "pat,sam chair gail", "office"),
+    ("gail", "pat,sam gus chair", "office"),
+  ] {
+    var u = campus.new()
+    u.set("OVERSIGHT chemistry dean:0.00:chair")
+    u.set("OVERSIGHT * provost:0.00:gail")
+    u.set("STANDINS pat sam")
+    u.send_away(["pat"])
+    expect u.send("ann", "SUBMIT r1 nsf 30.00 Pump | gift 20.00 Stool") == "OK 1"
+    u.approve(["sam", "gus", "chair", "gail"])
+
+    u.set("HANDOVER 1 {name}")
+    rows = u.send(name, "SHOW REQUEST 1").lines().map(row => Text(row))
+    chains = rows.filter(row => row.starts_with("approval")).map(row => Text(row.words().list()[3]))
+    expect chains == approvals.words().map(chain => "chain={chain}")
+    expect u.holders() == holder
+    expect u.send("bea", "TAKE 5") == "ERR gone"
+  }
+}
+
+test "a signer who's handed a request isn't asked, until it's handed on" {
+  var u = campus.new()
+  expect u.send("ann", "SUBMIT r1 nsf 30.00 Pump") == "OK 1"
+  u.set("HANDOVER 1 pat")
+  expect u.send("pat", "APPROVE 1") == "ERR gone"
+  expect u.holders() == "chair"
+  u.set("HANDOVER 1 sam")
+  expect u.holders() == "pat"
+
+  // An approval that a handover dropped doesn't come back.
+  u.approve(["pat"])
+  for name in ["pat", "sam"] { u.set("HANDOVER 1 {name}") }
+
+  expect u.holders() == "pat"
+}
+
+test "someone who's handed a request that they rejected can't lift that themselves" {
+  var u = campus.new()
+  expect u.send("ann", "SUBMIT r1 nsf 9999.99 Laser | nsf 0.01 Clip") == "OK 1"
+  u.approve(["chair"])
+  expect u.send("gail", "REJECT 2 No") == "OK"
+  u.set("HANDOVER 1 gail")
+  expect u.holders() == "gail"
+  expect u.send("gail", "AMEND 1 nsf 9999.99 Laser") == "OK"
+  expect u.holders() == "office"
 }

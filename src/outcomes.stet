@@ -63,6 +63,7 @@ pub spec fn is_done(act: Act, after: State) -> Bool {
     :office(:set_fund(name, fund)) => after.policy.funds.row(name) == some(fund)
     :office(:set_oversight(scope, oversight)) =>
       after.policy.oversight.row(scope) == some(oversight)
+    :office(:hand_over(id, name)) => requests.row(id) is some(request) and request.requester == name
     :office(:issue_token(_)) => true
   }
 }

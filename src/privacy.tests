@@ -37,6 +37,7 @@ fn probes() -> List<Text> {
     "SUBMIT pen nih 5.00 Pen",
     "AMEND 2 nsf 5.00 Pen",
     "WITHDRAW 2",
+    "HANDOVER 2 sam",
   ]
 
   for ticket in 2..=5 {

@@ -32,6 +32,7 @@ pub type OfficeCommand =
   | set_stand_ins(name: Name, stand_ins: Names)
   | set_fund(name: Name, fund: Fund)
   | set_oversight(scope: Scope, oversight: Oversight)
+  | hand_over(request: RequestId, name: Name)
 
 pub fn parse(line: [u8]) -> Message {
   text = line.utf8() else fail Refusal.unknown
@@ -44,6 +45,7 @@ pub fn parse(line: [u8]) -> Message {
     "STANDINS" => :command(:office(parse_stand_ins(arguments)))
     "FUND" => :command(:office(parse_fund(arguments)))
     "OVERSIGHT" => :command(:office(parse_oversight(arguments)))
+    "HANDOVER" => :command(:office(parse_handover(arguments)))
     "AWAY" => :command(parse_away(arguments))
     "SUBMIT" => :command(parse_submit(arguments))
     "AMEND" => :command(parse_amend(arguments))
@@ -86,6 +88,11 @@ fn parse_oversight(arguments: Str) -> OfficeCommand {
   listed = rest.words().list().map(word => parse_stage(word))
   stages = OversightStages.of(listed) else fail Refusal.syntax
   :set_oversight(parse_scope(scope), Oversight { stages })
+}
+
+fn parse_handover(arguments: Str) -> OfficeCommand {
+  [request, name] = arguments.words().list() else fail Refusal.syntax
+  :hand_over(RequestId(parse_number(request)), parse_name(name))
 }
 
 fn parse_away(arguments: Str) -> Command {

@@ -23,8 +23,8 @@ pub data RequestIndexes {
 
 pub RequestIndexes is store.Indexes<RequestId, Request> {
   fn add_keys(edit self, id: RequestId, request: Request) {
-    @reference.add_unique((request.requester, request.reference))
-    @day.add((request.requester, time.date(request.submitted)))
+    @reference.add_unique((request.submitter(), request.reference))
+    @day.add((request.submitter(), time.date(request.submitted)))
     @requester.add(request.requester)
     if request.status is :open { @open.add(id) }
   }
@@ -75,7 +75,8 @@ pub fn Purchases.open_requests(self, after: RequestId, count: Size) -> List<Requ
   @requests.all_by(it => it.open).after(after).limit(count).keys()
 }
 
-// Sending the same request again returns the first one's id, unless that's closed.
+// Sending the same request again returns the first one's id, unless that's closed or someone else
+// now has it.
 pub fn Purchases.submit(
   edit self,
   policy: Policy,
@@ -85,7 +86,7 @@ pub fn Purchases.submit(
   now: Moment,
 ) -> RequestId {
   if @requests.find(it => it.reference, (requester, reference)) is some((id, earlier)) {
-    if earlier.lines != lines { fail Refusal.exists }
+    if earlier.requester != requester or earlier.lines != lines { fail Refusal.exists }
     earlier.check_not_closed()
     return id
   }
@@ -148,6 +149,18 @@ pub fn Purchases.withdraw(edit self, policy: Policy, caller: Caller, id: Request
   var request = @request(id)
   caller.check_is_office_or(request.requester)
   request.withdraw()
+  @save(policy, id, request, now)
+}
+
+pub fn Purchases.hand_over(edit self, policy: Policy, id: RequestId, name: Name, now: Moment) {
+  var request = @request(id)
+  policy.check_has_person(name)
+  request.check_not_closed()
+  if name == request.requester { return }
+  request.hand_over(name)
+
+  // Every ticket's line names the requester, so none of them can keep its number.
+  @inboxes.assign(id, [])
   @save(policy, id, request, now)
 }
 

@@ -10,7 +10,7 @@ pub type Refusal =
   | no_fund
   | no_request
   | closed  // The request has been taken by a buyer or withdrawn.
-  | exists  // The requester has used this reference for different lines.
+  | exists  // The sender's request with this reference has other lines, or is now someone else's.
   | quota   // The requester has submitted too many requests today.
   | gone    // The ticket has been answered or replaced, or was never issued.
 

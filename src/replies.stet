@@ -32,8 +32,8 @@ pub fn summaries(page: [(RequestId, Request)], policy: Policy) -> Text {
 }
 
 fn summary(id: RequestId, request: Request, policy: Policy) -> Text {
-  about = "by={request.requester} department={request.department} reference={request.reference}"
-    + " total={request.lines.sum(item => item.amount)}"
+  about = "by={request.requester}{submitted_by(request)} department={request.department}"
+    + " reference={request.reference} total={request.lines.sum(item => item.amount)}"
   match request.status {
     :open if request.is_approved(policy) => "{id} approved {about}"
     :open => "{id} pending {about}"
@@ -41,6 +41,11 @@ fn summary(id: RequestId, request: Request, policy: Policy) -> Text {
     :taken(buyer) => "{id} taken {about} buyer={buyer}"
     :withdrawn => "{id} withdrawn {about}"
   }
+}
+
+fn submitted_by(request: Request) -> Text {
+  submitter = request.submitter()
+  if submitter == request.requester { "" } else { " submitted_by={submitter}" }
 }
 
 pub fn details(

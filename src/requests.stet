@@ -60,12 +60,13 @@ pub fn Status.is_closed(self) -> Bool { self is :taken(_) | :withdrawn }
 pub type Request {
   pub readonly requester: Name,
   pub readonly department: Name,
-  pub readonly reference: Name,  // chosen by the requester, so that a retry isn't a second purchase
+  pub readonly reference: Name,  // chosen by the submitter, so that a retry isn't a second purchase
   pub readonly submitted: Moment,
   pub readonly lines: Lines,
   pub readonly approvals: List<Approval> = [],
   pub readonly rejections: List<Rejection> = [],  // each stage's latest, oldest first
   pub readonly status: Status = :open,
+  pub readonly first_requester: Name? = none,  // none until it's handed over
 }
   // **Own requests.** The requester is nowhere in the chain of any approval.
   claim every approval in @approvals { not approval.question.chain.has(@requester) }
@@ -123,7 +124,9 @@ pub fn Request.new(
   Request { requester, department, reference, submitted: now, lines }
 }
 
-// Whether this person made the request, or it was approved or rejected by them or in their name.
+pub fn Request.submitter(self) -> Name { @first_requester else @requester }
+
+// Whether this person is the requester, or it was approved or rejected by them or in their name.
 pub fn Request.involves(self, name: Name) -> Bool {
   name == @requester
     or @approvals.any(approval => approval.question.chain.has(name))
@@ -520,6 +523,14 @@ pub fn Request.withdraw(edit self) {
 
   @check_not_closed()
   @status = :withdrawn
+}
+
+// Makes this person the requester. Nobody approves their own request, so an approval that rests on
+// them goes.
+pub fn Request.hand_over(edit self, name: Name) {
+  @approvals.retain(approval => not approval.question.chain.has(name))
+  @first_requester = @submitter()
+  @requester = name
 }
 
 pub fn Request.check_not_closed(self) {
