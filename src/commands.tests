@@ -582,3 +582,31 @@ test "someone who's handed a request that they rejected can't lift that themselv
   expect u.send("gail", "AMEND 1 nsf 9999.99 Laser") == "OK"
   expect u.holders() == "office"
 }
+
+test "whoever submitted or amended a request never signs it, even as a stand-in" {
+  var u = campus.new()
+  u.set("FUND nsf lab:0.00:pat,sam,tess,chair")
+  u.set("OVERSIGHT * provost:0.00:gail")
+  u.set("STANDINS gail pat sam")
+  u.send_away(["gail"])
+  expect u.send("pat", "SUBMIT r1 nsf 30.00 Pump") == "OK 1"
+  u.set("HANDOVER 1 sam")
+  expect u.send("sam", "AMEND 1 nsf 3000.00 Piano") == "OK"
+
+  // Tess's amendment changes nothing, so the lines aren't hers.
+  u.set("HANDOVER 1 tess")
+  expect u.send("tess", "AMEND 1 nsf 3000.00 Piano") == "OK"
+  expect u.holders() == "chair"
+  u.set("HANDOVER 1 ann")
+  expect u.holders() == "tess"
+  u.approve(["tess"])
+  expect u.holders() == "gail office"
+  for who in ["pat", "sam"] { expect u.send(who, "SHOW REQUEST 1") == "ERR forbidden" }
+}
+
+test "handing over a request that's stalled on its own submitter doesn't let them sign it" {
+  var u = campus.new()
+  expect u.send("gus", "SUBMIT own gift 5.00 Pen") == "OK 1"
+  u.set("HANDOVER 1 ann")
+  expect u.holders() == "office"
+}

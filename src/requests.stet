@@ -67,9 +67,18 @@ pub type Request {
   pub readonly rejections: List<Rejection> = [],  // each stage's latest, oldest first
   pub readonly status: Status = :open,
   pub readonly first_requester: Name? = none,  // none until it's handed over
+  pub readonly amenders: List<Name> = [],      // everyone who has changed the lines
 }
-  // **Own requests.** The requester is nowhere in the chain of any approval.
+  // **Own requests.** The requester is nowhere in the chain of any approval, and nor is anyone who
+  // submitted or amended it.
   claim every approval in @approvals { not approval.question.chain.has(@requester) }
+
+  // allow(slow-guard): only the office's handovers give a request more than one amender
+  claim every approval in @approvals {
+    every name in approval.question.chain {
+      @first_requester != some(name) and not @amenders.has(name)
+    }
+  }
 
   // **To the cent.** Whoever gave an approval was shown every line that its list now judges.
   claim every approval in @approvals {
@@ -125,6 +134,11 @@ pub fn Request.new(
 }
 
 pub fn Request.submitter(self) -> Name { @first_requester else @requester }
+
+// Those who wrote a request never sign it, or a handover would let them approve their own lines.
+pub fn Request.is_own(self, name: Name) -> Bool {
+  name == @requester or name == @submitter() or @amenders.has(name)
+}
 
 // Whether this person is the requester, or it was approved or rejected by them or in their name.
 pub fn Request.involves(self, name: Name) -> Bool {
@@ -289,9 +303,14 @@ pub spec fn Request.is_shown_by(self, question: Question) -> Bool {
   }
 }
 
-// Whether this person isn't the requester, and has a limit that covers the list's lines together.
+// Whether this person is its requester, or submitted or amended it.
+pub spec fn Request.belongs_to(self, name: Name) -> Bool {
+  name == @requester or @first_requester == some(name) or @amenders.has(name)
+}
+
+// Whether it isn't this person's own, and they have a limit that covers the list's lines together.
 pub spec fn Request.may_be_signed_by(self, name: Name, list: StageList, policy: Policy) -> Bool {
-  name != @requester
+  not @belongs_to(name)
     and policy.people.row(name) is some(person)
     and @total_for(list) <= person.limit
 }
@@ -306,7 +325,7 @@ pub proof fn nothing_is_bought_unseen(request: Request, policy: Policy, line: Li
 
   claim any approval in request.approvals {
     approval.question.lines.has(line)
-      and approval.question.approver() != request.requester
+      and not request.belongs_to(approval.question.approver())
       and policy.people.row(approval.question.approver()) is some(approver)
       and line.amount <= approver.limit
   }
@@ -364,10 +383,12 @@ pub proof fn nothing_is_bought_without_oversight(
   }
 }
 
-// Whether none of these people is the requester, and each has a limit that covers the whole total.
+// Whether it's none of these people's own, and each has a limit that covers the whole total.
 pub spec fn Request.may_be_overseen_by(self, chain: Chain, policy: Policy) -> Bool {
-  not chain.has(@requester) and every name in chain {
-    policy.people.row(name) is some(person) and @lines.sum(line => line.amount) <= person.limit
+  every name in chain {
+    not @belongs_to(name)
+      and policy.people.row(name) is some(person)
+      and @lines.sum(line => line.amount) <= person.limit
   }
 }
 
@@ -460,6 +481,7 @@ pub fn Request.amend(edit self, take lines: Lines) {
   }
 
   @approvals.retain(approval => is_covered(approval.question.list, lines, approval.question.lines))
+  @amenders.push_unique(@requester)
   @lines = lines
   @status = :open
 }

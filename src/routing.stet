@@ -9,7 +9,7 @@ import ./values { Name }
 pub type Route =
   | present(Chain)  // The last person in the chain is here to answer.
   | absent(Chain)   // All who could sign are away, so it waits for this signer.
-  | nobody          // Each signer is the requester, or has too low a limit.
+  | nobody          // For each signer, it's their own request or above their limit.
 
 // Tries the stage's signers in order, and each one's stand-ins before the next signer.
 pub fn route(
@@ -19,8 +19,8 @@ pub fn route(
   stage: Stage,
   now: Moment,
 ) -> Route {
-  // **Delegation.** Nobody in the chain is the requester or has too low a limit, and each is a
-  // listed stand-in for someone who's away.
+  // **Delegation.** Nobody in the chain is signing their own request or has too low a limit, and
+  // each is a listed stand-in for someone who's away.
   claim if result is :present(chain) | :absent(chain) {
     stage.signers.has(chain[0]) and is_lawful(chain, request, policy, list, now)
   }
@@ -120,7 +120,7 @@ fn nearest_present(
 fn may_sign(name: Name, request: Request, policy: Policy, list: StageList) -> Bool {
   claim result == request.may_be_signed_by(name, list, policy)
 
-  total_under(list, request.lines) <= policy.limit_of(name) and name != request.requester
+  total_under(list, request.lines) <= policy.limit_of(name) and not request.is_own(name)
 }
 
 pub spec fn is_lawful(
