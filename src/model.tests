@@ -26,6 +26,7 @@ type Progress = open | rejected | closed
 
 data Order {
   requester: Who,
+  writers: List<Who>,  // who submitted it, and then who made each change to its items
   department: Pot,
   items: List<Item>,
   signatures: List<Signature> = [],
@@ -67,7 +68,7 @@ fn Order.listed_rejections(self) -> List<Signature> {
 }
 
 fn Model.may_sign(self, who: Who, order: Order, panel: Panel) -> Bool {
-  who != order.requester and @limit[who] >= order.cents_on(panel)
+  who != order.requester and not order.writers.has(who) and @limit[who] >= order.cents_on(panel)
 }
 
 fn Model.waiting_step(self, order: Order, panel: Panel) -> Int? {
@@ -174,6 +175,7 @@ fn Model.tickets(self) -> List<Expected> {
 fn Order.amend(edit self, items: List<Item>) {
   if items == @items { return }
   @items = items
+  @writers.push(@requester)
   @progress = :open
   @signatures = @signatures.filter(signed => {
     var unused = copy signed.items
@@ -277,6 +279,7 @@ fn Model.submit(edit self, edit u: Campus) {
   requester = sim.one_of(Who.all)
   order = Order {
     requester,
+    writers: [requester],
     department: @department[requester],
     items: List.filled_by(1 + Sim.below(3), _ => some_item()),
   }
@@ -296,6 +299,30 @@ fn Model.amend(edit self, edit u: Campus, index: Int) {
   reply = u.send(order.requester.name, "AMEND {index + 1} {written(items)}")
   expect reply == if order.progress is :closed { "ERR closed" } else { "OK" }
   if order.progress is not :closed { order.amend(items) }
+}
+
+fn Model.hand_over(edit self, edit u: Campus, index: Int) {
+  edit order = @orders[index]
+  who = sim.one_of(Who.all)
+  reply = u.send("office", "HANDOVER {index + 1} {who.name}")
+  expect reply == if order.progress is :closed { "ERR closed" } else { "OK" }
+  if order.progress is :closed { return }
+  order.requester = who
+  order.signatures.retain(signed => not signed.chain.has(who))
+}
+
+// The submitter sends it again, with the items that it has now.
+fn Model.resubmit(self, edit u: Campus, index: Int) {
+  order = @orders[index]
+  submitter = order.writers[0]
+  expect u.send(submitter.name, "SUBMIT r{index + 1} {written(order.items)}")
+    == if submitter != order.requester {
+      "ERR exists"
+    } else if order.progress is :closed {
+      "ERR closed"
+    } else {
+      "OK {index + 1}"
+    }
 }
 
 fn Model.answer(edit self, edit u: Campus, rejects_one_in: Int) {
@@ -347,6 +374,24 @@ fn Model.compare(self, edit u: Campus, edit first_read: Map<Text, Text>) {
   }
 }
 
+// Each person's listing has just the requests that are theirs now.
+fn Model.compare_listings(self, edit u: Campus) {
+  for who in Who.all {
+    var expected = List<Text>()
+    for index, order in @orders {
+      if order.requester != who { continue }
+      submitter = if order.writers[0] == who { "" } else { " submitted_by={order.writers[0].name}" }
+      expected.push(
+        "by={who.name}{submitter} department={order.department.name} reference=r{index + 1}"
+      )
+    }
+
+    listing = u.send(who.name, "REQUESTS")
+    expect listing.lines()[0] == "OK {expected.size}"
+    for at, about in expected { expect listing.lines()[at + 1].contains(" {about} ") }
+  }
+}
+
 test "every inbox matches the model, whatever happens" (_seed: u8) {
   var u = Campus {}, model = Model {}, first_read = Map<Text, Text>()
   u.set("PERSON bea d 0.00 buyer")
@@ -356,12 +401,13 @@ test "every inbox matches the model, whatever happens" (_seed: u8) {
 
   model.submit(edit u)
   for _ in 0..25 {
-    match Sim.below(12) {
+    match Sim.below(13) {
       0 => model.change_limit(edit u, sim.one_of(Who.all))
       1 => model.change_absence(edit u, sim.one_of(Who.all))
       2 => model.change_fund(edit u, sim.one_of(Pot.all))
       3 | 4 => model.submit(edit u)
       5..=7 => model.amend(edit u, Sim.below(model.orders.size))
+      8 => model.hand_over(edit u, Sim.below(model.orders.size))
       else => model.answer(edit u, rejects_one_in: 6)
     }
 
@@ -418,5 +464,31 @@ test "no amendments, moves or new lists get round oversight" (_seed: u8) {
     }
 
     model.compare(edit u, edit first_read)
+  }
+}
+
+// Everyone signs at every stage, so a request is often handed to someone who has answered it.
+test "no handovers get round a rejection, or have someone sign their own request" (_seed: u8) {
+  var u = Campus {}, model = Model {}, first_read = Map<Text, Text>()
+  u.set("PERSON bea d 0.00 buyer")
+  for who in Who.all { model.set_limit(edit u, who, 5000) }
+  for who in Who.all { model.change_absence(edit u, who) }
+  for panel in [Panel.fund(:x), Panel.fund(:y), Panel.department(:x)] {
+    model.set_steps(edit u, panel, [Step { threshold: 0, signers: Who.all }])
+  }
+
+  for _ in 0..40 {
+    if model.orders.all(order => order.progress is :closed) { model.submit(edit u) }
+    match Sim.below(16) {
+      0 => model.change_absence(edit u, sim.one_of(Who.all))
+      1 => model.submit(edit u)
+      2 | 3 => model.resubmit(edit u, Sim.below(model.orders.size))
+      4 | 5 => model.amend(edit u, model.orders.size - 1)
+      6..=9 => model.hand_over(edit u, Sim.below(model.orders.size))
+      else => model.answer(edit u, rejects_one_in: 6)
+    }
+
+    model.compare(edit u, edit first_read)
+    model.compare_listings(edit u)
   }
 }
