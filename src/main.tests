@@ -781,6 +781,49 @@ test "a request that's taken as an oversight list is set goes one way or the oth
   })
 }
 
+test "an approval that races a handover to its approver never counts" {
+  with_campus(["ann", "pat", "bea"], () => {
+    expect send("ann", "SUBMIT r1 nsf 5.00 Pen") == "OK 1"
+    replies = simulate(only: [], () => {
+      tasks.all(() => send("pat", "APPROVE 1"), () => send("office", "HANDOVER 1 pat"))
+    })
+
+    expect replies is ("OK" | "ERR gone", "OK")
+    expect inbox("bea") == [] and inbox("pat") == []
+    expect inbox("office") is [ticket] and ticket.contains(" stalled request=1 by=pat ")
+  })
+}
+
+test "a request that's amended as it's handed over goes one way or the other" {
+  with_campus(["ann", "pat"], () => {
+    expect send("ann", "SUBMIT r1 nsf 5.00 Pen") == "OK 1"
+    (amended, handed) = simulate(only: [], () => {
+      tasks.all(() => send("ann", "AMEND 1 nsf 7.00 Ink"), () => send("office", "HANDOVER 1 sam"))
+    })
+
+    asked = "sign request=1 by=sam department=chemistry fund=nsf stage=lab chain=pat"
+    expect handed == "OK"
+    expect (amended, inbox("pat").join("\n"))
+      == if amended == "OK" {
+        ("OK", "3 {asked} total=7.00 | nsf 7.00 Ink")
+      } else {
+        ("ERR forbidden", "2 {asked} total=5.00 | nsf 5.00 Pen")
+      }
+  })
+}
+
+test "a request that's taken as it's handed over goes one way or the other" {
+  with_campus(["ann", "pat", "bea"], () => {
+    expect send("ann", "SUBMIT r1 nsf 5.00 Pen") == "OK 1"
+    expect send("pat", "APPROVE 1") == "OK"
+    (taken, handed) = simulate(only: [], () => {
+      tasks.all(() => send("bea", "TAKE 2"), () => send("office", "HANDOVER 1 sam"))
+    })
+
+    expect (taken, handed, inbox("bea").size) is ("OK", "ERR closed", 0) | ("ERR gone", "OK", 1)
+  })
+}
+
 // Sends a line on a new connection, since a crash closes those that were open.
 fn send_afresh(token: Str, line: Str) -> Text {
   expect send("afresh", "AUTH {token}").starts_with("OK")
@@ -839,5 +882,24 @@ test "whatever fails, an oversight list that was saved takes a request from the 
     expect was_saved or reply != "OK"
     counts = [sam, bea].map(token => send_afresh(token, "INBOX").lines().size - 1)
     expect counts == if was_saved { [1, 0] } else { [0, 1] }
+  })
+}
+
+test "whatever fails, a handover is saved whole or not at all, and a retry makes no new request" {
+  with_campus([], () => {
+    (ann, sam, pat) = (sign_in("ann"), sign_in("sam"), sign_in("pat"))
+    expect send("ann", "SUBMIT r1 nsf 5.00 Pen") == "OK 1"
+    reply = simulate(() => send("office", "HANDOVER 1 sam"))
+
+    was_saved = send_afresh(sam, "REQUESTS") != "OK 0"
+    expect was_saved or reply != "OK"
+    (ticket, retried) = if was_saved {
+      ("2 sign request=1 by=sam", "ERR exists")
+    } else {
+      ("1 sign request=1 by=ann", "OK 1")
+    }
+
+    expect send_afresh(pat, "INBOX").starts_with("OK 1\n{ticket} ")
+    expect send_afresh(ann, "SUBMIT r1 nsf 5.00 Pen") == retried
   })
 }
