@@ -210,8 +210,9 @@ def check_largest_request():
 
         assert len(ann.listing("SHOW REQUEST 1")) == 1 + 100 + 100 * 10 + 1
         ann.ok(f"AMEND 1 {' | '.join(reversed(lines))}")
+        Client(OFFICE_TOKEN).ok("HANDOVER 1 bea")
         [ticket] = bea.listing("INBOX")
-        assert " total=100000000000000.00 " in ticket
+        assert " by=bea " in ticket and " total=100000000000000.00 " in ticket
         bea.ok(f"TAKE {ticket.split()[0]}")
 
 
