@@ -201,14 +201,15 @@ def submit_largest_request(fund_stages=10, is_overseen=False):
     return lines, ann, Client(tokens[-1]), bea
 
 
-def check_largest_request():
+def check_largest_request(fund_stages=3):
+    """With all 10 stages this takes a minute, so slow/most_approvals.py does that."""
     with Server("largest"):
-        lines, ann, signer, bea = submit_largest_request()
+        lines, ann, signer, bea = submit_largest_request(fund_stages)
         while tickets := signer.listing("INBOX"):
             for ticket in tickets:
                 signer.ok(f"APPROVE {ticket.split()[0]}")
 
-        assert len(ann.listing("SHOW REQUEST 1")) == 1 + 100 + 100 * 10 + 1
+        assert len(ann.listing("SHOW REQUEST 1")) == 1 + 100 + 100 * fund_stages + 1
         ann.ok(f"AMEND 1 {' | '.join(reversed(lines))}")
         Client(OFFICE_TOKEN).ok("HANDOVER 1 bea")
         [ticket] = bea.listing("INBOX")
