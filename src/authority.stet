@@ -13,23 +13,41 @@ import ./values { Name, RequestId, Scope, TicketId }
 pub spec data Act { before: State, caller: Caller, command: Command, now: Moment }
 
 // A request is made only by a SUBMIT from its requester, in their department, with the lines that
-// they sent and no answers, and never twice under one reference. It's never removed or passed to
-// someone else.
-pub spec fn Act.keeps_requester(self, after: State, id: RequestId) -> Bool {
+// they sent and no answers, and never twice under one of their references, whoever has the first.
+// It's never removed, and keeps its submitter, department and reference.
+pub spec fn Act.keeps_submission(self, after: State, id: RequestId) -> Bool {
   match (@before.purchases.requests.row(id), after.purchases.requests.row(id)) {
     (none, some(made)) => @caller == :person(made.requester)
       and @command == :submit(made.reference, made.lines)
       and @before.policy.people.row(made.requester)?.department == some(made.department)
+      and made.first_requester is none
+      and made.amenders.is_empty()
       and made.approvals.is_empty()
       and made.rejections.is_empty()
       and made.status is :open
       and every other: RequestId {
         if @before.purchases.requests.row(other) is some(request) {
-          request.requester != made.requester or request.reference != made.reference
+          (request.first_requester else request.requester) != made.requester
+            or request.reference != made.reference
         }
       }
-    (some(earlier), later) => later is some(request) and request.is_same_request(earlier)
+    (some(earlier), later) => later is some(request) and request.is_same_submission(earlier)
     (none, none) => true
+  }
+}
+
+// Only the office's HANDOVER changes the requester, and only to the person that it names.
+pub spec fn Act.may_change_requester(self, after: State, id: RequestId) -> Bool {
+  (earlier, later) = @versions(after, id) else return true
+  later.requester == earlier.requester or @is_handover(id, later)
+}
+
+// The amenders are exactly those who have changed the lines.
+pub spec fn Act.remembers_amenders(self, after: State, id: RequestId) -> Bool {
+  (earlier, later) = @versions(after, id) else return true
+  every name: Name {
+    later.amenders.has(name)
+      == (earlier.amenders.has(name) or (@caller == :person(name) and later.lines != earlier.lines))
   }
 }
 
@@ -49,12 +67,14 @@ pub spec fn Act.may_add_approvals(self, after: State, id: RequestId) -> Bool {
   }
 }
 
-// An approval goes only when its stage is answered again, or an amendment goes beyond its lines.
+// An approval goes only when its stage is answered again, an amendment goes beyond its lines, or
+// the request is handed to someone in its chain.
 pub spec fn Act.may_drop_approvals(self, after: State, id: RequestId) -> Bool {
   (earlier, later) = @versions(after, id) else return true
   every approval in earlier.approvals {
     later.approvals.has(approval)
       or (@is_amendment(id, earlier, later) and not later.is_shown_by(approval.question))
+      or (@is_handover(id, later) and approval.question.chain.has(later.requester))
       or (@command is :answer(number, _)
         and @before.purchases.inboxes.tickets.row(number)
           is some(Ticket { duty: :sign(question), .. })
@@ -95,6 +115,13 @@ pub spec fn Act.may_change_status(self, after: State, id: RequestId) -> Bool {
       and earlier.status is :open
       and later.has_every_approval(@before.policy)
   }
+}
+
+// A ticket's line names the requester, so one that stays has to have the same requester as before.
+pub spec fn Act.keeps_ticket_line(self, after: State, number: TicketId) -> Bool {
+  ticket = @before.purchases.inboxes.tickets.row(number) else return true
+  (earlier, later) = @versions(after, ticket.request) else return true
+  later.requester == earlier.requester or after.purchases.inboxes.tickets.row(number) is none
 }
 
 // Only the office changes a token, a fund, an oversight list or a person, except that people set
@@ -154,6 +181,10 @@ spec fn Act.versions(self, after: State, id: RequestId) -> (Request, Request)? {
 
 spec fn Act.is_amendment(self, id: RequestId, earlier: Request, later: Request) -> Bool {
   @caller == :person(earlier.requester) and @command == :amend(id, later.lines)
+}
+
+spec fn Act.is_handover(self, id: RequestId, later: Request) -> Bool {
+  @caller is :office and @command == :office(:hand_over(id, later.requester))
 }
 
 // Whether the ticket with this number puts this question to the caller, who may be asked it now.

@@ -6,7 +6,7 @@ import ./duties { duties_for }
 import ./outcomes
 import ./protocol { Command, OfficeCommand }
 import ./state { State }
-import ./values { Name, RequestId, Scope }
+import ./values { Name, RequestId, Scope, TicketId }
 
 // Returns the reply.
 pub fn run(edit state: State, caller: Caller, command: Command, now: Moment) -> Text {
@@ -14,7 +14,15 @@ pub fn run(edit state: State, caller: Caller, command: Command, now: Moment) -> 
 
   // **Who may do what.** Whatever is different afterwards, the caller asked for it and may do it.
   claim if succeeds {
-    every id: RequestId { act.keeps_requester(state, id) }
+    every id: RequestId { act.keeps_submission(state, id) }
+  }
+
+  claim if succeeds {
+    every id: RequestId { act.may_change_requester(state, id) }
+  }
+
+  claim if succeeds {
+    every id: RequestId { act.remembers_amenders(state, id) }
   }
 
   claim if succeeds {
@@ -67,6 +75,19 @@ pub fn run(edit state: State, caller: Caller, command: Command, now: Moment) -> 
         and (caller, reference) == (:person(request.requester), request.reference)
         and state.purchases.inboxes.has_any_about(id)
     }
+  }
+
+  // **A handover** that isn't proper is refused, and one to the present requester does nothing.
+  claim if succeeds and command is :office(:hand_over(id, name)) {
+    outcomes.is_proper(act)
+      and if (old state).purchases.requests.row(id)?.requester == some(name) {
+        identical(state, old state)
+      }
+  }
+
+  // No ticket outlasts one to anyone else.
+  claim if succeeds and (old state).purchases.is_in_order() {
+    every number: TicketId { act.keeps_ticket_line(state, number) }
   }
 
   // **Tickets** of a request that changed are just its duties.

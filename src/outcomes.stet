@@ -8,7 +8,8 @@ import ./requests { Approval, Rejection }
 import ./state { State }
 import ./values { RequestId }
 
-// Whether it amends or withdraws a request that isn't closed, and comes from someone who may.
+// Whether it amends, withdraws or hands over a request that isn't closed, and comes from someone
+// who may.
 pub spec fn is_proper(act: Act) -> Bool {
   match act.command {
     :amend(id, lines) => act.before.purchases.requests.row(id) is some(request)
@@ -18,6 +19,10 @@ pub spec fn is_proper(act: Act) -> Bool {
     :withdraw(id) => act.before.purchases.requests.row(id) is some(request)
       and request.status is :open | :rejected(_)
       and (act.caller is :office or act.caller == :person(request.requester))
+    :office(:hand_over(id, name)) => act.before.purchases.requests.row(id) is some(request)
+      and request.status is :open | :rejected(_)
+      and act.caller is :office
+      and act.before.policy.people.row(name) is not none
     else => false
   }
 }
@@ -35,6 +40,7 @@ pub spec fn is_done(act: Act, after: State) -> Bool {
     :submit(reference, lines) => any id: RequestId {
       requests.row(id) is some(request)
         and act.caller == :person(request.requester)
+        and act.caller == :person(request.first_requester else request.requester)
         and request.reference == reference
         and request.lines == lines
         and request.status is :open | :rejected(_)

@@ -153,6 +153,8 @@ pub fn Purchases.withdraw(edit self, policy: Policy, caller: Caller, id: Request
 }
 
 pub fn Purchases.hand_over(edit self, policy: Policy, id: RequestId, name: Name, now: Moment) {
+  claim if (old self).is_in_order() { @is_in_order() }
+
   var request = @request(id)
   policy.check_has_person(name)
   request.check_not_closed()

@@ -88,7 +88,8 @@ pub fn ticket(id: TicketId, ticket: Ticket, request: Request) -> Text {
   }
 }
 
-// A ticket's line takes nothing from its request that an amendment or an answer could change.
+// A ticket's line takes nothing from its request that an amendment or an answer could change. A
+// handover changes the requester, so it replaces every ticket.
 pub proof fn ticket_reads_the_same(id: TicketId, held: Ticket, earlier: Request, later: Request) {
   require earlier.requester == later.requester, earlier.department == later.department
   require held.duty is not :stalled(_, _)

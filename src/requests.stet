@@ -443,11 +443,16 @@ pub spec fn Request.rejections_apart_from(self, question: Question) -> [Rejectio
 }
 
 // Whether the two agree on all that's fixed when a request is submitted.
-pub spec fn Request.is_same_request(self, other: Request) -> Bool {
-  @requester == other.requester
+pub spec fn Request.is_same_submission(self, other: Request) -> Bool {
+  (@first_requester else @requester) == (other.first_requester else other.requester)
     and @department == other.department
     and @reference == other.reference
     and @submitted == other.submitted
+}
+
+// Whether they have the same requester too.
+pub spec fn Request.is_same_request(self, other: Request) -> Bool {
+  @is_same_submission(other) and @requester == other.requester
 }
 
 // Replaces all of the lines. An approval that's dropped here is gone, even if its lines come back.
@@ -459,6 +464,10 @@ pub fn Request.amend(edit self, take lines: Lines) {
   }
 
   claim @is_same_request(old self)
+  claim every name: Name {
+    @amenders.has(name)
+      == ((old @amenders).has(name) or (name == @requester and @lines != old @lines))
+  }
 
   // **Amendments.** An approval is kept exactly if it was given for all that its list now judges.
   claim every approval in old @approvals {
@@ -550,6 +559,12 @@ pub fn Request.withdraw(edit self) {
 // Makes this person the requester. Nobody approves their own request, so an approval that rests on
 // them goes.
 pub fn Request.hand_over(edit self, name: Name) {
+  claim @requester == name and @is_same_submission(old self)
+  claim @lines == old @lines and @rejections == old @rejections and @status == old @status
+  claim every approval in old @approvals {
+    @approvals.has(approval) == not approval.question.chain.has(name)
+  }
+
   @approvals.retain(approval => not approval.question.chain.has(name))
   @first_requester = @submitter()
   @requester = name
