@@ -163,6 +163,11 @@ pub fn Purchases.hand_over(edit self, policy: Policy, id: RequestId, name: Name,
 
   // Every ticket's line names the requester, so none of them can keep its number.
   @inboxes.assign(id, [])
+  prove if (old self).is_in_order() { @inboxes.are_all_counted() }
+  prove every other: RequestId {
+    other == id or @inboxes.has_any_about(other) == (old @inboxes).has_any_about(other)
+  }
+
   @save(policy, id, request, now)
 }
 
