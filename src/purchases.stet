@@ -85,6 +85,12 @@ pub fn Purchases.submit(
   lines: Lines,
   now: Moment,
 ) -> RequestId {
+  claim if succeeds {
+    @requests.row(result) is some(request)
+      and (request.requester, request.reference) == (requester, reference)
+      and if (old self).is_in_order() { @inboxes.has_any_about(result) }
+  }
+
   if @requests.find(it => it.reference, (requester, reference)) is some((id, earlier)) {
     if earlier.requester != requester or earlier.lines != lines { fail Refusal.exists }
     earlier.check_not_closed()
