@@ -1,5 +1,77 @@
 # Reviews
 
+## 2027-01-07, at 0f091a8
+One bug, which needs input that's allowed but extreme. I found nothing wrong at ordinary sizes. The
+code hasn't changed since the review below, so its bug and its questions are still open.
+
+### Bug: a very slow sweep never ends while people keep writing, and other tickets stay stuck
+**Input.** There's plenty of memory. The office sends these, and issues tokens to those with names:
+
+    PERSON ann chem 0.00
+    PERSON cy math 0.00
+    PERSON pat chem 10000.00
+    PERSON sam chem 10000.00
+    PERSON gil chem 10000.00
+    FUND nsf lab:0.00:pat
+    FUND gift lab:0.00:gil
+    STANDINS pat sam
+
+1. It adds 5,000 people, `p0` to `p4999`, with limits of 50000.00. Person i's stand-ins are the 20 from
+   number 20 × i on, modulo 5,000. The same 20 sign the only stage of fund i, for funds `f0` to `f99`.
+2. Ann submits ten requests, each with a 1.00 line on all 100 funds. Then she sends
+   `SUBMIT small nsf 5.00 Pen`, and Pat has ticket 1001.
+3. Pat and all 5,000 get an absence that begins in ten seconds. Sam stays here.
+4. From then on, Cy submits a $5 request on `gift` ten seconds after each reply.
+
+**Right answer.** Sam gets the pen. Rule 9 of NOTES.md says that a request doesn't wait for someone
+who's away while a lawful stand-in is here. README.md warns that such a sweep is slow, but not that it
+may never end. Without step 4, Sam had the pen after 6 minutes.
+
+**What it did.** After 12 minutes Sam had nothing, Pat's `APPROVE 1001` got `ERR gone`, and the office
+had no `stalled` ticket. Three times it held up Cy's `SUBMIT` for two minutes, and moved no ticket. The
+log had `a change wasn't saved, because it took more than 10 s and other writers that were waiting went
+first`, and `jobs: due is stuck`. It was the same after a restart. Sam got the pen 40 s after the office
+withdrew the ten large requests. No data was lost.
+- The size depends on the machine. With 1,000 people the sweep ended, in 40 s. With 2,000 and 3,000 its
+  work was thrown away once or twice before it ended.
+- A campus closure with ordinary requests didn't do it. With 2,000 people away, 3 stand-ins each and
+  3,000 one-fund requests, the sweep took 21 s, and another write took 0.1 s.
+
+### For the owner to decide
+README.md or NOTES.md allows each of these, or doesn't rule it out. I saw each one happen.
+1. **A command that looks like a question clears a list.** `OVERSIGHT chem`, with `SHOW` left off, gets
+   `OK` and removes the dean. A laser that she had rejected, and Ann had amended by a full stop, went to
+   the buyers and was taken. Likewise `AWAY pat` gets `OK` and marks Pat as here.
+2. **Absences count only for signers.** A `revise` ticket stays with a requester who's away, and a `buy`
+   ticket with the only buyer, who's away. Their stand-ins get nothing, and the office isn't told.
+3. **A taken request's record hides which approvals counted.** Pat's limit is cut and the stage is
+   replaced, so Pat's approval reads `valid=no`. After `TAKE` it reads just like the one that counted.
+4. **A buyer can't list what they took.** After `TAKE` it's in neither `INBOX` nor `REQUESTS`. If their
+   client crashes before it places the order, they need the request's id, or the office, to find it.
+5. **A line can be dropped after approval.** Pat approves a laser with safety goggles. Ann removes the
+   goggles, and the laser is offered to the buyers without Pat being asked.
+6. **A former approver reads on.** Pat approves a $1 pen. Ann replaces it with a $5,000 line on a fund
+   that Pat has no part in, and Pat can read that.
+
+### Tried, with nothing wrong
+- 24,000 random steps through the built program, against a model of my own, written from README.md and
+  NOTES.md. After each step I compared every inbox and every watcher, and someone's `REQUESTS` and
+  `SHOW REQUEST`. They included kills, absences that begin microseconds apart, people named `office`
+  and `buyers`, and descriptions that look like fields.
+- Builds of four earlier releases, each with a random history, upgraded directly and one after another.
+  Only what NOTES.md describes changed. The last release refuses the data after a handover or an
+  amendment, and none of them started on data that it would have lost.
+- The data folder reached through a link, or removed, moved or replaced while in use. It doesn't confirm
+  writes to files that are gone. A flipped bit or a missing file either changes nothing or gives exit 4.
+- A disk that refuses writes as an absence begins. Every `OK` was kept, no `ERR unavailable` was saved,
+  and the tickets moved a second after it recovered.
+- 5,000 watching buyers' connections that all take one ticket. One got it.
+- 300,000 open requests. Pages come at once and a restart takes 2 s. A sweep takes about 30 s, so a
+  change can take that long to reach the newest request.
+- 8,000 of the largest amendments, 20,000 dropped watchers and 200,000 queries, in 64M. Memory stayed
+  under 14 MB.
+- A replaced token on open connections, the largest page numbers, and `--redeliver` up to centuries.
+
 ## 2027-01-06, at bf028a2
 One bug, which shows only when memory is full. I found no way to approve one's own request, to sign
 above a limit, or to get unapproved lines to the buyers.
