@@ -1,14 +1,5 @@
 # Notes
 
-## Open questions
-Both come from a handover meeting rule 1, which was kept. Are these the right readings?
-- **A request is handed to someone who approved it.** The ticket says that approvals are kept, but
-  then the buyers would get a request that its own requester had approved. For now the handover goes
-  ahead, and drops just the approvals that have the new requester anywhere in their chain.
-- **A former requester is one of its signers.** The ticket doesn't say whether they may now sign, but
-  they'd be approving lines that they wrote. For now whoever submitted a request, or has changed its
-  lines, is never asked to sign it, even if it stalls as a result.
-
 ## What must always hold
 1. Nobody approves their own request, and nobody approves it as their stand-in, however long the
    chain. A request is my own while I'm its requester, and for good if I submitted it or have
@@ -60,6 +51,10 @@ Both come from a handover meeting rule 1, which was kept. Are these the right re
 - The office is trusted. It can't submit, approve or take a request, but it can issue anyone's token.
 - Nobody is ever removed. For someone who leaves, the office sets their limit to 0.00 and issues a
   token that it keeps to itself. It can hand each of their requests to a colleague.
+- A request may be handed to someone who approved it. That drops just the approvals that have the new
+  requester anywhere in their chain.
+- Whoever submitted a request, or has changed its lines, is never asked to sign it after a handover,
+  even if it stalls as a result.
 - An approval that a handover dropped stays dropped when the request is handed on. Someone who only
   held the request, and changed no line, may then be asked to sign it.
 - A request may be handed to someone who rejected it. The rejection stands, and after an amendment
