@@ -731,6 +731,84 @@ test "a request carries on from where it was, whoever it's handed to" {
   })
 }
 
+// ## Clearing lists, and what a purchase leaves behind
+
+const staff: List<Text> = ["ann", "cy", "pat", "sam", "gil", "dee", "bob", "bea"]
+
+// Starts the server with Sam standing in for Pat, Dee overseeing chem, and two buyers. The scenario
+// is given everyone's token.
+fn with_staff(scenario: fn(Map<Text, Text>)) {
+  with_server(() => {
+    for line in [
+      "PERSON ann chem 0.00",
+      "PERSON cy math 0.00",
+      "PERSON pat chem 10000.00",
+      "PERSON sam chem 10000.00",
+      "PERSON gil chem 10000.00",
+      "PERSON dee sci 50000.00",
+      "PERSON bob po 0.00 buyer",
+      "PERSON bea po 0.00 buyer",
+      "FUND nsf lab:0.00:pat",
+      "FUND gift lab:0.00:gil",
+      "STANDINS pat sam",
+      "OVERSIGHT chem dean:10000.00:dee",
+    ] {
+      accept("office", line)
+    }
+
+    scenario(Map.of(staff, name => (name, sign_in(name))))
+  })
+}
+
+// Returns each ticket's holder, number and kind, as in "pat: 8 sign".
+fn staff_tickets() -> List<Text> {
+  tickets_of(staff).map(line => line.words().list()[..3].join(" "))
+}
+
+fn clear_oversight() {
+  expect send("ann", "SUBMIT laser nsf 10000.00 Laser") == "OK 1"
+  accept("pat", "APPROVE 1")
+  accept("dee", "REJECT 2 No room")
+  accept("ann", "AMEND 1 nsf 10000.00 Laser.")
+  accept("pat", "APPROVE 4")
+  for line in ["OVERSIGHT chem", "OVERSIGHT *", "OVERSIGHT chem NONE dean:0.00:dee"] {
+    expect send("office", line) == "ERR syntax"
+  }
+
+  expect staff_tickets() == ["dee: 5 sign"]
+  accept("office", "OVERSIGHT chem NONE")
+  expect send("office", "SHOW OVERSIGHT chem") == "OK chem"
+  accept("bob", "TAKE 6")
+}
+
+fn clear_stand_ins_and_absences() {
+  accept("pat", "AWAY pat 2020-01-01T00:00:00Z/2099-01-01T00:00:00Z")
+  expect send("ann", "SUBMIT pump nsf 5000.00 Pump") == "OK 2"
+  for (who, line, refusal) in [
+    ("pat", "AWAY pat", "syntax"),
+    ("office", "STANDINS pat", "syntax"),
+    ("office", "STANDINS pat sam NONE", "syntax"),
+    ("office", "STANDINS pat none", "no_person"),
+    ("ann", "AWAY pat NONE", "forbidden"),
+  ] {
+    expect send(who, line) == "ERR {refusal}"
+  }
+
+  expect staff_tickets() == ["sam: 7 sign"]
+  accept("office", "STANDINS pat NONE")
+  expect staff_tickets() == ["pat: 8 sign", "office: 9 stalled"]
+  accept("pat", "AWAY pat NONE")
+  expect staff_tickets() == ["pat: 8 sign"]
+  expect send("pat", "SHOW PERSON pat").ends_with(" stand_ins= away=")
+}
+
+test "a list is cleared by NONE, and not by leaving it out" {
+  with_staff(_ => {
+    clear_oversight()
+    clear_stand_ins_and_absences()
+  })
+}
+
 // ## Races and failures
 
 test "when two buyers take a request at once, one gets it" {
