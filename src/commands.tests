@@ -33,6 +33,31 @@ test "an oversight list starts empty, and is replaced or cleared apart from ever
   expect u.send("ann", "SHOW FUND nsf") == "OK nsf lab:0.00:pat,chair grants:10000.00:gail"
 }
 
+test "a message clears a list exactly when NONE, and nothing else, follows the name" {
+  var u = campus.new()
+  u.set("STANDINS pat sam")
+  u.send_away(["pat"])
+  u.set("OVERSIGHT pat dean:0.00:chair")
+  u.set("FUND pat lab:0.00:chair")
+
+  verb = each("STANDINS", "AWAY", "OVERSIGHT", "FUND", "PERSON")
+  rest = each("", " ", "\t", ",", "NONE", "none", "NONE,", "sam") + " " + each("", "NONE", "sam")
+  reply = u.send("office", "{verb} pat {rest}")
+
+  pat = u.state.policy.person("pat")
+  cleared = [
+    ("STANDINS", pat.stand_ins.size),
+    ("AWAY", pat.absences.size),
+    ("OVERSIGHT", u.state.policy.oversight_of("pat").stages.size),
+    ("FUND", u.state.policy.fund("pat").stages.size),
+  ].filter(((_, size)) => size == 0)
+  if rest.words().list() == ["NONE"] and verb is "STANDINS" | "AWAY" | "OVERSIGHT" {
+    expect reply == "OK" and cleared == [(verb, 0)]
+  } else {
+    expect cleared == [] and (reply == "ERR syntax" or not rest.is_blank())
+  }
+}
+
 test "people set their own absences, but nobody else's, and only the office sets the rest" {
   var u = campus.new()
   for line in [

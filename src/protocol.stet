@@ -35,6 +35,11 @@ pub type OfficeCommand =
   | hand_over(request: RequestId, name: Name)
 
 pub fn parse(line: [u8]) -> Message {
+  // **A list is never cleared** unless the message says NONE.
+  claim if succeeds and result is :command(command) and command.clears_a_list() {
+    line.contains("NONE")
+  }
+
   text = line.utf8() else fail Refusal.unknown
   (verb, arguments) = first_word(text)
   match verb {
@@ -57,6 +62,17 @@ pub fn parse(line: [u8]) -> Message {
     "REQUESTS" => :query(:requests(RequestId(parse_position(arguments))))
     "SHOW" => :query(parse_show(arguments))
     else => fail Refusal.unknown
+  }
+}
+
+spec fn Command.clears_a_list(self) -> Bool {
+  match self {
+    :set_absences(_, absences) => absences.is_empty()
+    :office(:set_stand_ins(_, stand_ins)) => stand_ins.is_empty()
+    :office(:set_fund(_, fund)) => fund.stages.is_empty()
+    :office(:set_oversight(_, oversight)) => oversight.stages.is_empty()
+    :office(:set_person(_, _, _, _) | :issue_token(_) | :hand_over(_, _)) => false
+    :submit(_, _) | :amend(_, _) | :withdraw(_) | :answer(_, _) => false
   }
 }
 
