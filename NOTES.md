@@ -27,6 +27,7 @@
 18. Only the office hands a request over, and only its present requester can amend it.
 19. A handover changes no line, and lifts no rejection.
 20. Repeating a `SUBMIT` never makes a second request, whoever now has the first.
+21. A list is never cleared unless the message says `NONE`.
 
 ## Other rules
 - At a fund's stage, a signing limit is measured against all that one request draws on that fund, and

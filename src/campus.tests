@@ -36,6 +36,11 @@ pub fn new() -> Campus {
   campus
 }
 
+// Returns a list's words as a message gives them.
+pub fn listed(words: Str) -> Text {
+  if words.is_empty() { "NONE" } else { words }
+}
+
 // Sends a line from the office, which has to be accepted.
 pub fn Campus.set(edit self, line: Str) { expect @send("office", line) == "OK" }
 

@@ -13,8 +13,8 @@ test "what the office supplies reads back, and a new limit keeps the rest" {
       + " away=2027-03-01T05:00:00.000Z/2027-03-08T00:00:00.000Z"
   expect u.send("ann", "SHOW FUND nsf") == "OK nsf lab:0.00:pat,chair grants:10000.00:gail"
 
-  u.set("STANDINS pat")
-  expect u.send("pat", "AWAY pat") == "OK"
+  u.set("STANDINS pat NONE")
+  expect u.send("pat", "AWAY pat NONE") == "OK"
   expect u.send("office", "SHOW PERSON pat").ends_with("stand_ins= away=")
 }
 
@@ -27,7 +27,7 @@ test "an oversight list starts empty, and is replaced or cleared apart from ever
   expect u.send("office", "OVERSIGHT nsf dean:0.00:nobody") == "ERR no_person"
   expect u.send("ann", "SHOW OVERSIGHT nsf") == "OK nsf dean:10000.00:chair,gail audit:0.00:gus"
 
-  u.set("OVERSIGHT nsf")
+  u.set("OVERSIGHT nsf NONE")
   expect u.send("ann", "SHOW OVERSIGHT nsf") == "OK nsf"
   expect u.send("ann", "SHOW OVERSIGHT *") == "OK * provost:25000.00:gail"
   expect u.send("ann", "SHOW FUND nsf") == "OK nsf lab:0.00:pat,chair grants:10000.00:gail"
@@ -66,7 +66,7 @@ test "people set their own absences, but nobody else's, and only the office sets
     "STANDINS pat sam",
     "PERSON pat chemistry 9000.00",
     "FUND gift donor:0.00:pat",
-    "OVERSIGHT chemistry",
+    "OVERSIGHT chemistry NONE",
     "TOKEN sam",
     "HANDOVER 1 pat",
   ] {
@@ -88,7 +88,7 @@ test "a list that makes no sense is refused" {
     ("FUND nsf lab:0.00:pat lab:5.00:gail", "syntax"),
     ("FUND nsf lab:0.00:pat,nobody", "no_person"),
     ("OVERSIGHT", "syntax"),
-    ("OVERSIGHT Chemistry", "syntax"),
+    ("OVERSIGHT Chemistry NONE", "syntax"),
     ("OVERSIGHT ** dean:0.00:pat", "syntax"),
     ("OVERSIGHT dean:0.00:pat", "syntax"),
     ("OVERSIGHT * dean:0.00:", "syntax"),
@@ -113,7 +113,7 @@ test "a list that makes no sense is refused" {
     ("HANDOVER pat 1", "syntax"),
     ("HANDOVER 1 Pat", "syntax"),
     ("WITHDRAW 99999999999999999999", "syntax"),
-    ("AWAY nobody", "no_person"),
+    ("AWAY nobody NONE", "no_person"),
     ("SHOW FUND nih", "no_fund"),
   ] {
     expect u.send("office", line) == "ERR {refusal}"

@@ -95,7 +95,7 @@ test "a token has room for 32 connections, and gets a place back however one of 
       expect send("pat {n}", "AUTH {pat}\nWATCH") == "OK person pat\nOK"
     }
 
-    refused = write_bytes("one more", "AUTH {pat}\nAWAY pat\n", 1s)
+    refused = write_bytes("one more", "AUTH {pat}\nAWAY pat NONE\n", 1s)
     expect refused.bytes() == "ERR busy\n" and refused.is_closed()
     _ = sign_in("sam")
 
@@ -573,12 +573,12 @@ fn oversee_requester_who_moves() {
   expect all_tickets() == ["bob: 26 buy {about} {scope}"]
   accept("office", "PERSON pat chem 9999.99")
   expect all_tickets() == ["office: 27 stalled {chair} total=10000.00"]
-  accept("office", "OVERSIGHT math")
+  accept("office", "OVERSIGHT math NONE")
   expect all_tickets() == ["bob: 28 buy {about} {scope}"]
 }
 
 fn refuse_bad_oversight() {
-  expect send("ann", "OVERSIGHT chem") == "ERR forbidden"
+  expect send("ann", "OVERSIGHT chem NONE") == "ERR forbidden"
   expect send("ann", "SUBMIT x * 1.00 Tape") == "ERR syntax"
   expect send("office", "OVERSIGHT") == "ERR syntax"
   expect send("office", "OVERSIGHT chem a:0.00:dee a:1.00:pru") == "ERR syntax"

@@ -242,9 +242,9 @@ fn Model.set_limit(edit self, edit u: Campus, who: Who, cents: Int) {
 
 fn Model.change_absence(edit self, edit u: Campus, who: Who) {
   @stand_ins[who] = some_people(Sim.below(4))
-  u.set("STANDINS {who.name} {names(@stand_ins[who], " ")}")
+  u.set("STANDINS {who.name} {campus.listed(names(@stand_ins[who], " "))}")
   @is_away[who] = Sim.below(2) == 0
-  if @is_away[who] { u.send_away([who.name]) } else { u.set("AWAY {who.name}") }
+  if @is_away[who] { u.send_away([who.name]) } else { u.set("AWAY {who.name} NONE") }
 }
 
 fn Model.change_fund(edit self, edit u: Campus, pot: Pot) {
@@ -272,7 +272,7 @@ fn Model.set_steps(edit self, edit u: Campus, panel: Panel, steps: [Step]) {
     line += " s{index}:{dollars(step.threshold)}:{names(step.signers, ",")}"
   }
 
-  u.set(line)
+  u.set(if steps.is_empty() { "{line} NONE" } else { line })
 }
 
 fn Model.submit(edit self, edit u: Campus) {

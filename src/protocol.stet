@@ -90,7 +90,7 @@ fn parse_person(arguments: Str) -> OfficeCommand {
 
 fn parse_stand_ins(arguments: Str) -> OfficeCommand {
   (name, stand_ins) = first_word(arguments)
-  :set_stand_ins(parse_name(name), parse_names(stand_ins.words().list()))
+  :set_stand_ins(parse_name(name), parse_names(list_items(stand_ins)))
 }
 
 fn parse_fund(arguments: Str) -> OfficeCommand {
@@ -101,7 +101,7 @@ fn parse_fund(arguments: Str) -> OfficeCommand {
 
 fn parse_oversight(arguments: Str) -> OfficeCommand {
   (scope, rest) = first_word(arguments)
-  listed = rest.words().list().map(word => parse_stage(word))
+  listed = list_items(rest).map(word => parse_stage(word))
   stages = OversightStages.of(listed) else fail Refusal.syntax
   :set_oversight(parse_scope(scope), Oversight { stages })
 }
@@ -113,7 +113,7 @@ fn parse_handover(arguments: Str) -> OfficeCommand {
 
 fn parse_away(arguments: Str) -> Command {
   (name, rest) = first_word(arguments)
-  absences = rest.words().list().map(word => parse_absence(word))
+  absences = list_items(rest).map(word => parse_absence(word))
   :set_absences(parse_name(name), Absences.of(absences) else fail Refusal.syntax)
 }
 
@@ -146,6 +146,8 @@ fn parse_show(arguments: Str) -> Query {
 
 // Returns the first word, and the text after it.
 fn first_word(text: Str) -> (Str, Str) {
+  claim if result.1.contains("NONE") { text.contains("NONE") }
+
   (word, rest) = text.trim().cut(' ')
   (word, (rest else "").trim())
 }
@@ -153,6 +155,15 @@ fn first_word(text: Str) -> (Str, Str) {
 fn only_word(arguments: Str) -> Str {
   [word] = arguments.words().list() else fail Refusal.syntax
   word
+}
+
+// Returns the words of a list that may be cleared. That takes NONE, since a message with nothing
+// after the name is more likely a question with SHOW left off.
+fn list_items(text: Str) -> List<Str> {
+  if text == "NONE" { return [] }
+  items = text.words().list()
+  if items.is_empty() { fail Refusal.syntax }
+  items
 }
 
 fn parse_number(word: Str) -> Int { word.parse_digits(10) else fail Refusal.syntax }

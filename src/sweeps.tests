@@ -66,7 +66,7 @@ test "a change or an absence in the middle of a sweep reaches the requests that 
   u.sweep_a_batch()
   expect u.holders() == "pat sam"
 
-  if each(true, false) { u.now += 1s } else { u.set("AWAY pat") }
+  if each(true, false) { u.now += 1s } else { u.set("AWAY pat NONE") }
   u.sweep()
   expect u.holders() == "pat"
 }
@@ -79,7 +79,7 @@ fn some_absences(now: Moment) -> Text {
     "{time.format(from)}/{time.format(from + 1h * (1 + Sim.below(2)))}"
   })
 
-  periods.join(" ")
+  campus.listed(periods.join(" "))
 }
 
 // Whether routing each request afresh would leave its tickets as they are.
