@@ -809,6 +809,44 @@ test "a list is cleared by NONE, and not by leaving it out" {
   })
 }
 
+// Returns the request's approvals, without their times.
+fn approvals_of(id: Int) -> List<Text> {
+  rows = send("office", "SHOW REQUEST {id}").lines().map(row => Text(row))
+  rows
+    .filter(row => row.starts_with("approval "))
+    .map(row => row.split(' ').filter(word => not word.starts_with("at=")).join(" "))
+}
+
+fn take_pump_after_a_cut_limit(tokens: Map<Text, Text>) {
+  accept("pat", "APPROVE 8")
+  for line in ["PERSON pat chem 0.00", "FUND nsf head:0.00:sam"] {
+    accept("office", line)
+    wait(1s)
+  }
+
+  accept("sam", "APPROVE 12")
+  accept("bea", "TAKE 13")
+  expect approvals_of(1) == ["approval fund=nsf stage=lab chain=pat valid=yes"]
+  expect approvals_of(2) == [
+    "approval fund=nsf stage=lab chain=pat valid=no",
+    "approval fund=nsf stage=head chain=sam valid=yes",
+  ]
+
+  records = [1, 2].map(id => send("office", "SHOW REQUEST {id}"))
+  for line in ["PERSON pat chem 10000.00", "FUND nsf lab:0.00:pat"] { accept("office", line) }
+
+  restart(tokens)
+  expect [1, 2].map(id => send("office", "SHOW REQUEST {id}")) == records
+}
+
+test "a taken request says which approvals counted when it was taken" {
+  with_staff(tokens => {
+    clear_oversight()
+    clear_stand_ins_and_absences()
+    take_pump_after_a_cut_limit(tokens)
+  })
+}
+
 // ## Races and failures
 
 test "when two buyers take a request at once, one gets it" {
