@@ -41,6 +41,13 @@ pub fn listed(words: Str) -> Text {
   if words.is_empty() { "NONE" } else { words }
 }
 
+// Returns the approvals in a reply to SHOW REQUEST, without their times.
+pub fn approvals_in(reply: Str) -> List<Text> {
+  reply.lines()
+    .filter(row => row.starts_with("approval "))
+    .map(row => row.split(' ').filter(word => not word.starts_with("at=")).join(" "))
+}
+
 // Sends a line from the office, which has to be accepted.
 pub fn Campus.set(edit self, line: Str) { expect @send("office", line) == "OK" }
 

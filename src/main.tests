@@ -5,6 +5,7 @@ import server/scenarios {
   checkpoint, close, count_writes_containing, kill, move_clock, power_loss, send_sigterm,
   set_disk_fault, start, wait, write_bytes,
 }
+import ./campus
 
 with scenarios
 
@@ -809,13 +810,7 @@ test "a list is cleared by NONE, and not by leaving it out" {
   })
 }
 
-// Returns the request's approvals, without their times.
-fn approvals_of(id: Int) -> List<Text> {
-  rows = send("office", "SHOW REQUEST {id}").lines().map(row => Text(row))
-  rows
-    .filter(row => row.starts_with("approval "))
-    .map(row => row.split(' ').filter(word => not word.starts_with("at=")).join(" "))
-}
+fn approvals_of(id: Int) -> List<Text> { campus.approvals_in(send("office", "SHOW REQUEST {id}")) }
 
 fn take_pump_after_a_cut_limit(tokens: Map<Text, Text>) {
   accept("pat", "APPROVE 8")

@@ -32,6 +32,7 @@ data Order {
   signatures: List<Signature> = [],
   rejections: List<Signature> = [],  // every one that it has ever had, oldest first
   progress: Progress = :open,
+  record: List<Text>? = none,  // how its signatures read when it was taken
 }
 
 data Model {
@@ -71,13 +72,24 @@ fn Model.may_sign(self, who: Who, order: Order, panel: Panel) -> Bool {
   who != order.requester and not order.writers.has(who) and @limit[who] >= order.cents_on(panel)
 }
 
+fn Model.counts(self, signed: Signature, order: Order) -> Bool {
+  step = @steps[signed.panel].get(signed.step) else return false
+  step.signers.has(signed.chain[0]) and signed.chain.all(who => @may_sign(who, order, signed.panel))
+}
+
+// Returns the order's approvals as they're shown, without their times.
+fn Model.approvals(self, order: Order) -> List<Text> {
+  order.record else order.signatures.map(signed => {
+    "approval {signed.panel.field()} stage=s{signed.step} chain={names(signed.chain, ",")}"
+      + " valid={if @counts(signed, order) { "yes" } else { "no" }}"
+  })
+}
+
 fn Model.waiting_step(self, order: Order, panel: Panel) -> Int? {
   if order.items_on(panel).is_empty() { return none }
   for index, step in @steps[panel] {
     is_signed = order.signatures.any(signed => {
-      (signed.panel, signed.step) == (panel, index)
-        and step.signers.has(signed.chain[0])
-        and signed.chain.all(who => @may_sign(who, order, panel))
+      (signed.panel, signed.step) == (panel, index) and @counts(signed, order)
     })
 
     has_rejected = order.last_rejection(panel, index) is not none
@@ -329,11 +341,13 @@ fn Model.answer(edit self, edit u: Campus, rejects_one_in: Int) {
   tickets = @tickets().filter(ticket => ticket.question is not none or ticket.holder == "bea")
   if tickets.is_empty() { return }
   ticket = sim.one_of(tickets)
+  approvals = @approvals(@orders[ticket.order])
   number = number_in(line_of(edit u, ticket))
   edit order = @orders[ticket.order]
   question = ticket.question else {
     expect u.send("bea", "TAKE {number}") == "OK"
     order.progress = :closed
+    order.record = approvals
     return
   }
 
@@ -362,6 +376,8 @@ fn Model.compare(self, edit u: Campus, edit first_read: Map<Text, Text>) {
   }
 
   for index, order in @orders {
+    expect campus.approvals_in(u.send("office", "SHOW REQUEST {index + 1}")) == @approvals(order)
+
     listed = order.listed_rejections()
     rows = listed.map(given => {
       "rejection {given.panel.field()} stage=s{given.step} chain={names(given.chain, ",")} | No"
@@ -490,5 +506,27 @@ test "no handovers get round a rejection, or have someone sign their own request
 
     model.compare(edit u, edit first_read)
     model.compare_listings(edit u)
+  }
+}
+
+// The histories above seldom take a request that has an approval that no longer counts.
+test "a taken request's approvals read as they did when it was taken" (_seed: u8) {
+  var u = Campus {}, model = Model {}, first_read = Map<Text, Text>()
+  u.set("PERSON bea d 0.00 buyer")
+  for who in Who.all { model.set_limit(edit u, who, 5000) }
+  for who in Who.all { model.change_absence(edit u, who) }
+  for pot in Pot.all { model.change_fund(edit u, pot) }
+
+  for _ in 0..40 {
+    if model.orders.all(order => order.progress is :closed) { model.submit(edit u) }
+    match Sim.below(12) {
+      0 => model.change_limit(edit u, sim.one_of(Who.all))
+      1 | 2 => model.change_fund(edit u, sim.one_of(Pot.all))
+      3 | 4 => model.change_oversight(edit u, sim.one_of(overseers))
+      5 => model.amend(edit u, model.orders.size - 1)
+      else => model.answer(edit u, rejects_one_in: 20)
+    }
+
+    model.compare(edit u, edit first_read)
   }
 }
