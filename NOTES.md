@@ -28,6 +28,8 @@
 19. A handover changes no line, and lifts no rejection.
 20. Repeating a `SUBMIT` never makes a second request, whoever now has the first.
 21. A list is never cleared unless the message says `NONE`.
+22. A taken request's record never changes, and never calls an approval valid that wasn't when it was
+    taken.
 
 ## Other rules
 - At a fund's stage, a signing limit is measured against all that one request draws on that fund, and

@@ -106,7 +106,8 @@ pub spec fn Act.may_change_status(self, after: State, id: RequestId) -> Bool {
     :withdrawn =>
       @command == :withdraw(id) and (@caller is :office or @caller == :person(earlier.requester))
 
-    // The buyer is handed the lines that were in their ticket, and they have every approval.
+    // The buyer is handed the lines that were in their ticket, and they have every approval. The
+    // record says which approvals were valid.
     :taken(buyer) => @caller == :person(buyer)
       and @caller.is_buyer(@before.policy)
       and @command is :answer(number, :order)
@@ -114,6 +115,7 @@ pub spec fn Act.may_change_status(self, after: State, id: RequestId) -> Bool {
         == some(Ticket { request: id, duty: :buy(later.lines) })
       and earlier.status is :open
       and later.has_every_approval(@before.policy)
+      and later.is_judged_by(later.valid_when_taken, @before.policy)
   }
 }
 

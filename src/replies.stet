@@ -56,18 +56,21 @@ pub fn details(
 ) -> List<Text> {
   var rows: List<Text> = [summary(id, request, policy)]
   for item in request.lines { rows.push("line {line(item)}") }
-  for given in request.approvals { rows.push("approval {approval(given, request, policy)}") }
+
+  validity = request.validity(policy)
+  for at, given in request.approvals {
+    rows.push("approval {approval(given, validity.map(marks => marks[at]))}")
+  }
+
   for given in request.rejections { rows.push("rejection {rejection(given)}") }
   for (number, held) in tickets { rows.push("ticket {ticket(number, held, request)}") }
 
   rows
 }
 
-// A closed request is a record of what happened, so today's policy says nothing about it.
-fn approval(given: Approval, request: Request, policy: Policy) -> Text {
+fn approval(given: Approval, is_valid: Bool?) -> Text {
   signed = "{question(given.question)} at={time.format(given.at)}"
-  if request.status.is_closed() { return signed }
-  "{signed} valid={yes_or_no(request.is_valid(policy, given))}"
+  "{signed} valid={yes_or_no(is_valid else return signed)}"
 }
 
 fn rejection(given: Rejection) -> Text { "{question(given.question)} | {given.reason}" }

@@ -68,6 +68,9 @@ pub type Request {
   pub readonly status: Status = :open,
   pub readonly first_requester: Name? = none,  // none until it's handed over
   pub readonly amenders: List<Name> = [],      // everyone who has changed the lines
+
+  // Whether each approval counted when a buyer took the request. Earlier releases didn't save this.
+  pub readonly valid_when_taken: List<Bool>? = none,
 }
   // **Own requests.** The requester is nowhere in the chain of any approval, and nor is anyone who
   // submitted or amended it.
@@ -187,18 +190,36 @@ fn Request.has_passed(self, policy: Policy, list: StageList, stage: Stage) -> Bo
 
   amount = total_under(list, @lines)
   @approvals.any(approval => {
-    question = approval.question
-    question.list == list
-      and question.stage == stage.name
-      and stage.signers.has(question.chain[0])
-      and question.chain.all(name => amount <= policy.limit_of(name))
+    approval.question.list == list and approval.question.counts_at(stage, amount, policy)
   })
 }
 
+fn Question.counts_at(self, stage: Stage, amount: Usd, policy: Policy) -> Bool {
+  @stage == stage.name
+    and stage.signers.has(@chain[0])
+    and @chain.all(name => amount <= policy.limit_of(name))
+}
+
 // Whether one of this request's approvals still counts.
-pub fn Request.is_valid(self, policy: Policy, approval: Approval) -> Bool {
-  Question { list, stage: name, .. } = approval.question
-  policy.stages_of(list).any(stage => stage.name == name and @has_passed(policy, list, stage))
+fn Request.is_valid(self, policy: Policy, approval: Approval) -> Bool {
+  claim if @approvals.has(approval) { result == @has_valid(approval, policy) }
+
+  question = approval.question
+  amount = total_under(question.list, @lines)
+  policy.stages_of(question.list).any(stage => question.counts_at(stage, amount, policy))
+}
+
+// Returns whether each approval counts, or none if that wasn't recorded. A closed request is a
+// record of what happened, so today's policy says nothing about it.
+pub fn Request.validity(self, policy: Policy) -> List<Bool>? {
+  claim if @status is :taken(_) { result == @valid_when_taken }
+  claim if @status is :open | :rejected(_) { @is_judged_by(result, policy) }
+
+  match @status {
+    :open | :rejected(_) => @approvals.map(approval => @is_valid(policy, approval))
+    :taken(_) => @valid_when_taken
+    :withdrawn => none
+  }
 }
 
 pub fn Request.is_approved_by_funds(self, policy: Policy) -> Bool {
@@ -292,6 +313,22 @@ pub spec fn Request.has_approval_at(self, policy: Policy, list: StageList, stage
       and @is_shown_by(approval.question)
       and every name in approval.question.chain { @may_be_signed_by(name, list, policy) }
   }
+}
+
+// Whether its stage is still listed, with its signer, and everyone in its chain may sign it.
+pub spec fn Request.has_valid(self, approval: Approval, policy: Policy) -> Bool {
+  Question { list, stage: name, chain, .. } = approval.question
+  policy.listed_stages(list) is some(stages)
+    and (any stage in stages { stage.name == name and stage.signers.has(chain[0]) })
+    and @is_shown_by(approval.question)
+    and every signer in chain { @may_be_signed_by(signer, list, policy) }
+}
+
+// Whether `validity` says of each approval whether it's valid.
+pub spec fn Request.is_judged_by(self, validity: List<Bool>?, policy: Policy) -> Bool {
+  validity is some(marks)
+    and marks.size == @approvals.size
+    and every at in 0..marks.size { marks[at] == @has_valid(@approvals[at], policy) }
 }
 
 // Whether the question has each line under its list, as it now stands and as many times.
@@ -578,8 +615,10 @@ pub fn Request.check_not_closed(self) {
 pub fn Request.hand_to(edit self, buyer: Name, policy: Policy) {
   claim succeeds == (old @status is :open and (old self).has_every_approval(policy))
   claim if succeeds { @status == :taken(buyer) and @has_every_approval(policy) }
+  claim if succeeds { @is_judged_by(@valid_when_taken, policy) }
   claim @is_same_request(old self) and @lines == old @lines and @approvals == old @approvals
 
   if @status is not :open or not @is_approved(policy) { fail Refusal.gone }
+  @valid_when_taken = @validity(policy)
   @status = :taken(buyer)
 }

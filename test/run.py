@@ -64,6 +64,27 @@ def add_person(office, name, rest):
     return office.ok(f"TOKEN {name}")
 
 
+def add_staff():
+    """Sets up Sam standing in for Pat, Dee overseeing chem, and two buyers. Returns their tokens."""
+    office = Client(OFFICE_TOKEN)
+    people = {
+        "ann": "chem 0.00",
+        "cy": "math 0.00",
+        "pat": "chem 10000.00",
+        "sam": "chem 10000.00",
+        "gil": "chem 10000.00",
+        "dee": "sci 50000.00",
+        "bob": "po 0.00 buyer",
+        "bea": "po 0.00 buyer",
+    }
+    tokens = {name: add_person(office, name, rest) for name, rest in people.items()}
+    office.ok("FUND nsf lab:0.00:pat")
+    office.ok("FUND gift lab:0.00:gil")
+    office.ok("STANDINS pat sam")
+    office.ok("OVERSIGHT chem dean:10000.00:dee")
+    return {"office": OFFICE_TOKEN, **tokens}
+
+
 def check_kill_and_redelivery():
     with Server("small"):
         office = Client(OFFICE_TOKEN)
@@ -167,6 +188,21 @@ def check_data_before_oversight():
             "ticket 8 revise request=2 by=ann department=chem fund=nsf stage=lab chain=pat | No cork",
         ]
         pat.ok("APPROVE 5")
+
+
+def check_data_before_records():
+    """Opens a folder from the last release that didn't record which approvals counted.
+
+    Pat has approved Ann's two requests, and Bob has taken the first.
+    """
+    unpack("before_records.tar.gz")
+    with Server("taken"):
+        [bob] = signed_in("bob")
+        assert bob.listing("INBOX") == ["4 buy request=2 by=ann department=chem total=6.00 | nsf 6.00 Ink"]
+        bob.ok("TAKE 4")
+        first, second = [bob.listing(f"SHOW REQUEST {request}")[-1] for request in [1, 2]]
+        assert first.startswith("approval ") and "valid=" not in first
+        assert second.startswith("approval ") and second.endswith(" valid=yes")
 
 
 def submit_largest_request(fund_stages=10, is_overseen=False):
@@ -341,6 +377,7 @@ if __name__ == "__main__":
         check_kill_and_redelivery,
         check_data_before_rejections,
         check_data_before_oversight,
+        check_data_before_records,
         check_many_clients,
         check_largest_request,
         check_largest_oversight,
