@@ -842,6 +842,36 @@ test "a taken request says which approvals counted when it was taken" {
   })
 }
 
+fn listed_ids(who: Str, line: Str) -> List<Text> {
+  send(who, line).lines()[1..].map(row => Text(row.cut(' ').0))
+}
+
+fn list_what_buyers_took() {
+  expect send("bea", "SUBMIT pen gift 5.00 Pen") == "OK 3"
+  accept("gil", "APPROVE 14")
+  accept("bea", "TAKE 15")
+  expect send("bea", "SUBMIT ink gift 6.00 Ink") == "OK 4"
+  accept("gil", "APPROVE 16")
+  accept("bea", "WITHDRAW 4")
+  expect approvals_of(4) == ["approval fund=gift stage=lab chain=gil"]
+
+  expect listed_ids("bea", "REQUESTS") == ["2", "3", "4"]
+  expect listed_ids("bea", "REQUESTS 2") == ["3", "4"]
+  expect send("bob", "REQUESTS")
+    == "OK 1\n1 taken by=ann department=chem reference=laser total=10000.00 buyer=bob"
+  accept("office", "PERSON bea po 0.00")
+  expect listed_ids("bea", "REQUESTS") == ["3", "4"]
+}
+
+test "a buyer's requests include those that they took, for as long as they're a buyer" {
+  with_staff(tokens => {
+    clear_oversight()
+    clear_stand_ins_and_absences()
+    take_pump_after_a_cut_limit(tokens)
+    list_what_buyers_took()
+  })
+}
+
 // ## Races and failures
 
 test "when two buyers take a request at once, one gets it" {

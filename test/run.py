@@ -199,7 +199,9 @@ def check_data_before_records():
     with Server("taken"):
         [bob] = signed_in("bob")
         assert bob.listing("INBOX") == ["4 buy request=2 by=ann department=chem total=6.00 | nsf 6.00 Ink"]
+        assert bob.listing("REQUESTS") == ["1 taken by=ann department=chem reference=pen total=5.00 buyer=bob"]
         bob.ok("TAKE 4")
+        assert [row.split()[0] for row in bob.listing("REQUESTS")] == ["1", "2"]
         first, second = [bob.listing(f"SHOW REQUEST {request}")[-1] for request in [1, 2]]
         assert first.startswith("approval ") and "valid=" not in first
         assert second.startswith("approval ") and second.endswith(" valid=yes")
