@@ -1,3 +1,4 @@
+import sim
 import ./campus
 
 test "a request shows its lines, its approvals and whom it's waiting for" {
@@ -40,6 +41,49 @@ test "people list their own requests, and the office lists them all" {
     """
   expect u.send("ann", "REQUESTS 4").starts_with("OK 1\n5 pending")
   expect u.send("office", "REQUESTS 4").starts_with("OK 2\n5 pending")
+}
+
+// Returns the ids in all the pages of someone's listing. Only the last page may be short.
+fn paged_ids(edit u: campus.Campus, who: Str) -> List<Int> {
+  var ids = List<Int>()
+  loop {
+    reply = u.send(who, "REQUESTS {ids.last() else 0}")
+    page = reply.lines()[1..].map(row => row.cut(' ').0.to_int() else panic("an id"))
+    expect page.size <= 20
+    ids += page
+    if page.size < 20 { return ids }
+  }
+}
+
+test "everyone can find each request that's theirs to follow up, once and in order" (_seed: u8) {
+  var u = campus.new(), theirs = Map<Text, List<Int>>(), own = Map<Text, List<Int>>()
+  people: List<Text> = ["ann", "bea", "bo"]
+  for id in 1..=50 {
+    var requester = sim.one_of(people)
+    expect u.send(requester, "SUBMIT r{id} nsf 5.00 Pen") == "OK {id}"
+    if Sim.below(5) == 0 {
+      requester = sim.one_of(people)
+      u.set("HANDOVER {id} {requester}")
+    }
+
+    own.get_or_insert(requester, []).push(id)
+    theirs.get_or_insert(requester, []).push(id)
+    u.approve(["pat"])
+    if Sim.below(5) == 0 {
+      u.set("WITHDRAW {id}")
+      continue
+    }
+
+    buyer = sim.one_of(people[1..])
+    expect u.send(buyer, "TAKE {u.inbox(buyer)[0].cut(' ').0}") == "OK"
+    theirs.get_or_insert(buyer, []).push_unique(id)
+  }
+
+  for who in people {
+    expect paged_ids(edit u, who) == (theirs.get(who) else [])
+    u.set("PERSON {who} purchasing 0.00")
+    expect paged_ids(edit u, who) == (own.get(who) else [])
+  }
 }
 
 test "a closed request reads the same whatever the office changes" {
