@@ -18,6 +18,7 @@ pub data RequestIndexes {
   reference: store.Index<(Name, Name)>,
   day: store.Index<(Name, time.Date)>,
   requester: store.Index<Name>,
+  buyer: store.Index<Name>,
   open: store.Index<RequestId>,
 }
 
@@ -26,6 +27,7 @@ pub RequestIndexes is store.Indexes<RequestId, Request> {
     @reference.add_unique((request.submitter(), request.reference))
     @day.add((request.submitter(), time.date(request.submitted)))
     @requester.add(request.requester)
+    if request.status is :taken(buyer) { @buyer.add(buyer) }
     if request.status is :open { @open.add(id) }
   }
 }
@@ -52,23 +54,34 @@ pub fn Purchases.request(self, id: RequestId) -> Request {
   @requests.get(id) else fail Refusal.no_request
 }
 
-// Returns the caller's own requests whose ids are above `after`, or everyone's for the office.
+// Returns the first of the caller's requests whose ids are above `after`. Those are their own, and
+// for a buyer the ones that they took too. The office has everyone's.
 pub fn Purchases.page(
   self,
+  policy: Policy,
   caller: Caller,
   after: RequestId,
   size: Size,
 ) -> List<(RequestId, Request)> {
   claim every (id, request) in result {
-    @requests.row(id) == some(request)
-      and (caller is :office or caller == :person(request.requester))
+    @requests.row(id) == some(request) and is_listed_for(caller, request, policy)
   }
 
-  match caller {
-    :office => @requests.all().after(after).limit(size).to_list()
-    :person(name) =>
-      @requests.all_with_key(it => it.requester, name).after(after).limit(size).to_list()
+  :person(name) = caller else return @requests.all().after(after).limit(size).to_list()
+  var ids = @requests.all_with_key(it => it.requester, name).after(after).limit(size).keys()
+  if policy.known_person(name).is_buyer {
+    ids += @requests.all_with_key(it => it.buyer, name).after(after).limit(size).keys()
   }
+
+  ids.sort()
+  ids.dedup()
+  ids.truncate(size)
+  ids.map(id => (id, @requests.get(id) else panic("an index has only rows' ids")))
+}
+
+spec fn is_listed_for(caller: Caller, request: Request, policy: Policy) -> Bool {
+  :person(name) = caller else return true
+  request.requester == name or (request.status == :taken(name) and caller.is_buyer(policy))
 }
 
 pub fn Purchases.open_requests(self, after: RequestId, count: Size) -> List<RequestId> {

@@ -30,7 +30,10 @@ pub fn run(state: State, caller: Caller, query: Query) -> Text {
   // This listing is made from the caller's page and from no other request.
   claim if query is :requests(after) {
     succeeds
-      and result == replies.summaries(state.purchases.page(caller, after, page_size), state.policy)
+      and result == replies.summaries(
+        state.purchases.page(state.policy, caller, after, page_size),
+        state.policy,
+      )
   }
 
   match query {
@@ -42,7 +45,7 @@ pub fn run(state: State, caller: Caller, query: Query) -> Text {
     :oversight(scope) => "OK {replies.stages(scope, state.policy.oversight_of(scope).stages)}"
     :request(id) => show_request(state, caller, id)
     :requests(after) =>
-      replies.summaries(state.purchases.page(caller, after, page_size), state.policy)
+      replies.summaries(state.purchases.page(state.policy, caller, after, page_size), state.policy)
     :inbox(after) => replies.listing(inbox_page(state, caller, after).map(((_, line)) => line))
   }
 }
