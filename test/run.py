@@ -58,6 +58,11 @@ class Server:
         self.process.kill()
         self.process.wait()
 
+    def restart(self, memory):
+        self.__exit__()
+        self.settings["STET_MEMORY"] = memory
+        self.__enter__()
+
 
 def add_person(office, name, rest):
     office.ok(f"PERSON {name} {rest}")
@@ -302,19 +307,26 @@ def check_many_clients():
         assert len({sam.delivery() for _ in ids}) == len(ids)
 
 
-def fill_memory(office):
-    """Has one person submit large requests, within their quota, until there's no room for more.
+def large_lines(fund):
+    return " | ".join([f"{fund} 1.00 {'x' * 500}"] * 100)
+
+
+def fill(token, lines, prefix="r"):
+    """Has one person submit requests, within their quota, until there's no room for more.
 
     Returns how many were accepted.
     """
-    eve = Client(add_person(office, "eve", "arts 0.00"))
-    lines = " | ".join([f"bulk 1.00 {'x' * 500}"] * 100)
+    client = Client(token)
     for n in range(1000):
-        if (reply := eve.send(f"SUBMIT r{n} {lines}")) == "ERR unavailable":
+        if (reply := client.send(f"SUBMIT {prefix}{n} {lines}")) == "ERR unavailable":
             return n
         assert reply.startswith("OK"), reply
 
     assert False, "it never filled"
+
+
+def fill_memory(office):
+    return fill(add_person(office, "eve", "arts 0.00"), large_lines("bulk"))
 
 
 def check_full_memory():
