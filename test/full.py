@@ -1,6 +1,9 @@
 #!/usr/bin/env python3
 """Checks what still works when people have filled the server's memory."""
-from run import Client, Server, add_staff, fill, large_lines
+import time
+from concurrent.futures import ThreadPoolExecutor
+
+from run import ALWAYS, Client, Server, add_person, add_staff, fill, large_lines
 
 
 def approve_large_request(tokens):
@@ -46,4 +49,109 @@ def check_office_can_stop_a_purchase():
             stop_the_purchase(tokens)
 
 
+# Ways to fill a store. Each leaves the server running with 64M.
+
+
+def by_one_person(server, tokens):
+    fill(tokens["cy"], large_lines("gift"))
+
+
+def by_many_at_once(server, tokens):
+    office = Client(tokens["office"])
+    crowd = [add_person(office, f"p{n}", "math 0.00") for n in range(100)]
+    with ThreadPoolExecutor(len(crowd)) as pool:
+        list(pool.map(lambda token: fill(token, large_lines("gift")), crowd))
+
+
+def by_one_request(server, tokens):
+    """An approval stays when its fund's lines go, so request 1 can grow until it's refused."""
+    office, ann, sam = [Client(tokens[name]) for name in ["office", "ann", "sam"]]
+    for n in range(1000):
+        office.ok(f"FUND f{n} lab:0.00:sam")
+        reply = ann.send(f"AMEND 1 {large_lines(f'f{n}')}")
+        if reply == "OK":
+            reply = sam.send(f"APPROVE {sam.listing('INBOX')[0].split()[0]}")
+        if reply != "OK":
+            break
+
+    assert reply == "ERR unavailable"
+    fill(tokens["cy"], large_lines("gift"))
+
+
+def to_three_quarters(server, tokens):
+    """Earlier releases let people use that much."""
+    server.restart("80M")
+    fill(tokens["cy"], large_lines("gift"))
+    server.restart("64M")
+
+
+def use_up_office_room(office):
+    names = [f"{n:064}" for n in range(20)]
+    for name in names:
+        office.ok(f"PERSON {name} math 0.00")
+
+    for signers, count in [(names, 10), (names[:2], 2)]:
+        stages = " ".join(f"s{n}:0.00:{','.join(signers)}" for n in range(count))
+        replies = (office.send(f"FUND spare{count}-{n} {stages}") for n in range(100_000))
+        assert next(reply for reply in replies if reply != "OK") == "ERR unavailable"
+
+
+def whole_reply(token, line):
+    client = Client(token)
+    reply = client.send(line)
+    count = int(reply[3:]) if reply[3:].isdigit() else 0
+    return "\n".join([reply] + [client.read() for _ in range(count)])
+
+
+QUERIES = ["INBOX", "INBOX 20", "REQUESTS", "SHOW REQUEST 1", "SHOW REQUEST 2", "SHOW PERSON pat", "SHOW FUND nsf"]
+
+# These take far more memory to parse than to send.
+COSTLY_LINES = ["SUBMIT r " + "|" * 65_000, "STANDINS pat" + " a" * 32_000, "SHOW" + " a" * 32_000]
+
+
+def check_every_message(fill_store):
+    """However the store was filled, messages get their answers, and anything can be withdrawn."""
+    with Server(fill_store.__name__, STET_MEMORY="64M") as server:
+        tokens = add_staff()
+        approve_large_request(tokens)
+
+        # Cy's inbox makes a small reply, from tickets that are large.
+        cy, pat = Client(tokens["cy"]), Client(tokens["pat"])
+        for n in range(20):
+            cy.ok(f"SUBMIT rejected{n} {large_lines('nsf')}")
+            pat.ok(f"REJECT {13 + 2 * n} No")
+
+        fill_store(server, tokens)
+        office = Client(tokens["office"])
+        for line in ["HANDOVER 1 cy", "HANDOVER 1 ann", f"AWAY bob {ALWAYS}", "PERSON eve arts 0.00", "TOKEN eve"]:
+            office.ok(line)
+
+        use_up_office_room(office)
+        assert Client(tokens["ann"]).send(f"SUBMIT more {large_lines('nsf')}") == "ERR unavailable"
+        for line in COSTLY_LINES:
+            assert Client(tokens["ann"]).send(line) in ["ERR syntax", "ERR unavailable"]
+
+        cy = Client(tokens["cy"])
+        cy.ok("WATCH")
+        assert [int(cy.delivery()) for _ in range(20)] == list(range(14, 54, 2))
+
+        # A reply is what it would be with memory to spare, unless it's large.
+        asked = [(token, line) for token in tokens.values() for line in QUERIES]
+        with ThreadPoolExecutor(16) as pool:
+            replies = list(pool.map(lambda question: whole_reply(*question), asked))
+
+        server.restart("1G")
+        for (token, line), reply in zip(asked, replies):
+            expected = whole_reply(token, line)
+            assert reply == expected or (reply == "ERR busy" and len(expected) > 64 << 10), (line, reply[:40])
+
+        server.restart("64M")
+        for request in range(1, 22):
+            Client(tokens["office"]).ok(f"WITHDRAW {request}")
+
+
 check_office_can_stop_a_purchase()
+for way in [by_one_person, by_many_at_once, by_one_request, to_three_quarters]:
+    began = time.monotonic()
+    check_every_message(way)
+    print(f"{way.__name__}: {time.monotonic() - began:.1f} s", flush=True)
