@@ -49,29 +49,24 @@ pub fn Inboxes.tickets_about(self, request: RequestId) -> List<(TicketId, Ticket
   @tickets.all_with_key(it => it.request, request).to_list()
 }
 
-// Returns the oldest tickets in any of these inboxes whose numbers are above `after`.
-pub fn Inboxes.page(
-  self,
-  inboxes: [Inbox],
-  after: TicketId,
-  size: Size,
-) -> List<(TicketId, Ticket)> {
-  claim every (id, ticket) in result {
-    @tickets.row(id) == some(ticket) and inboxes.has(ticket.duty.inbox())
+// Returns the lowest numbers above `after` of the tickets in any of these inboxes.
+pub fn Inboxes.page(self, inboxes: [Inbox], after: TicketId, size: Size) -> List<TicketId> {
+  claim every id in result {
+    @tickets.row(id) is some(ticket) and inboxes.has(ticket.duty.inbox())
   }
 
   var found = inboxes.flat_map(inbox => @page_of(inbox, after, size))
-  found.sort_by(((id, _)) => id)
+  found.sort()
   found.truncate(size)
   found
 }
 
-fn Inboxes.page_of(self, inbox: Inbox, after: TicketId, size: Size) -> List<(TicketId, Ticket)> {
-  claim every (id, ticket) in result {
-    @tickets.row(id) == some(ticket) and ticket.duty.inbox() == inbox
+fn Inboxes.page_of(self, inbox: Inbox, after: TicketId, size: Size) -> List<TicketId> {
+  claim every id in result {
+    @tickets.row(id) is some(ticket) and ticket.duty.inbox() == inbox
   }
 
-  @tickets.all_with_key(it => it.inbox, key_of(inbox)).after(after).limit(size).to_list()
+  @tickets.all_with_key(it => it.inbox, key_of(inbox)).after(after).limit(size).keys()
 }
 
 // Leaves the request with a ticket for each of these duties, and no others. A duty that already has

@@ -54,7 +54,7 @@ pub fn Purchases.request(self, id: RequestId) -> Request {
   @requests.get(id) else fail Refusal.no_request
 }
 
-// Returns the first of the caller's requests whose ids are above `after`. Those are their own, and
+// Returns the lowest ids above `after` of the caller's requests. Those are their own, and
 // for a buyer the ones that they took too. The office has everyone's.
 pub fn Purchases.page(
   self,
@@ -62,12 +62,12 @@ pub fn Purchases.page(
   caller: Caller,
   after: RequestId,
   size: Size,
-) -> List<(RequestId, Request)> {
-  claim every (id, request) in result {
-    @requests.row(id) == some(request) and is_listed_for(caller, request, policy)
+) -> List<RequestId> {
+  claim every id in result {
+    @requests.row(id) is some(request) and is_listed_for(caller, request, policy)
   }
 
-  :person(name) = caller else return @requests.all().after(after).limit(size).to_list()
+  :person(name) = caller else return @requests.all().after(after).limit(size).keys()
   var ids = @requests.all_with_key(it => it.requester, name).after(after).limit(size).keys()
   if policy.known_person(name).is_buyer {
     ids += @requests.all_with_key(it => it.buyer, name).after(after).limit(size).keys()
@@ -76,7 +76,7 @@ pub fn Purchases.page(
   ids.sort()
   ids.dedup()
   ids.truncate(size)
-  ids.map(id => (id, @requests.get(id) else panic("an index has only rows' ids")))
+  ids
 }
 
 spec fn is_listed_for(caller: Caller, request: Request, policy: Policy) -> Bool {

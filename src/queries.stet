@@ -1,4 +1,5 @@
-// The messages that only read.
+// The messages that only read. A request can be far larger than what's shown of it, so requests are
+// read in place and tickets one at a time. That way a small reply takes little memory.
 import ./access { Caller }
 import ./protocol { Query }
 import ./refusal { Refusal }
@@ -29,11 +30,8 @@ pub fn run(state: State, caller: Caller, query: Query) -> Text {
 
   // This listing is made from the caller's page and from no other request.
   claim if query is :requests(after) {
-    succeeds
-      and result == replies.summaries(
-        state.purchases.page(state.policy, caller, after, page_size),
-        state.policy,
-      )
+    page = state.purchases.page(state.policy, caller, after, page_size)
+    succeeds and result == replies.listing(page.map(id => summary_of(state, id)))
   }
 
   match query {
@@ -44,20 +42,31 @@ pub fn run(state: State, caller: Caller, query: Query) -> Text {
     :fund(name) => "OK {replies.stages(name, state.policy.fund(name).stages)}"
     :oversight(scope) => "OK {replies.stages(scope, state.policy.oversight_of(scope).stages)}"
     :request(id) => show_request(state, caller, id)
-    :requests(after) =>
-      replies.summaries(state.purchases.page(state.policy, caller, after, page_size), state.policy)
+    :requests(after) => {
+      page = state.purchases.page(state.policy, caller, after, page_size)
+      replies.listing(page.map(id => summary_of(state, id)))
+    }
     :inbox(after) => replies.listing(inbox_page(state, caller, after).map(((_, line)) => line))
   }
 }
 
-fn show_request(state: State, caller: Caller, id: RequestId) -> Text {
-  request = state.purchases.request(id)
-  tickets = state.purchases.inboxes.tickets_about(id)
-  if not caller.may_see(request, tickets.map(((_, ticket)) => ticket), state.policy) {
-    fail Refusal.forbidden
-  }
+fn summary_of(state: State, id: RequestId) -> Text {
+  claim state.purchases.requests.row(id) is some(request)
+    and result == replies.summary(id, request, state.policy)
 
-  replies.listing(replies.details(id, request, tickets, state.policy))
+  state.purchases.requests.read(id, request => replies.summary(id, request, state.policy))
+    else panic("requests are never removed")
+}
+
+fn show_request(state: State, caller: Caller, id: RequestId) -> Text {
+  state.purchases.requests.read(id, request => {
+    tickets = state.purchases.inboxes.tickets_about(id)
+    if not caller.may_see(request, tickets.map(((_, ticket)) => ticket), state.policy) {
+      fail Refusal.forbidden
+    }
+
+    replies.listing(replies.details(id, request, tickets, state.policy))
+  }) else fail Refusal.no_request
 }
 
 // Returns the caller's oldest tickets whose numbers are above `after`, each with its line of text.
@@ -73,10 +82,18 @@ pub fn inbox_page(
       and caller.is_addressed_by(ticket, state.policy)
   }
 
-  tickets = state.purchases.inboxes.page(caller.inboxes(state.policy), after, size)
-  tickets.map(
-    ((id, ticket)) => (id, replies.ticket(id, ticket, state.purchases.request(ticket.request)))
-  )
+  page = state.purchases.inboxes.page(caller.inboxes(state.policy), after, size)
+  page.map(id => (id, ticket_line(state, id)))
+}
+
+fn ticket_line(state: State, id: TicketId) -> Text {
+  claim state.purchases.inboxes.tickets.row(id) is some(ticket)
+    and state.purchases.requests.row(ticket.request) is some(request)
+    and result == replies.ticket(id, ticket, request)
+
+  ticket = state.purchases.inboxes.tickets.get(id) else panic("a page has only tickets that exist")
+  state.purchases.requests.read(ticket.request, request => replies.ticket(id, ticket, request))
+    else panic("requests are never removed")
 }
 
 // Who may see a request. This calls none of the code that decides.

@@ -27,11 +27,7 @@ pub fn stages(owner: Str, listed: [Stage]) -> Text {
 // A count, and then that many lines.
 pub fn listing(rows: [Text]) -> Text { "OK {rows.size}" + rows.map(row => "\n{row}").join("") }
 
-pub fn summaries(page: [(RequestId, Request)], policy: Policy) -> Text {
-  listing(page.map(((id, request)) => summary(id, request, policy)))
-}
-
-fn summary(id: RequestId, request: Request, policy: Policy) -> Text {
+pub fn summary(id: RequestId, request: Request, policy: Policy) -> Text {
   about = "by={request.requester}{submitted_by(request)} department={request.department}"
     + " reference={request.reference} total={request.lines.sum(item => item.amount)}"
   match request.status {

@@ -65,8 +65,9 @@ fn keeps_closed_requests(before: State, after: State) -> Bool {
 fn offers_only_approved(before: State, after: State) -> Bool {
   after.purchases.inboxes.tickets.all_changes(before.purchases.inboxes.tickets, (_, _, ticket) => {
     some(Ticket { request: id, duty: :buy(lines) }) = ticket else return true
-    request = after.purchases.requests.get(id) else return false
-    request.status is :open and request.lines == lines and request.is_approved(after.policy)
+    after.purchases.requests.read(id, request => {
+      request.status is :open and request.lines == lines and request.is_approved(after.policy)
+    }) else false
   })
 }
 
