@@ -4,6 +4,7 @@ import time
 import server/store
 import ./access { Caller }
 import ./duties { Answer, duties_for }
+import ./footprints
 import ./inboxes { Inboxes }
 import ./lines { Lines }
 import ./policy { Policy }
@@ -20,6 +21,7 @@ pub data RequestIndexes {
   requester: store.Index<Name>,
   buyer: store.Index<Name>,
   open: store.Index<RequestId>,
+  footprint: store.Index<Int>,
 }
 
 pub RequestIndexes is store.Indexes<RequestId, Request> {
@@ -29,6 +31,7 @@ pub RequestIndexes is store.Indexes<RequestId, Request> {
     @requester.add(request.requester)
     if request.status is :taken(buyer) { @buyer.add(buyer) }
     if request.status is :open { @open.add(id) }
+    if not request.status.is_closed() { @footprint.add(footprints.of_request(request)) }
   }
 }
 
@@ -86,6 +89,11 @@ spec fn is_listed_for(caller: Caller, request: Request, policy: Policy) -> Bool 
 
 pub fn Purchases.open_requests(self, after: RequestId, count: Size) -> List<RequestId> {
   @requests.all_by(it => it.open).after(after).limit(count).keys()
+}
+
+// Returns about how many bytes the largest request takes, of those that aren't closed.
+pub fn Purchases.largest_footprint(self) -> Int {
+  @requests.all_by(it => it.footprint).reversed().limit(1).map(row => row.walk_key()).first() else 0
 }
 
 // Sending the same request again returns the first one's id, unless that's closed or someone else

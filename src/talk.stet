@@ -12,6 +12,7 @@ import ./delivery { Delivery }
 import ./protocol
 import ./queries
 import ./refusal { Refusal }
+import ./room
 import ./state { database }
 
 const max_sign_in_size = 1 << 10
@@ -132,12 +133,20 @@ fn Session.respond(
       connection.reserve_memory(large_reply_memory)
       reply_to(query, credential)
     }
-    :command(command) => database.change(rules.no_caller(), (state, tx) => {
-      caller = state.tokens.identify(credential)
-      if caller is :office { tx.allow_when_full() }  // It may have a limit to cut.
-      commands.run(edit state, caller, command, tx.now)
-    })
+    :command(command) => save(command, credential)
   }
+}
+
+fn save(command: protocol.Command, credential: Credential) -> Text {
+  memory = room.measure()
+  database.change(rules.no_caller(), (state, tx) => {
+    caller = state.tokens.identify(credential)
+    if caller is :office { tx.allow_when_full() }  // It may have a limit to cut.
+    before = copy state
+    reply = commands.run(edit state, caller, command, tx.now)
+    room.check(memory, if caller is :office { :office } else { :people }, before, state)
+    reply
+  })
 }
 
 fn reply_to(query: protocol.Query, credential: Credential) -> Text {

@@ -1,0 +1,46 @@
+// Shares out memory, so that when people have filled theirs the office can still act, and any
+// request can still be withdrawn. A change that adds nothing always has room.
+import error
+import runtime
+import ./footprints
+import ./state { State }
+
+// How much of the memory limit may be in use once a change has added its data. The store has limits
+// of its own, which usually stop the office first: 75%, or 77% for a small change.
+pub table Share | percent: Int {
+  people        | 60
+  office        | 85
+}
+
+// Rewriting a request takes this many times its size, for its new row and the journal's line.
+const copies_to_rewrite = 4
+
+// The process's memory, in bytes. A change can't measure it, so that's done just before.
+pub data Room { limit: Int, used: Int }
+
+// Returns none if there's no limit.
+pub fn measure() -> Room? {
+  Room { limit: try runtime.read(:memory_limit), used: try runtime.read(:memory_long_lived) }
+}
+
+// Fails if the change adds more than the share has room for. Each share leaves enough to withdraw
+// the largest request.
+pub fn check(room: Room?, share: Share, before: State, after: State) {
+  Room { limit, used } = room else return
+  added = growth(before, after)
+  needed = used + added + copies_to_rewrite * after.purchases.largest_footprint()
+  if added > 0 and needed > limit / 100 * share.percent {
+    fail error.new(507, "its share of memory is full")
+  }
+}
+
+// Returns about how many bytes a change adds. Tokens are left out, since a person has only one.
+fn growth(before: State, after: State) -> i128 {
+  (was, now) = (before.purchases, after.purchases)
+  (old_policy, policy) = (before.policy, after.policy)
+  now.requests.total_change(was.requests, footprints.of_request)
+    + now.inboxes.tickets.total_change(was.inboxes.tickets, footprints.of_ticket)
+    + policy.people.total_change(old_policy.people, footprints.of_person)
+    + policy.funds.total_change(old_policy.funds, fund => footprints.of_stages(fund.stages))
+    + policy.oversight.total_change(old_policy.oversight, list => footprints.of_stages(list.stages))
+}
