@@ -9,6 +9,7 @@ import tasks
 import server/config
 import server/jobs
 import server/listener
+import server/mailbox
 import server/rules
 import server/saved_state
 import ./privacy
@@ -19,6 +20,7 @@ import ./talk
 // own upkeep.
 claim never uses saved_state.Store except [
   talk.Session.respond,
+  talk.serve_desk,
   run_sweeps,
   saved_state.Database.state,
   saved_state.Database.watch,
@@ -69,7 +71,7 @@ fn serve(address: net.Address, settings: talk.Settings) {
     port => Console.line("listening on {address.line_with_port(port)}"),
     connection => talk.handle_connection(edit connection, settings),
     talk.send_goodbye,
-    background: run_sweeps,
+    background: () => { _ = tasks.all(run_sweeps, talk.serve_desk) },
   )
   if not has_listened { tasks.quit(1) }
 }
@@ -85,7 +87,8 @@ fn main() {
   }
 
   folder: Path = options.data?.path() else "data"
-  with saved_state.Store = database.open_in(folder, saved_state.Options {}) {
+  with saved_state.Store = database.open_in(folder, saved_state.Options {}),
+      talk.Desk = mailbox.new() {
     database.upkeep().run(() => serve(options.listen, settings))
   }
 }

@@ -4,7 +4,7 @@ pub type Refusal =
   | unknown    // The line isn't a command.
   | syntax     // An argument is missing, malformed or out of range.
   | token      // The client hasn't signed in, or its token isn't valid.
-  | busy       // This token has too many connections open.
+  | busy       // This token has too many connections open, or there's no memory for a large reply.
   | forbidden  // This client may not do that.
   | no_person
   | no_fund

@@ -1,9 +1,12 @@
-// Handles one connection. A command gets its reply only once it's safely on disk.
+// Handles one connection. A command gets its reply only once it's safely on disk. Work that may run
+// out of memory is isolated, so that the connection lives to say so.
 import error
 import net
+import tasks
 import server/auth_throttle
 import server/config
 import server/listener
+import server/mailbox
 import server/rules
 import server/slots
 import ./access { Credential }
@@ -31,6 +34,9 @@ pub const options: listener.Options = listener.Options {
   memory_per_connection: 4 * max_line_size,
 }
 
+// Takes the office's commands that their connections have no memory for. See `serve_desk`.
+pub shared port Desk = mailbox.Mailbox<protocol.Command, Text>
+
 pub data Settings { office_token: config.Tokens, redeliver_every: Duration }
 
 // `delivery` is none until the client asks to watch its inbox.
@@ -38,8 +44,18 @@ data Session { credential: Credential, delivery: Delivery? = none }
 
 pub fn handle_connection(edit connection: listener.Connection, settings: Settings) {
   converse(edit connection, settings) catch Refusal(reason) {
-    connection.send("ERR {reason.name}\n")
+    connection.send("{refused(reason)}\n")
   }
+}
+
+const unavailable: Text = "ERR unavailable"
+const uncertain: Text = "ERR uncertain"
+
+fn refused(reason: Refusal) -> Text { "ERR {reason.name}" }
+
+fn unsaved(failure: error.Error) -> Text {
+  Log.line("can't save a change: {failure}")
+  if failure.had_no_effect() { unavailable } else { uncertain }
 }
 
 // Fails with the refusal that ends the connection.
@@ -73,12 +89,10 @@ fn run_session(edit connection: listener.Connection, credential: Credential, set
     line = connection.read_line(max_line_size)
     reply = session.respond(edit connection, line, settings) catch e {
       match e {
-        Refusal(reason) => if reason.ends_connection() { fail reason } else { "ERR {reason.name}" }
+        Refusal(reason) => if reason.ends_connection() { fail reason } else { refused(reason) }
         listener.EndReason(reason) => fail reason
-        error.Error(failure) => {
-          Log.line("can't save a change: {failure}")
-          if failure.had_no_effect() { "ERR unavailable" } else { "ERR uncertain" }
-        }
+        error.Error(failure) => unsaved(failure)
+        tasks.StopReport(stop) => if stop.had_side_effect { uncertain } else { unavailable }
       }
     }
 
@@ -118,9 +132,10 @@ fn Session.respond(
   // **Signing in.** A message is run as the person whose token this is at that moment.
   claim before commands.run(state, caller, _, _) { state.tokens.vouch_for(old @credential, caller) }
   claim before queries.run(state, caller, _) { state.tokens.vouch_for(old @credential, caller) }
+  claim before mailbox.call(_, _, _) { old @credential is :office }
 
   credential = @credential
-  match protocol.parse(line) {
+  match tasks.isolated(() => protocol.parse(line)) {
     :sign_in(_) => fail Refusal.unknown
     :watch => {
       @delivery = Delivery(settings.redeliver_every)
@@ -129,12 +144,42 @@ fn Session.respond(
     :query(query) => {
       // A large reply is dropped, and built again once there's memory to hold it for a slow client.
       // A small one mustn't wait for that, since there's none to be had while the store is full.
-      if only_if_small(reply_to(query, credential)) is some(reply) { return reply }
+      small = tasks.isolated(
+        () => only_if_small(reply_to(query, credential))
+      ) catch tasks.StopReport(_) {
+        none
+      }
+
+      if small is some(reply) { return reply }
       connection.reserve_memory(large_reply_memory)
-      reply_to(query, credential)
+      tasks.isolated(() => reply_to(query, credential)) catch tasks.StopReport(_) {
+        fail Refusal.busy
+      }
     }
-    :command(command) => save(command, credential)
+    :command(command) => tasks.isolated(
+      () => save(command, credential)
+    ) catch tasks.StopReport(stop) {
+      if credential is not :office or stop.reason is not :memory or stop.had_side_effect {
+        fail stop
+      }
+
+      mailbox.call(Desk, command)
+    }
   }
+}
+
+// Once three quarters of memory is in use, a connection gets too little to rewrite a large request.
+// A background task has no such limit, so the office's commands get a second try here, one at a
+// time.
+pub fn serve_desk() {
+  mailbox.serve(Desk, command => {
+    save(command, :office) catch e {
+      match e {
+        Refusal(reason) => refused(reason)
+        error.Error(failure) => unsaved(failure)
+      }
+    }
+  })
 }
 
 fn save(command: protocol.Command, credential: Credential) -> Text {

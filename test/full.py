@@ -1,8 +1,9 @@
 #!/usr/bin/env python3
 """Checks what still works when people have filled the server's memory."""
-import time
+import multiprocessing
 from concurrent.futures import ThreadPoolExecutor
 
+import run
 from run import ALWAYS, Client, Server, add_person, add_staff, fill, large_lines
 
 
@@ -150,8 +151,15 @@ def check_every_message(fill_store):
             Client(tokens["office"]).ok(f"WITHDRAW {request}")
 
 
-check_office_can_stop_a_purchase()
-for way in [by_one_person, by_many_at_once, by_one_request, to_three_quarters]:
-    began = time.monotonic()
+def check_on_own_port(number, way):
+    run.PORT += number
     check_every_message(way)
-    print(f"{way.__name__}: {time.monotonic() - began:.1f} s", flush=True)
+
+
+if __name__ == "__main__":
+    check_office_can_stop_a_purchase()
+
+    # A large reply waits 30 s for memory before it gets ERR busy, so these run side by side.
+    ways = [by_one_person, by_many_at_once, by_one_request, to_three_quarters]
+    with multiprocessing.Pool(len(ways), maxtasksperchild=1) as pool:
+        pool.starmap(check_on_own_port, enumerate(ways), chunksize=1)
