@@ -23,6 +23,14 @@ pub fn measure() -> Room? {
   Room { limit: try runtime.read(:memory_limit), used: try runtime.read(:memory_long_lived) }
 }
 
+// Returns how many long lines may be handled at once, or none if there's no room for one. Each
+// takes up to a megabyte, and connections are stopped for memory once three quarters is in use.
+pub fn long_lines_at_once() -> Int? {
+  Room { limit, used } = measure() else return Int.max_value()
+  megabytes = (limit / 4 * 3 - used) >> 20
+  if megabytes > 0 { megabytes } else { none }
+}
+
 // Fails if the change adds more than the share has room for. Each share leaves enough to withdraw
 // the largest request.
 pub fn check(room: Room?, share: Share, before: State, after: State) {

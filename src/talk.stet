@@ -20,6 +20,8 @@ import ./state { database }
 
 const max_sign_in_size = 1 << 10
 const max_line_size = 64 << 10
+const max_short_line_size = 4 << 10
+const max_wait_for_turn = 30s
 
 const max_small_reply_size = 64 << 10  // It fits in `memory_per_connection`.
 const large_reply_memory = 8 << 20     // about what it takes to build the largest reply
@@ -86,17 +88,51 @@ fn run_session(edit connection: listener.Connection, credential: Credential, set
     }
 
     connection.mark_idle()  // A shutdown doesn't wait for a connection that is between commands.
-    line = connection.read_line(max_line_size)
-    reply = session.respond(edit connection, line, settings) catch e {
-      match e {
-        Refusal(reason) => if reason.ends_connection() { fail reason } else { refused(reason) }
-        listener.EndReason(reason) => fail reason
-        error.Error(failure) => unsaved(failure)
-        tasks.StopReport(stop) => if stop.had_side_effect { uncertain } else { unavailable }
+    reply = if credential is not :office and is_long_line_next(edit connection) {
+      slots.run_when_free(
+        "long lines",
+        () => room.long_lines_at_once(),
+        max_wait_for_turn,
+        () => session.answer_next(edit connection, settings),
+      ) else {
+        connection.skip_line()
+        unavailable
       }
+    } else {
+      session.answer_next(edit connection, settings)
     }
 
     connection.send("{reply}\n")
+  }
+}
+
+// Reads just enough to tell. The rest of a long line stays in the socket until it has its turn,
+// since a crowd that all sent one at once could use up the memory that's left.
+fn is_long_line_next(edit connection: listener.Connection) -> Bool {
+  while not connection.buffered().first_items(max_short_line_size).has('\n') {
+    if connection.buffered_size() >= max_short_line_size { return true }
+    connection.fill_buffer()
+  }
+
+  false
+}
+
+// Reads a line, and returns its reply.
+fn Session.answer_next(
+  edit self,
+  edit connection: listener.Connection,
+  settings: Settings,
+) -> Text {
+  claim @credential == old @credential
+
+  line = connection.read_line(max_line_size)
+  @respond(edit connection, line, settings) catch e {
+    match e {
+      Refusal(reason) => if reason.ends_connection() { fail reason } else { refused(reason) }
+      listener.EndReason(reason) => fail reason
+      error.Error(failure) => unsaved(failure)
+      tasks.StopReport(stop) => if stop.had_side_effect { uncertain } else { unavailable }
+    }
   }
 }
 

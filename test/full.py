@@ -97,6 +97,17 @@ def use_up_office_room(office):
         assert next(reply for reply in replies if reply != "OK") == "ERR unavailable"
 
 
+def keep_trying(tokens):
+    """A hundred connections at once keep sending large requests, which have no room."""
+
+    def submit_often(name):
+        client = Client(tokens[name])
+        return {client.send(f"SUBMIT more {large_lines('nsf')}") for _ in range(10)}
+
+    with ThreadPoolExecutor(100) as pool:
+        assert set.union(*pool.map(submit_often, ["ann", "pat", "sam", "dee"] * 25)) == {"ERR unavailable"}
+
+
 def whole_reply(token, line):
     client = Client(token)
     reply = client.send(line)
@@ -128,7 +139,7 @@ def check_every_message(fill_store):
             office.ok(line)
 
         use_up_office_room(office)
-        assert Client(tokens["ann"]).send(f"SUBMIT more {large_lines('nsf')}") == "ERR unavailable"
+        keep_trying(tokens)
         for line in COSTLY_LINES:
             assert Client(tokens["ann"]).send(line) in ["ERR syntax", "ERR unavailable"]
 
