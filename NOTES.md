@@ -92,10 +92,9 @@
   release saved gets a new number just after the server starts.
 - A watcher isn't told when a ticket is taken away. It just isn't delivered again. One who's made a
   buyer may not be sent the tickets that were already in the queue until the next redelivery.
-- Once memory is three quarters full, a person's command that adds data gets `ERR unavailable`, and a
-  reply of over 64 KiB may close the connection with `ERR busy`. Smaller replies, deliveries and the
-  office's commands go on. A sweep whose new tickets need more room, as after a new oversight list,
-  waits until there's more memory, and the tickets that it hasn't moved can't be answered.
+- When memory is full, replies of up to 64 KiB, deliveries and the office's commands go on, and any
+  other message gets its answer or an `ERR` line. README.md has the limits. A sweep whose new tickets
+  need more room waits until there's more memory, and the tickets that it hasn't moved can't be answered.
 - A person's token may have 32 connections open at once, and one more gets `ERR busy`. A new token
   starts with none. The office has no such limit.
 - Sizes: 64 bytes in a name, 500 in a description or a reason (with no `|` or control characters),
