@@ -36,58 +36,85 @@ pub fn route(
   claim if result is :present(chain) {
     every other: Chain {
       if stage.signers.has(other[0]) and can_answer(other, request, policy, list, now) {
-        is_no_worse(chain, other, stage)
+        is_no_worse(chain, other, stage.signers)
       }
     }
   }
 
   signers = stage.signers.filter(name => may_sign(name, request, policy, list))
-  for signer in signers {
-    if nearest_present(signer, request, policy, list, now) is some(chain) { return :present(chain) }
-  }
-
+  if first_present(signers, request, policy, list, now) is some(chain) { return :present(chain) }
   :absent([signers.first() else return :nobody])
 }
 
-// Returns the shortest chain from the signer to someone who isn't away. Earlier stand-ins win ties.
-// Each person is tried once, so lists that form a circle do no harm.
-fn nearest_present(
-  signer: Name,
+// Returns the shortest chain to someone who isn't away, from the first signer who has one. It
+// searches from all of them at once, so a large web that's all away is gone through just once.
+fn first_present(
+  signers: [Name],
   request: Request,
   policy: Policy,
   list: StageList,
   now: Moment,
 ) -> Chain? {
-  proved require request.may_be_signed_by(signer, list, policy)
+  proved require every signer in signers { request.may_be_signed_by(signer, list, policy) }
   claim if result is some(chain) {
-    chain[0] == signer
+    signers.has(chain[0]) and can_answer(chain, request, policy, list, now)
+  }
+
+  claim every other: Chain {
+    if signers.has(other[0]) and can_answer(other, request, policy, list, now) {
+      result is some(chain) and is_no_worse(chain, other, signers)
+    }
+  }
+
+  decreases signers.size
+
+  nearest = try nearest_present(signers, request, policy, list, now)
+  at = signers.find(nearest[0]) else panic("a chain starts at a signer")
+
+  // allow(deep-input): a stage has at most 20 signers
+  first_present(signers[..at], request, policy, list, now) else nearest
+}
+
+// Returns the shortest chain from any of the signers to someone who isn't away. Earlier signers and
+// stand-ins win ties. Each person is tried once, so lists that form a circle do no harm.
+fn nearest_present(
+  signers: [Name],
+  request: Request,
+  policy: Policy,
+  list: StageList,
+  now: Moment,
+) -> Chain? {
+  proved require every signer in signers { request.may_be_signed_by(signer, list, policy) }
+  claim if result is some(chain) {
+    signers.has(chain[0])
       and is_lawful(chain, request, policy, list, now)
       and not is_away(chain[chain.size - 1], policy, now)
   }
 
   claim every other: Chain {
-    if other[0] == signer and can_answer(other, request, policy, list, now) {
+    if signers.has(other[0]) and can_answer(other, request, policy, list, now) {
       result is some(chain) and chain.size <= other.size
     }
   }
 
-  var chains: List<Chain> = [[signer]], seen = Set<Name>(), next: Size = 0
-  seen.add(signer)
+  var chains: List<Chain> = signers.map(signer => [signer]), next: Size = 0
+  var seen = Set.of(signers)
   while next < chains.size {
-    // Every chain is lawful, and they're tried from the signer outward, shortest first.
+    // Every chain is lawful, and they're tried from the signers outward, shortest first.
     invariant every found in chains {
-      found[0] == signer and is_lawful(found, request, policy, list, now)
+      signers.has(found[0]) and is_lawful(found, request, policy, list, now)
     }
 
     // Nobody who could sign is passed over.
-    invariant next <= chains.size and reaches(chains, signer, 1) and is_by_level(chains, next)
+    invariant next <= chains.size and is_by_level(chains, next)
+    invariant every signer in signers { reaches(chains, signer, 1) }
     invariant every name in seen {
       if request.may_be_signed_by(name, list, policy) { reaches(chains, name, max_chain_size) }
     }
 
     invariant every at in 0..next { is_followed(chains[at], chains, request, policy, list, now) }
 
-    proof none_is_nearer(signer, chains, next, request, policy, list, now)
+    proof none_is_nearer(signers, chains, next, request, policy, list, now)
     chain = chains[next]
     next += 1
     person = policy.known_person(chain[chain.size - 1])
@@ -96,7 +123,7 @@ fn nearest_present(
     spec earlier = chains
     for done, stand_in in person.stand_ins {
       invariant every found in chains {
-        found[0] == signer and is_lawful(found, request, policy, list, now)
+        signers.has(found[0]) and is_lawful(found, request, policy, list, now)
       }
 
       invariant every at in earlier.size..chains.size { chains[at].size == chain.size + 1 }
@@ -112,7 +139,7 @@ fn nearest_present(
     }
   }
 
-  proof none_is_nearer(signer, chains, next, request, policy, list, now)
+  proof none_is_nearer(signers, chains, next, request, policy, list, now)
   none
 }
 
@@ -162,10 +189,10 @@ pub spec fn is_stalled_at(
   }
 }
 
-spec fn is_no_worse(chain: Chain, other: Chain, stage: Stage) -> Bool {
+spec fn is_no_worse(chain: Chain, other: Chain, signers: [Name]) -> Bool {
   if chain[0] == other[0] { return chain.size <= other.size }
-  every at, name in stage.signers {
-    if name == other[0] { stage.signers[..at].has(chain[0]) }
+  every at, name in signers {
+    if name == other[0] { signers[..at].has(chain[0]) }
   }
 }
 

@@ -38,7 +38,7 @@ spec fn is_followed(
 
 // A chain to someone who's here is at least as long as one that's still waiting.
 proof fn none_is_nearer(
-  signer: Name,
+  signers: [Name],
   chains: [Chain],
   next: Size,
   request: Request,
@@ -46,10 +46,11 @@ proof fn none_is_nearer(
   list: StageList,
   now: Moment,
 ) {
-  require next <= chains.size, reaches(chains, signer, 1), is_by_level(chains, next)
+  require next <= chains.size, is_by_level(chains, next)
+  require every signer in signers { reaches(chains, signer, 1) }
   require every at in 0..next { is_followed(chains[at], chains, request, policy, list, now) }
   claim every other: Chain {
-    if other[0] == signer and can_answer(other, request, policy, list, now) {
+    if signers.has(other[0]) and can_answer(other, request, policy, list, now) {
       next < chains.size and chains[next].size <= other.size
     }
   } by {
