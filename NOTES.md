@@ -30,6 +30,8 @@
 21. A list is never cleared unless the message says `NONE`.
 22. A taken request's record never changes, and never calls an approval valid that wasn't when it was
     taken.
+23. Other people's requests never keep mine from its stand-in for good, or keep the office from
+    withdrawing it.
 
 ## Other rules
 - At a fund's stage, a signing limit is measured against all that one request draws on that fund, and
@@ -86,15 +88,15 @@
 - The buyers' queue counts as somebody's inbox, even while nobody is a buyer.
 - Reordering the lines that a waiting ticket shows gives the ticket a new number.
 - Tickets move a moment after the lists change, an absence begins or ends, the clock is set back or
-  the server starts, or some seconds if very many are open. A ticket that should have moved can't be
-  answered.
+  the server starts, or longer if very many are open or slow to route. A ticket that should have moved
+  can't be answered. If the lists change again during a sweep, a `sign` or `stalled` ticket may be
+  issued by the earlier ones, and then replaced.
 - A `stalled` ticket gets a new number when the total that it gives changes. One that the first
   release saved gets a new number just after the server starts.
 - A watcher isn't told when a ticket is taken away. It just isn't delivered again. One who's made a
   buyer may not be sent the tickets that were already in the queue until the next redelivery.
 - When memory is full, replies of up to 64 KiB, deliveries and the office's commands go on, and any
-  other message gets its answer or an `ERR` line. README.md has the limits. A sweep whose new tickets
-  need more room waits until there's more memory, and the tickets that it hasn't moved can't be answered.
+  other message gets its answer or an `ERR` line. README.md has the limits.
 - A person's token may have 32 connections open at once, and one more gets `ERR busy`. A new token
   starts with none. The office has no such limit.
 - Sizes: 64 bytes in a name, 500 in a description or a reason (with no `|` or control characters),

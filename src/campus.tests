@@ -3,14 +3,18 @@ import time
 import server/saved_state
 import ./access { Caller }
 import ./commands
+import ./moves { Move }
 import ./protocol
 import ./queries
 import ./state { State }
+import ./sweeps { Sweep }
 import ./values { Name }
 
 pub data Campus {
   state: State = State {},
   now: Moment = time.parse("2027-03-01T09:00:00Z") else panic("it's a time"),
+  last_sweep: Sweep = Sweep(State {}, Moment.epoch()),
+  is_sweeping: Bool = false,
 }
 
 // Ann asks for things, and Bea and Bo buy them. Pat signs for the fund nsf, or Chair does above
@@ -99,17 +103,27 @@ pub fn Campus.approve(edit self, names: [Str]) {
   }
 }
 
-// Runs every sweep that's due, as the server does in the background. It takes a few milliseconds.
+// Runs every sweep that's due, as the server does in the background.
 pub fn Campus.sweep(edit self) {
-  while @state.sweeps.is_due(@now + 1ms) {
-    @now += 1ms
-    @sweep_a_batch()
-  }
+  while @is_sweep_due() { @sweep_a_batch() }
 }
 
-pub fn Campus.sweep_a_batch(edit self) {
+pub fn Campus.is_sweep_due(self) -> Bool { @is_sweeping or @last_sweep.is_outdated(@state, @now) }
+
+pub fn Campus.sweep_a_batch(edit self) { @make_moves(@plan_a_batch()) }
+
+pub fn Campus.plan_a_batch(edit self) -> List<Move> {
+  if not @is_sweeping { @last_sweep = Sweep(@state, @now) }
+  batch = @last_sweep.next_batch(@state, @now)
+  @is_sweeping = not batch.is_empty()
+  seen = Frozen.of(copy @state)
+  batch.filter_map(id => moves.plan(seen, id, @now))
+}
+
+pub fn Campus.make_moves(edit self, planned: [Move]) {
   var draft = copy @state
-  draft.sweeps.step(edit draft.purchases, draft.policy, @now)
+  for move in planned { draft.purchases.reroute(draft.policy, move) }
+
   @save(draft)
 }
 

@@ -69,6 +69,15 @@ fn Inboxes.page_of(self, inbox: Inbox, after: TicketId, size: Size) -> List<Tick
   @tickets.all_with_key(it => it.inbox, key_of(inbox)).after(after).limit(size).keys()
 }
 
+// Whether `assign` would have nothing to do.
+pub fn Inboxes.has_just(self, request: RequestId, duties: [Duty]) -> Bool {
+  claim if result { @are_assigned(request, duties) }
+
+  held = @tickets_about(request)
+  held.all(((_, ticket)) => duties.has(ticket.duty))
+    and duties.all(duty => held.any(((_, ticket)) => ticket.duty == duty))
+}
+
 // Leaves the request with a ticket for each of these duties, and no others. A duty that already has
 // one keeps its number.
 pub fn Inboxes.assign(edit self, request: RequestId, duties: [Duty]) {
@@ -144,6 +153,15 @@ pub spec fn Inboxes.follow_from(self, before: Inboxes, request: RequestId, dutie
         added.request == request and before.last_number() < id <= @last_number()
       (none, none) => true
     }
+  }
+}
+
+// Whether every ticket whose number had been given out before is as it was then.
+pub spec fn Inboxes.has_only_new_or_same(self, before: Inboxes) -> Bool {
+  @last_number() >= before.last_number() and every id: TicketId {
+    @tickets.row(id) is none
+      or id > before.last_number()
+      or @tickets.row(id) == before.tickets.row(id)
   }
 }
 

@@ -7,13 +7,12 @@ import net
 import system
 import tasks
 import server/config
-import server/jobs
 import server/listener
 import server/mailbox
-import server/rules
 import server/saved_state
 import ./privacy
 import ./state { database }
+import ./sweeper
 import ./talk
 
 // Only a command or a sweep saves anything. The other exceptions read the store, open it and do its
@@ -21,7 +20,7 @@ import ./talk
 claim never uses saved_state.Store except [
   talk.Session.respond,
   talk.serve_desk,
-  run_sweeps,
+  sweeper.run,
   saved_state.Database.state,
   saved_state.Database.watch,
   saved_state.Database.open_in,
@@ -36,33 +35,6 @@ data Options is cli.Cli {
   redeliver: Interval = 15m,  // how often unanswered tickets are delivered again
 }
 
-fn run_sweeps() { _ = tasks.all(run_due_sweeps, sweep_when_clock_goes_back) }
-
-fn run_due_sweeps() {
-  jobs.when_due(
-    database,
-    state => state.sweeps.times(),
-    (state, tx, _) => state.sweeps.step(edit state.purchases, state.policy, tx.now),
-  )
-}
-
-// Each sweep schedules the next by the date, so none comes due when the date goes back. That can
-// also happen while the server is down, so one is owed at every start.
-fn sweep_when_clock_goes_back() {
-  var last_seen = Clock.now(), is_owed = true
-  while tasks.sleep(1s) is :woke {
-    now = Clock.now()
-    if now < last_seen { is_owed = true }
-    last_seen = now
-    if not is_owed { continue }
-    database.change(rules.no_caller(), (state, tx) => state.sweeps.ask_for_one(tx.now)) catch _ {
-      continue  // It's still owed.
-    }
-
-    is_owed = false
-  }
-}
-
 fn serve(address: net.Address, settings: talk.Settings) {
   has_listened = listener.serve(
     address.host,
@@ -71,7 +43,7 @@ fn serve(address: net.Address, settings: talk.Settings) {
     port => Console.line("listening on {address.line_with_port(port)}"),
     connection => talk.handle_connection(edit connection, settings),
     talk.send_goodbye,
-    background: () => { _ = tasks.all(run_sweeps, talk.serve_desk) },
+    background: () => { _ = tasks.all(sweeper.run, talk.serve_desk) },
   )
   if not has_listened { tasks.quit(1) }
 }

@@ -7,6 +7,7 @@ import ./duties { Answer, duties_for }
 import ./footprints
 import ./inboxes { Inboxes }
 import ./lines { Lines }
+import ./moves { Move }
 import ./policy { Policy }
 import ./refusal { Refusal }
 import ./requests { Request }
@@ -87,8 +88,13 @@ spec fn is_listed_for(caller: Caller, request: Request, policy: Policy) -> Bool 
   request.requester == name or (request.status == :taken(name) and caller.is_buyer(policy))
 }
 
-pub fn Purchases.open_requests(self, after: RequestId, count: Size) -> List<RequestId> {
-  @requests.all_by(it => it.open).after(after).limit(count).keys()
+pub fn Purchases.open_requests(
+  self,
+  after: RequestId,
+  last: RequestId,
+  count: Size,
+) -> List<RequestId> {
+  @requests.all_by(it => it.open).after(after).through(last).limit(count).keys()
 }
 
 // Returns about how many bytes the largest request takes, of those that aren't closed.
@@ -198,17 +204,35 @@ pub fn Purchases.hand_over(edit self, policy: Policy, id: RequestId, name: Name,
   @save(policy, id, request, now)
 }
 
-// Brings a request's tickets up to date with the policy and the time.
-pub fn Purchases.reroute(edit self, policy: Policy, id: RequestId, now: Moment) {
+// Gives a request the tickets that a sweep worked out. If the request has changed since, it was
+// routed then. If the policy has, another sweep will follow, and dropping the move would let
+// frequent changes put it off for good. But buyers are never offered what isn't approved now.
+pub fn Purchases.reroute(edit self, policy: Policy, move: Move) {
   claim identical(@requests, old @requests)
   claim if (old self).is_in_order() { @is_in_order() }
-  claim @requests.row(id) is some(request)
-    and @inboxes.are_assigned(id, duties_for(request, policy, now))
-  claim @requests.row(id) is some(request)
-    and @inboxes.follow_from(old @inboxes, id, duties_for(request, policy, now))
+  claim @inboxes.follow_from(old @inboxes, move.request, move.duties)
+  claim if @requests.row(move.request) is some(request)
+      and move.seen.purchases.requests.row(move.request) == some(request)
+      and (request.has_every_approval(policy) or not move.duties.has(:buy(request.lines))) {
+    @inboxes.are_assigned(move.request, move.duties)
+  } else {
+    identical(self, old self)
+  }
 
-  request = @requests.get(id) else panic("requests are never removed")
-  @inboxes.assign(id, duties_for(request, policy, now))
+  is_still_good = @requests.read(move.request, request => {
+    move.seen.purchases.requests.read(move.request, seen => seen == request) == some(true)
+      and (not move.duties.any(duty => duty is :buy(_)) or request.is_approved(policy))
+  })
+
+  if is_still_good != some(true) { return }
+  prove @requests.row(move.request) is some(request) and request.status is :open
+  prove not move.duties.is_empty()
+  @inboxes.assign(move.request, move.duties)
+  prove @inboxes.has_any_about(move.request)
+  prove if (old self).is_in_order() { @inboxes.are_all_counted() }
+  prove every other: RequestId {
+    other == move.request or @inboxes.has_any_about(other) == (old @inboxes).has_any_about(other)
+  }
 }
 
 fn check_funds(policy: Policy, lines: Lines) {

@@ -5,11 +5,19 @@ import runtime
 import ./footprints
 import ./state { State }
 
-// How much of the memory limit may be in use once a change has added its data. The store has limits
-// of its own, which usually stop the office first: 75%, or 77% for a small change.
-pub table Share | percent: Int {
-  people        | 60
-  office        | 85
+pub type Share = people | office | sweep
+
+// How much of the memory limit may be in use once a change has added this many bytes. The store has
+// limits of its own, which usually stop the office first: 75%, or 77% for a small change. A sweep
+// may go further the less it adds, so larger tickets can't take the room that a stand-in's name
+// needs.
+table percent_for(share: Share, added: i128) -> Int {
+  :people | _              => 60
+  :office | _              => 85
+  :sweep  | 1..=256        => 85
+  :sweep  | 257..=2_048    => 70
+  :sweep  | 2_049..=16_384 => 65
+  :sweep  | _              => 60
 }
 
 // Rewriting a request takes this many times its size, for its new row and the journal's line.
@@ -37,7 +45,7 @@ pub fn check(room: Room?, share: Share, before: State, after: State) {
   Room { limit, used } = room else return
   added = growth(before, after)
   needed = used + added + copies_to_rewrite * after.purchases.largest_footprint()
-  if added > 0 and needed > limit / 100 * share.percent {
+  if added > 0 and needed > limit / 100 * percent_for(share, added) {
     fail error.new(507, "its share of memory is full")
   }
 }

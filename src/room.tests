@@ -1,13 +1,17 @@
 import ./campus { Campus }
 
-const megabyte = 1_000_000
+fn with_used(megabytes: Int) -> Room { Room { limit: 100_000_000, used: megabytes * 1_000_000 } }
 
 // Whether a line's change fits, when this many of 100 megabytes are in use.
 fn fits(u: Campus, who: Str, line: Str, used: Int) -> Bool {
   var after = copy u
   expect after.send(who, line).starts_with("OK")
-  memory = Room { limit: 100 * megabyte, used: used * megabyte }
-  check(memory, if who == "office" { :office } else { :people }, u.state, after.state) catch _ {
+  check(
+    with_used(used),
+    if who == "office" { :office } else { :people },
+    u.state,
+    after.state,
+  ) catch _ {
     return false
   }
 
@@ -45,6 +49,32 @@ test "people are refused before the office is, and only for what adds data" {
     ("office", "PERSON pat chemistry 0.00"),
   ] {
     expect fits(u, who, line, used: 100)
+  }
+}
+
+test "the less a move adds, the fuller the memory in which it's made" {
+  large = List.filled(100, "nsf 1.00 {"x".repeat(500)}")
+  for (lines, signer, refused_from) in [
+    (large.size, "pat", 85),
+    (1, "ann", 70),
+    (10, "ann", 65),
+    (large.size, "ann", 60),
+  ] {
+    // A request that only Ann could sign is stalled, so its new ticket adds a copy of its lines.
+    var u = campus.new()
+    u.set("FUND nsf lab:0.00:{signer}")
+    expect u.send("ann", "SUBMIT r1 {large[..lines].join(" | ")}") == "OK 1"
+    for line in ["FUND nsf lab:0.00:pat", "STANDINS pat sam"] { u.set(line) }
+
+    u.send_away(["pat"])
+    before = copy u.state
+    u.sweep()
+    expect u.holders() == "sam"
+    check(with_used(refused_from - 1), :sweep, before, u.state)
+    expect check(with_used(refused_from), :sweep, before, u.state) fails error.Error {
+      status: 507,
+      ..,
+    }
   }
 }
 

@@ -1,63 +1,58 @@
-// Moves tickets when the policy changes, an absence begins or ends, or the clock is set back. A
-// sweep goes through the open requests a batch at a time, so that other writers get their turns.
-// Answers don't depend on it, since each is checked against the policy as it is then.
+// Says when tickets have to be brought up to date, and whose are next. That's when the policy
+// changes, an absence begins or ends, or the clock is set back. Answers don't depend on a sweep,
+// since each is checked against the policy as it is then.
 import server/store
-import ./policy { Policy }
-import ./purchases { Purchases }
+import ./state { State }
 import ./values { RequestId }
 
 // One request can have 200 tickets to replace, so this keeps a batch to some thousands of rows.
 const batch_size = 10
 
-const only_row = "sweep"
+const only_row = "asked"
 
-data Sweep {
-  due: Moment,                   // when the next batch runs
-  last_done: RequestId? = none,  // none until the first batch has run
-  again_at: Moment? = none,      // when the sweep after this one is due
-}
+// Counts the changes that call for a sweep. It needn't be saved, since one runs at every start.
+pub type Sweeps { counts: store.Table<Text, Int, store.Unsaved> = store.Table() }
 
-data SweepIndexes { due: store.Due }
-
-SweepIndexes is store.Indexes<Text, Sweep> {
-  fn add_keys(edit self, _key: Text, sweep: Sweep) { @due.add(sweep.due) }
-}
-
-pub type Sweeps { rows: store.Table<Text, Sweep, store.InMemory, SweepIndexes> = store.Table() }
-
-pub Sweeps is store.Tables
+pub Sweeps is store.Tables { removed = ["rows"] }
 
 pub fn Sweeps.new() -> Sweeps { Sweeps {} }
 
-pub fn Sweeps.times(self) -> store.Times<Text> { @rows.times(it => it.due) }
+pub fn Sweeps.ask_for_one(edit self) { @counts.put(only_row, @times_asked() + 1) }
 
-// A sweep that's under way finishes first, or frequent changes could keep it from the last
-// requests.
-pub fn Sweeps.ask_for_one(edit self, now: Moment) {
-  @rows.put(only_row, Sweep { due: now, last_done: @rows.get(only_row)?.last_done, again_at: now })
+pub fn Sweeps.times_asked(self) -> Int { @counts.get(only_row) else 0 }
+
+// One pass through the requests that are open. It goes on to its end even if it's outdated, or
+// frequent changes could keep it from the last of them.
+pub type Sweep {
+  pub readonly times_asked: Int,
+  began: Moment,
+  pub readonly good_until: Moment?,  // when someone next leaves or returns
+  last: RequestId,                   // Later ones are routed as they're submitted.
+  last_done: RequestId = RequestId(0),
+  was_outdated: Bool = false,  // The clock may go back and then catch up before the sweep ends.
 }
 
-// Runs a batch of the sweep that's due.
-pub fn Sweeps.step(edit self, edit purchases: Purchases, policy: Policy, now: Moment) {
-  claim identical(purchases.requests, (old purchases).requests)
-
-  sweep = @rows.get(only_row) else panic("a sweep is due")
-  again_at = if sweep.last_done is none { policy.next_absence_change(now) } else { sweep.again_at }
-  batch = purchases.open_requests(sweep.last_done else RequestId(0), batch_size)
-  for id in batch { purchases.reroute(policy, id, now) }
-
-  // The scheduler only accepts a step that moves its row's time.
-  soon = sweep.due + 1ms
-  if batch.size == batch_size {
-    @rows.put(only_row, Sweep { due: soon, last_done: batch.last(), again_at })
-  } else if again_at is some(time) {
-    @rows.put(only_row, Sweep { due: max(time, soon) })
-  } else {
-    @rows.remove(only_row)
+pub fn Sweep.new(state: State, now: Moment) -> Sweep {
+  Sweep {
+    times_asked: state.sweeps.times_asked(),
+    began: now,
+    good_until: state.policy.next_absence_change(now),
+    last: RequestId(state.purchases.requests.size()),
   }
 }
 
-// Whether tickets may be out of date.
-pub fn Sweeps.is_due(self, now: Moment) -> Bool {
-  @rows.get(only_row) is some(sweep) and sweep.due <= now
+// Returns the next requests to route, or none of them once it has been through them all.
+pub fn Sweep.next_batch(edit self, state: State, now: Moment) -> List<RequestId> {
+  @was_outdated = @is_outdated(state, now)
+  batch = state.purchases.open_requests(@last_done, @last, batch_size)
+  @last_done = batch.last() else @last
+  batch
+}
+
+// Whether another sweep has to follow this one.
+pub fn Sweep.is_outdated(self, state: State, now: Moment) -> Bool {
+  @was_outdated
+    or state.sweeps.times_asked() != @times_asked
+    or now < @began
+    or (@good_until is some(change) and change <= now)
 }

@@ -2,6 +2,7 @@ import sim
 import time
 import ./campus { Campus }
 import ./duties
+import ./moves { Move }
 
 test "waiting tickets follow an absence as it begins and ends" {
   var u = campus.new()
@@ -16,7 +17,8 @@ test "waiting tickets follow an absence as it begins and ends" {
     u.now += 1h
   }
 
-  expect not u.state.sweeps.is_due(u.now + 1000h)
+  u.now += 1000h
+  expect not u.is_sweep_due()
 }
 
 test "a stalled request moves on once the office mends it" {
@@ -71,6 +73,33 @@ test "a change or an absence in the middle of a sweep reaches the requests that 
   expect u.holders() == "pat"
 }
 
+test "a move is made if the lists have changed since it was planned, but not if its request has" {
+  var u = campus.new()
+  for n in 1..=3 { expect u.send("ann", "SUBMIT r{n} nsf 5.00 Pen") == "OK {n}" }
+
+  u.set("FUND nsf lab:0.00:sam")
+  planned = u.plan_a_batch()
+  u.set("PERSON eve arts 0.00")
+  expect u.send("ann", "AMEND 1 gift 5.00 Pen") == "OK"
+  expect u.send("ann", "WITHDRAW 2") == "OK"
+  u.make_moves(planned)
+  expect u.holders() == "sam gus"
+  expect u.inbox("sam") is [ticket] and ticket.contains(" request=3 ")
+}
+
+test "buyers aren't offered a request that was approved only when the move was planned" {
+  var u = campus.new()
+  expect u.send("ann", "SUBMIT r1 nsf 5.00 Pen") == "OK 1"
+  u.approve(["pat"])
+  u.set("PERSON pat chemistry 0.00")
+  u.sweep()
+  u.set("PERSON pat chemistry 5.00")
+  planned = u.plan_a_batch()
+  u.set("PERSON pat chemistry 0.00")
+  u.make_moves(planned)
+  expect planned.size == 1 and u.holders() == "chair"
+}
+
 // Up to two absences, each of which begins and ends on the hour, from an hour ago on.
 fn some_absences(now: Moment) -> Text {
   hour = Moment.from_seconds(now.seconds() / 3600 * 3600)
@@ -100,18 +129,34 @@ test "no ticket is stale once no sweep is due, however changes, batches and time
   count = 2 * batch_size + 1
   for n in 1..=count { expect u.send("ann", "SUBMIT r{n} nsf 5.00 Pen") == "OK {n}" }
 
+  // Anything can happen between planning a batch and saving it.
+  var planned: List<Move>? = none
   for _ in 0..30 {
-    match Sim.below(12) {
+    match Sim.below(17) {
       0 | 1 => u.set("AWAY {sim.one_of(people)} {some_absences(u.now)}")
       2 => u.set("STANDINS {sim.one_of(people)} {sim.one_of(people)}")
       3 => u.set("PERSON {sim.one_of(people)} chemistry {4 + Sim.below(3)}.00")
       4 => _ = u.send("ann", "WITHDRAW {1 + Sim.below(count)}")
       5 | 6 => u.now += 1h
-      7 | 8 => u.sweep()
-      else => if u.state.sweeps.is_due(u.now) { u.sweep_a_batch() }
+      7 => {
+        // The server reads the clock every second, so it has seen the time that's taken back.
+        u.make_moves(planned.take() else [])
+        if u.is_sweep_due() { planned = u.plan_a_batch() }
+        u.now -= 1h
+      }
+      8 => _ = u.send("ann", "AMEND {1 + Sim.below(count)} nsf {4 + Sim.below(3)}.00 Pen")
+      9 => if u.inbox("pat") is [ticket, ..] { _ = u.send("pat", "APPROVE {ticket.cut(' ').0}") }
+      10 | 11 => {
+        u.make_moves(planned.take() else [])
+        u.sweep()
+      }
+      else => match planned.take() {
+        some(batch) => u.make_moves(batch)
+        none => if u.is_sweep_due() { planned = u.plan_a_batch() }
+      }
     }
 
     u.now += 5ms
-    expect u.state.sweeps.is_due(u.now) or has_no_stale_ticket(u)
+    expect u.is_sweep_due() or has_no_stale_ticket(u)
   }
 }

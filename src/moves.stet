@@ -1,0 +1,38 @@
+// Works out a request's new tickets from a snapshot, so that no writer has to wait for routing.
+import ./duties { Duty, duties_for }
+import ./state { State }
+import ./values { RequestId }
+
+pub type Move {
+  pub readonly seen: Frozen<State>,
+  pub readonly seen_at: Moment,
+  pub readonly request: RequestId,
+  pub readonly duties: List<Duty>,
+}
+  // They're the duties of an open request, as things were then.
+  claim @seen.purchases.requests.row(@request) is some(request)
+    and request.status is :open
+    and @duties == duties_for(request, @seen.policy, @seen_at)
+
+  // So it can't leave a request with no ticket.
+  claim not @duties.is_empty()
+
+// Returns none if the request isn't open, or already has the right tickets.
+pub fn plan(seen: Frozen<State>, id: RequestId, now: Moment) -> Move? {
+  claim if result is some(move) {
+    identical(move.seen, seen) and move.request == id and move.seen_at == now
+  }
+
+  claim if result is none
+      and seen.purchases.requests.row(id) is some(request)
+      and request.status is :open {
+    seen.purchases.inboxes.are_assigned(id, duties_for(request, seen.policy, now))
+  }
+
+  duties = try (seen.purchases.requests.read(id, request => {
+    if request.status is :open { some(duties_for(request, seen.policy, now)) } else { none }
+  }) else panic("requests are never removed"))
+
+  if seen.purchases.inboxes.has_just(id, duties) { return none }
+  Move { seen, seen_at: now, request: id, duties }
+}

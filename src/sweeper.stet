@@ -1,0 +1,82 @@
+// Runs sweeps in the background. However long a request takes to route, other writers wait only
+// while its tickets are saved. One whose tickets can't be saved is left for later, and holds up no
+// others.
+import cores
+import tasks
+import server/rules
+import ./moves
+import ./room
+import ./state { database }
+import ./sweeps { Sweep }
+import ./values { RequestId }
+
+const retry_after = 5s
+const clock_check_interval = 1s
+
+// Runs until it's canceled.
+pub fn run() {
+  var was_stuck = false
+  while tasks.yield_now() {
+    var sweep = Sweep(database.state(), Clock.now())
+    stuck = go_through(edit sweep)
+    if stuck > 0 and not was_stuck {
+      Log.line("the new tickets of {stuck} requests can't be saved yet, and will be tried again")
+    }
+
+    was_stuck = stuck > 0
+    tasks.limit_waits(
+      if was_stuck { retry_after } else { forever },
+      () => wait_until_outdated(sweep),
+    )
+  }
+}
+
+// Returns how many requests' tickets couldn't be moved.
+fn go_through(edit sweep: Sweep) -> Int {
+  var stuck = 0
+  while tasks.yield_now() {
+    batch = sweep.next_batch(database.state(), Clock.now())
+    if batch.is_empty() { break }
+    if try_to_move(batch) { continue }
+    for id in batch {
+      if not try_to_move([id]) { stuck += 1 }
+    }
+  }
+
+  stuck
+}
+
+// Returns false if there was no room, the disk failed or the work was stopped.
+fn try_to_move(batch: [RequestId]) -> Bool {
+  tasks.isolated(() => move_tickets(batch)) catch _ { return false }
+  true
+}
+
+fn move_tickets(batch: [RequestId]) {
+  (seen, now) = (database.state(), Clock.now())
+  planned = cores.compute(() => batch.filter_map(id => moves.plan(seen, id, now))) else return
+  if planned.is_empty() { return }
+
+  memory = room.measure()
+  database.change(rules.no_caller(), (state, tx) => {
+    tx.allow_when_full()
+    before = copy state
+    for move in planned {
+      invariant state.purchases.inboxes.has_only_new_or_same(before.purchases.inboxes)
+
+      state.purchases.reroute(state.policy, move)
+    }
+
+    room.check(memory, :sweep, before, state)
+  })
+}
+
+// Returns early if it's canceled or out of time.
+fn wait_until_outdated(sweep: Sweep) {
+  asked = sweep.times_asked
+  while not tasks.is_canceled() and not sweep.is_outdated(database.state(), Clock.now()) {
+    news = database.watch(state => state.sweeps.times_asked() != asked) catch _ { return }
+    left = sweep.good_until.map(change => change - Clock.now()) else forever
+    _ = news.key.wait_until(min(left, clock_check_interval), () => news.is_due())
+  }
+}
