@@ -171,7 +171,7 @@ fn Session.respond(
   claim before mailbox.call(_, _, _) { old @credential is :office }
 
   credential = @credential
-  match tasks.isolated(() => protocol.parse(line)) {
+  match parse_safely(line) {
     :sign_in(_) => fail Refusal.unknown
     :watch => {
       @delivery = Delivery(settings.redeliver_every)
@@ -202,6 +202,12 @@ fn Session.respond(
       mailbox.call(Desk, command)
     }
   }
+}
+
+// Isolating a line takes longer than parsing a short one, which needs little memory.
+fn parse_safely(line: [u8]) -> protocol.Message {
+  if line.size < max_short_line_size { return protocol.parse(line) }
+  tasks.isolated(() => protocol.parse(line))
 }
 
 // Once three quarters of memory is in use, a connection gets too little to rewrite a large request.
