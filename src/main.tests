@@ -965,6 +965,32 @@ test "a request that's taken as it's handed over goes one way or the other" {
   })
 }
 
+test "a sweep that races an amendment, a withdrawal and an approval leaves the right tickets" {
+  with_campus(["ann", "pat", "sam", "bea"], () => {
+    accept("office", "STANDINS pat sam")
+    for n in 1..=3 { expect send("ann", "SUBMIT r{n} nsf 5.00 Pen") == "OK {n}" }
+
+    (_, _, approved) = simulate(only: [], () => {
+      tasks.all(
+        () => accept("office", "AWAY pat 2020-01-01T00:00:00Z/2099-01-01T00:00:00Z"),
+        () => {
+          expect send("ann", "AMEND 1 nsf 7.00 Ink\nWITHDRAW 2") == "OK\nOK"
+        },
+        () => send("pat", "APPROVE 3"),
+      )
+    })
+
+    asked = inbox("sam").map(ticket => Text(ticket.cut_last('|').1 else "")).sorted()
+    expect inbox("pat") == []
+    expect (approved, asked, inbox("bea").size)
+      == if approved == "OK" {
+        ("OK", [" nsf 7.00 Ink"], 1)
+      } else {
+        ("ERR gone", [" nsf 5.00 Pen", " nsf 7.00 Ink"], 0)
+      }
+  })
+}
+
 // Sends a line on a new connection, since a crash closes those that were open.
 fn send_afresh(token: Str, line: Str) -> Text {
   expect send("afresh", "AUTH {token}").starts_with("OK")

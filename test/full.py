@@ -133,6 +133,7 @@ def check_every_message(fill_store):
             cy.ok(f"SUBMIT rejected{n} {large_lines('nsf')}")
             pat.ok(f"REJECT {13 + 2 * n} No")
 
+        cy.ok(f"SUBMIT waiting {large_lines('gift')}")
         fill_store(server, tokens)
         office = Client(tokens["office"])
         for line in ["HANDOVER 1 cy", "HANDOVER 1 ann", f"AWAY bob {ALWAYS}", "PERSON eve arts 0.00", "TOKEN eve"]:
@@ -147,6 +148,10 @@ def check_every_message(fill_store):
         cy.ok("WATCH")
         assert [int(cy.delivery()) for _ in range(20)] == list(range(14, 54, 2))
 
+        gil = Client(tokens["gil"])
+        gil.ok("WATCH")
+        assert gil.read().endswith(large_lines("gift"))
+
         # A reply is what it would be with memory to spare, unless it's large.
         asked = [(token, line) for token in tokens.values() for line in QUERIES]
         with ThreadPoolExecutor(16) as pool:
@@ -158,8 +163,8 @@ def check_every_message(fill_store):
             assert reply == expected or (reply == "ERR busy" and len(expected) > 64 << 10), (line, reply[:40])
 
         server.restart("64M")
-        for request in range(1, 22):
-            Client(tokens["office"]).ok(f"WITHDRAW {request}")
+        with ThreadPoolExecutor(8) as pool:
+            list(pool.map(lambda request: Client(tokens["office"]).ok(f"WITHDRAW {request}"), range(1, 22)))
 
 
 def check_on_own_port(number, way):
