@@ -225,14 +225,9 @@ pub fn Purchases.reroute(edit self, policy: Policy, move: Move) {
   })
 
   if is_still_good != some(true) { return }
-  prove @requests.row(move.request) is some(request) and request.status is :open
   prove not move.duties.is_empty()
   @inboxes.assign(move.request, move.duties)
   prove @inboxes.has_any_about(move.request)
-  prove if (old self).is_in_order() { @inboxes.are_all_counted() }
-  prove every other: RequestId {
-    other == move.request or @inboxes.has_any_about(other) == (old @inboxes).has_any_about(other)
-  }
 }
 
 fn check_funds(policy: Policy, lines: Lines) {

@@ -107,7 +107,7 @@ fn nearest_present(
 
     // Nobody who could sign is passed over.
     invariant next <= chains.size and is_by_level(chains, next)
-    invariant every signer in signers { reaches(chains, signer, 1) }
+    invariant every signer in signers { reaches(chains, signer, 1) }  // Each starts a chain.
     invariant every name in seen {
       if request.may_be_signed_by(name, list, policy) { reaches(chains, name, max_chain_size) }
     }
