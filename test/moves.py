@@ -141,12 +141,14 @@ def check_slow_routing(size, requests, is_busy, seconds=300):
         if is_busy:
             writers += [(tokens["bob"], lambda n: f"AWAY bob {ALWAYS if n % 2 else 'NONE'}", 0)] * 8
 
+        def kinds():
+            return [row.split()[1] for row in whole_inbox(tokens["office"])]
+
         is_over = threading.Event()
         with ThreadPoolExecutor(len(writers)) as pool:
             writing = [pool.submit(keep_writing, *writer, is_over) for writer in writers]
             try:
-                wait_until(seconds, lambda: whole_inbox(tokens["sam"]))
-                assert [row.split()[1] for row in whole_inbox(tokens["office"])] == ["stalled"] * 100 * requests
+                wait_until(seconds, lambda: whole_inbox(tokens["sam"]) and kinds() == ["stalled"] * 100 * requests)
             finally:
                 is_over.set()
 
