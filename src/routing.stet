@@ -70,9 +70,13 @@ fn first_present(
 
   nearest = try nearest_present(signers, request, policy, list, now)
   at = signers.find(nearest[0]) else panic("a chain starts at a signer")
+  if at == 0 { return nearest }
+
+  // An earlier signer may have a longer chain. That's usually the first, so try them alone.
+  if nearest_present(signers[..1], request, policy, list, now) is some(chain) { return chain }
 
   // allow(deep-input): a stage has at most 20 signers
-  first_present(signers[..at], request, policy, list, now) else nearest
+  first_present(signers[1..at], request, policy, list, now) else nearest
 }
 
 // Returns the shortest chain from any of the signers to someone who isn't away. Earlier signers and
