@@ -100,6 +100,58 @@ test "buyers aren't offered a request that was approved only when the move was p
   expect planned.size == 1 and u.holders() == "chair"
 }
 
+// Pat and Dee have just gone away for two seconds, and a sweep has planned to give Ann's pen to
+// Sam. Pat has it, or if it's overseen then Pat has approved it and Dee has it.
+fn with_pen_on_its_way(is_overseen: Bool) -> (Campus, List<Move>) {
+  var u = campus.new()
+  for line in ["PERSON dee sci 50000.00", "STANDINS pat sam", "STANDINS dee sam"] { u.set(line) }
+
+  u.set("FUND nsf lab:0.00:pat")
+  expect u.send("ann", "SUBMIT pen nsf 5.00 Pen") == "OK 1"
+  if is_overseen {
+    u.set("OVERSIGHT chemistry dean:0.00:dee")
+    u.approve(["pat"])
+  }
+
+  for name in ["pat", "dee"] {
+    u.set("AWAY {name} 2027-03-01T09:00:00Z/2027-03-01T09:00:02Z")
+  }
+
+  planned = u.plan_a_batch()
+  expect planned.size == 1
+  (u, planned)
+}
+
+test "a stand-in who loses the right to sign while a ticket is on its way never gets it" {
+  for (who, change, holders, asked, words) in [
+    ("office", "STANDINS pat tess", "tess", "tess", " chain=pat,tess "),
+    ("office", "PERSON sam chemistry 4.99", "pat office", "pat", " chain=pat "),
+    ("office", "FUND nsf lab:0.00:tess", "tess", "tess", " chain=tess "),
+    ("pat", "AWAY pat NONE", "pat", "pat", " chain=pat "),
+    ("clock", "", "pat", "pat", " chain=pat "),
+    ("office", "OVERSIGHT chemistry NONE", "bea", "bea", " buy "),
+  ] {
+    (before, planned) = with_pen_on_its_way(is_overseen: change.starts_with("OVERSIGHT"))
+    var u = copy before
+    if who == "clock" { u.now += 2s } else { expect u.send(who, change) == "OK" }
+
+    u.make_moves(planned)
+    expect u.inbox("sam") == [] and u.send("sam", "SHOW REQUEST 1") == "ERR forbidden"
+    u.sweep()
+    expect u.holders() == holders and u.inbox("dee") == []
+    expect u.inbox(asked) is [ticket] and ticket.contains(words)
+  }
+}
+
+test "changes that leave a route as it is don't keep a ticket from its stand-in" {
+  (before, planned) = with_pen_on_its_way(is_overseen: each(false, true))
+  var u = copy before
+  u.send_away(["bo"])
+  u.set("PERSON sam chemistry 5.00")
+  u.make_moves(planned)
+  expect u.holders() == "sam" and u.inbox("dee") == []
+}
+
 // Up to two absences, each of which begins and ends on the hour, from an hour ago on.
 fn some_absences(now: Moment) -> Text {
   hour = Moment.from_seconds(now.seconds() / 3600 * 3600)
