@@ -56,6 +56,10 @@ pub fn duties_for(request: Request, policy: Policy, now: Moment) -> List<Duty> {
     if duty is :sign(question) { may_be_asked(question, request, policy, now) }
   }
 
+  claim every duty in result {
+    if duty is :sign(question) { has_authority(question, request, policy, now) }
+  }
+
   // **Overseers** are shown just the request's lines, and never their own or too large a total.
   claim every duty in result {
     if duty is :sign(question) and question.list is :oversight(_) {
@@ -147,6 +151,36 @@ fn duties_for_list(request: Request, policy: Policy, list: StageList, now: Momen
     :absent(chain) => [:sign(request.question(list, stage.name, chain)), :unstall(stall)]
     :nobody => [:unstall(stall)]
   }
+}
+
+// Whether a new ticket may put this question now. Its chain needn't be the first choice, so this
+// takes no search.
+pub fn may_ask(question: Question, request: Request, policy: Policy, now: Moment) -> Bool {
+  claim result == has_authority(question, request, policy, now)
+
+  Question { list, chain, .. } = question
+  request.status is :open
+    and request.has_come_to(policy, list)
+    and request.next_stage(policy, list) is some(stage)
+    and stage.name == question.stage
+    and stage.signers.has(chain[0])
+    and routing.may_follow(chain, request, policy, list, now)
+}
+
+// **The right to sign.** It's the stage's turn, and the chain starts with one of its signers. Each
+// later person stands in for the one before, who's away. It's nobody's own request, and every limit
+// covers the amount.
+pub spec fn has_authority(
+  question: Question,
+  request: Request,
+  policy: Policy,
+  now: Moment,
+) -> Bool {
+  request.status is :open
+    and request.has_reached(policy, question.list)
+    and stage_in_turn(request, policy, question.list, question.stage) is some(stage)
+    and stage.signers.has(question.chain[0])
+    and routing.is_lawful(question.chain, request, policy, question.list, now)
 }
 
 pub spec fn may_be_asked(

@@ -1,6 +1,8 @@
 // These tests break the rules in `State.rules` on purpose, which the commands never do.
 import server/saved_state
 import ./campus
+import ./lines
+import ./requests
 
 // Returns whether the rules allow this edit. Request 1 is waiting for Pat, request 2 is in the
 // buyers' queue, and request 3 has been withdrawn.
@@ -31,6 +33,47 @@ test "buyers can't be offered a request that isn't approved, or other lines than
 
   expect not is_allowed(purchases => purchases.offer(1, lines_of: 1))
   expect not is_allowed(purchases => purchases.offer(2, lines_of: 1))
+}
+
+// Pat, Sam and Ann are away. Sam stands in for Pat, and Ann and Tess for Sam.
+test "a new sign ticket has to have a lawful chain, which needn't be the first choice" {
+  var u = campus.new()
+  for line in [
+    "FUND nsf lab:0.00:pat,chair,ann grants:0.00:gail",
+    "OVERSIGHT chemistry dean:0.00:chair",
+    "PERSON ann chemistry 5000.00",
+    "STANDINS pat sam bo",
+    "STANDINS sam ann tess",
+    "STANDINS ann tess",
+    "STANDINS chair tess",
+  ] {
+    u.set(line)
+  }
+
+  expect u.send("ann", "SUBMIT r1 nsf 5.00 Pen") == "OK 1"
+  u.send_away(["pat", "sam", "ann"])
+  nsf = lines.StageList.fund("nsf")
+  cases: List<(lines.StageList, Name, requests.Chain, Bool)> = [
+    (nsf, "lab", ["pat", "sam", "tess"], true),
+    (nsf, "lab", ["pat", "sam"], true),
+    (nsf, "lab", ["chair"], true),
+    (nsf, "lab", ["sam"], false),                        // not a signer
+    (nsf, "lab", ["pat", "tess"], false),                // not Pat's stand-in
+    (nsf, "lab", ["chair", "tess"], false),              // Chair is here
+    (nsf, "lab", ["pat", "bo"], false),                  // above Bo's limit
+    (nsf, "lab", ["ann"], false),                        // her own request
+    (nsf, "lab", ["pat", "sam", "ann", "tess"], false),  // and in her name
+    (nsf, "grants", ["gail"], false),                    // the next stage
+    (:oversight("chemistry"), "dean", ["chair"], false),
+    (:fund("gift"), "donor", ["gus"], false),
+  ]
+  for (list, stage, chain, is_lawful) in cases {
+    var after = copy u.state, tx = saved_state.fake_tx("", u.now)
+    question = after.purchases.request(1).question(list, stage, chain)
+    after.purchases.inboxes.assign(1, [:sign(question)])
+    saved_state.run_rules(u.state, after, edit tx)
+    expect (tx.broken_rule is none) == is_lawful
+  }
 }
 
 test "an open request can't be lost, and a closed one can't come back" {

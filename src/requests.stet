@@ -234,6 +234,18 @@ pub fn Request.next_scope(self, policy: Policy) -> Scope? {
   scopes.first_where(scope => @next_stage(policy, :oversight(scope)) is not none)
 }
 
+// Whether it's this list's turn, or has been.
+pub fn Request.has_come_to(self, policy: Policy, list: StageList) -> Bool {
+  claim result == @has_reached(policy, list)
+
+  match list {
+    :fund(name) => @lines.any(line => line.fund == name)
+    :oversight(scope) => @is_approved_by_funds(policy)
+      and (scope == @department
+        or (scope == whole_campus and @next_stage(policy, :oversight(@department)) is none))
+  }
+}
+
 pub fn Request.is_approved(self, policy: Policy) -> Bool {
   claim result == @has_every_approval(policy)
 

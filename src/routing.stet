@@ -147,6 +147,22 @@ fn nearest_present(
   none
 }
 
+// Whether a chain that was found earlier is lawful now.
+pub fn may_follow(
+  chain: Chain,
+  request: Request,
+  policy: Policy,
+  list: StageList,
+  now: Moment,
+) -> Bool {
+  claim result == is_lawful(chain, request, policy, list, now)
+
+  chain.all(name => may_sign(name, request, policy, list)) and every i in 1..chain.size {
+    person = policy.known_person(chain[i - 1])
+    person.is_away_at(now) and person.stand_ins.has(chain[i])
+  }
+}
+
 // This is asked of every link, since nobody can pass on an authority that they don't have.
 fn may_sign(name: Name, request: Request, policy: Policy, list: StageList) -> Bool {
   claim result == request.may_be_signed_by(name, list, policy)

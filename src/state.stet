@@ -2,6 +2,7 @@
 import server/saved_state
 import server/store
 import ./access { Tokens }
+import ./duties { may_ask }
 import ./inboxes { Ticket }
 import ./policy { Policy }
 import ./purchases { Purchases }
@@ -40,6 +41,12 @@ pub State is saved_state.Stored {
     )
     proved require only_approved
 
+    only_with_authority = tx.keeps_rule(
+      "nobody is asked to sign without the authority",
+      asks_only_with_authority(before, after, tx.now),
+    )
+    proved require only_with_authority
+
     tickets_stay = not inboxes.has_edits_since(was)
     tx.guard_rule("a ticket is never edited", tickets_stay)
     tx.guard_rule("a request is in an inbox until it's closed", loses_no_request(before, after))
@@ -68,6 +75,14 @@ fn offers_only_approved(before: State, after: State) -> Bool {
     after.purchases.requests.read(id, request => {
       request.status is :open and request.lines == lines and request.is_approved(after.policy)
     }) else false
+  })
+}
+
+fn asks_only_with_authority(before: State, after: State, now: Moment) -> Bool {
+  after.purchases.inboxes.tickets.all_changes(before.purchases.inboxes.tickets, (_, _, ticket) => {
+    some(Ticket { request: id, duty: :sign(question) }) = ticket else return true
+    after.purchases.requests.read(id, request => may_ask(question, request, after.policy, now))
+      else false
   })
 }
 

@@ -212,3 +212,42 @@ test "no ticket is stale once no sweep is due, however changes, batches and time
     expect u.is_sweep_due() or has_no_stale_ticket(u)
   }
 }
+
+// Makes one random change to who may sign what, or lets time pass.
+fn change_authority(edit u: Campus) {
+  people: List<Text> = ["pat", "sam", "tess", "chair"]
+  (one, other) = (sim.one_of(people), sim.one_of(people))
+  stages = sim.one_of(["a:0.00:{one},{other}", "a:0.00:{one} b:{5 + Sim.below(2)}.00:{other}"])
+  match Sim.below(8) {
+    0 | 1 => u.set("AWAY {one} {some_absences(u.now)}")
+    2 => u.set("STANDINS {one} {other} {sim.one_of(people)}")
+    3 => u.set("PERSON {one} chemistry {sim.one_of([4, 5, 10, 10])}.00")
+    4 => u.set("FUND {sim.one_of(["nsf", "gift"])} {stages}")
+    5 => u.set("OVERSIGHT {sim.one_of(["chemistry", "*"])} {sim.one_of([stages, "NONE"])}")
+    6 => if u.inbox(one) is [ticket, ..] { _ = u.send(one, "APPROVE {ticket.cut(' ').0}") }
+    else => u.now += 1h
+  }
+}
+
+// Campus checks each save against the store's rules, which refuse a ticket with no authority.
+test "whatever changes while tickets move, nobody is asked without the right, and they all move" (
+  _seed: u8,
+) {
+  var u = campus.new()
+  for n, lines in ["nsf 5.00 Pen", "nsf 5.00 Pen | gift 5.00 Ink", "gift 4.00 Ink | nsf 6.00 Pen"] {
+    expect u.send("ann", "SUBMIT r{n} {lines}") == "OK {n + 1}"
+  }
+
+  for _ in 0..15 {
+    for _ in 0..3 { change_authority(edit u) }
+
+    planned = u.plan_a_batch()
+    for _ in 0..Sim.below(4) { change_authority(edit u) }
+
+    u.make_moves(planned)
+    if Sim.below(2) == 0 {
+      u.sweep()
+      expect has_no_stale_ticket(u)
+    }
+  }
+}
