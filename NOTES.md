@@ -32,6 +32,9 @@
     taken.
 23. Other people's requests never keep mine from its stand-in for good, or keep the office from
     withdrawing it.
+24. Nobody is given a new ticket to sign a request, for a fund or for oversight, unless they have the
+    authority to sign it at that moment.
+25. Changes that leave my request's route as it is never keep it from its stand-in for good.
 
 ## Other rules
 - At a fund's stage, a signing limit is measured against all that one request draws on that fund, and
@@ -89,8 +92,12 @@
 - Reordering the lines that a waiting ticket shows gives the ticket a new number.
 - Tickets move a moment after the lists change, an absence begins or ends, the clock is set back or
   the server starts, or longer if very many are open or slow to route. A ticket that should have moved
-  can't be answered. If the lists change again during a sweep, a `sign` or `stalled` ticket may be
-  issued by the earlier ones, and then replaced.
+  can't be answered, though its holder can read the request until it does.
+- If a sweep can't issue the `sign` ticket that it planned, the request's other funds still move. That
+  list keeps the tickets that it may still have, and may have none until it's routed again. A request
+  that would be left with no ticket keeps its old ones.
+- A ticket is issued at the moment when its change has its turn in the store, to the millisecond. An
+  absence that ends while that change is being routed or written has the ticket moved afterwards.
 - A `stalled` ticket gets a new number when the total that it gives changes. One that the first
   release saved gets a new number just after the server starts.
 - A watcher isn't told when a ticket is taken away. It just isn't delivered again. One who's made a

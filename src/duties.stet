@@ -42,6 +42,15 @@ pub fn Duty.inbox(self) -> Inbox {
   }
 }
 
+// Returns whose stage it's about, if it's about one.
+pub fn Duty.list(self) -> StageList? {
+  match self {
+    :sign(Question { list, .. }) | :unstall(Stall { list, .. }) => list
+    :stalled(fund, _) => StageList.fund(fund)
+    :revise(_, _) | :buy(_) => none
+  }
+}
+
 pub fn duties_for(request: Request, policy: Policy, now: Moment) -> List<Duty> {
   // **The buyers' queue** gets a request exactly when it's open and has every approval it needs.
   claim result.has(:buy(request.lines))
@@ -151,6 +160,23 @@ fn duties_for_list(request: Request, policy: Policy, list: StageList, now: Momen
     :absent(chain) => [:sign(request.question(list, stage.name, chain)), :unstall(stall)]
     :nobody => [:unstall(stall)]
   }
+}
+
+// Whether a duty that was worked out earlier, for the same request, may get a new ticket now. It
+// does no harm to tell the office of a stall that's just been mended.
+pub fn may_issue(duty: Duty, request: Request, policy: Policy, now: Moment) -> Bool {
+  claim result == may_be_issued(duty, request, policy, now)
+
+  match duty {
+    :sign(question) => may_ask(question, request, policy, now)
+    :buy(_) => request.is_approved(policy)
+    :unstall(_) | :stalled(_, _) | :revise(_, _) => true
+  }
+}
+
+pub spec fn may_be_issued(duty: Duty, request: Request, policy: Policy, now: Moment) -> Bool {
+  (if duty is :sign(question) { has_authority(question, request, policy, now) })
+    and if duty is :buy(_) { request.has_every_approval(policy) }
 }
 
 // Whether a new ticket may put this question now. Its chain needn't be the first choice, so this

@@ -49,6 +49,12 @@ pub fn Inboxes.tickets_about(self, request: RequestId) -> List<(TicketId, Ticket
   @tickets.all_with_key(it => it.request, request).to_list()
 }
 
+pub fn Inboxes.duties_about(self, request: RequestId) -> List<Duty> {
+  claim every duty: Duty { result.has(duty) == @has_ticket(request, duty) }
+
+  @tickets_about(request).map(((_, ticket)) => ticket.duty)
+}
+
 // Returns the lowest numbers above `after` of the tickets in any of these inboxes.
 pub fn Inboxes.page(self, inboxes: [Inbox], after: TicketId, size: Size) -> List<TicketId> {
   claim every id in result {
@@ -83,6 +89,11 @@ pub fn Inboxes.has_just(self, request: RequestId, duties: [Duty]) -> Bool {
 pub fn Inboxes.assign(edit self, request: RequestId, duties: [Duty]) {
   claim @are_assigned(request, duties)
   claim @follow_from(old self, request, duties)
+  claim every id: TicketId {
+    if @tickets.row(id) is some(ticket) and (old @tickets).row(id) is none {
+      duties.has(ticket.duty) and not (old self).has_ticket(request, ticket.duty)
+    }
+  }
 
   held = @tickets_about(request)
   for done, duty in duties {
@@ -94,6 +105,7 @@ pub fn Inboxes.assign(edit self, request: RequestId, duties: [Duty]) {
       } else if @tickets.row(id) is some(ticket) {
         ticket.request == request
           and duties.has(ticket.duty)
+          and not (old self).has_ticket(request, ticket.duty)
           and (old self).last_number() < id <= @last_number()
       } else {
         true
@@ -138,7 +150,7 @@ pub spec fn Inboxes.are_all_counted(self) -> Bool {
   every id: TicketId { @tickets.row(id) is none or id <= @last_number() }
 }
 
-spec fn Inboxes.has_ticket(self, request: RequestId, duty: Duty) -> Bool {
+pub spec fn Inboxes.has_ticket(self, request: RequestId, duty: Duty) -> Bool {
   any id: TicketId { @tickets.row(id) == some(Ticket { request, duty }) }
 }
 

@@ -245,6 +245,22 @@ test "tickets move by themselves when an absence begins, or ends while the serve
   })
 }
 
+test "a stand-in gets no ticket after a change that was still being saved when the sweep began" {
+  with_campus(["ann", "sam"], () => {
+    expect send("ann", "SUBMIT r1 nsf 5.00 Pen") == "OK 1"
+    accept("office", "STANDINS pat sam")
+    accept("sam", "WATCH")
+    accept("office", "AWAY pat 2027-03-01T09:00:10Z/2027-03-08T00:00:00Z")
+    wait(7s)
+    set_disk_fault(:slow(4s))
+    accept("office", "STANDINS pat NONE")
+    set_disk_fault(:ok)
+    wait(10s)
+    expect send("sam", "SHOW REQUEST 1") == "ERR forbidden"
+    expect inbox("office") is [stalled] and stalled.starts_with("2 stalled ")
+  })
+}
+
 test "a ticket goes back to the stand-in when a clock that ran past the absence is put right" {
   with_campus(["ann", "sam"], () => {
     expect send("office", "STANDINS pat sam") == "OK"

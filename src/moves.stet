@@ -1,5 +1,7 @@
 // Works out a request's new tickets from a snapshot, so that no writer has to wait for routing.
-import ./duties { Duty, duties_for }
+import ./duties { Duty, duties_for, may_be_issued, may_issue }
+import ./policy { Policy }
+import ./requests { Request }
 import ./state { State }
 import ./values { RequestId }
 
@@ -35,4 +37,30 @@ pub fn plan(seen: Frozen<State>, id: RequestId, now: Moment) -> Move? {
 
   if seen.purchases.inboxes.has_just(id, duties) { return none }
   Move { seen, seen_at: now, request: id, duties }
+}
+
+// Leaves out the planned duties that have no ticket yet, and can't be given one now. Where that
+// leaves a list without its signer, it keeps those of its tickets that are still good.
+pub fn what_stands(
+  planned: [Duty],
+  held: [Duty],
+  request: Request,
+  policy: Policy,
+  now: Moment,
+) -> List<Duty> {
+  claim every duty in planned {
+    result.has(duty) == (held.has(duty) or may_be_issued(duty, request, policy, now))
+  }
+
+  claim every duty in result { planned.has(duty) or held.has(duty) }
+  claim if (every duty in planned { may_be_issued(duty, request, policy, now) }) {
+    every duty in result { planned.has(duty) }
+  }
+
+  lapsed = planned.filter(duty => not held.has(duty) and not may_issue(duty, request, policy, now))
+  kept = held.filter(duty => {
+    lapsed.any(other => other.list() == duty.list()) and may_issue(duty, request, policy, now)
+  })
+
+  planned.filter(duty => not lapsed.has(duty)) + kept
 }

@@ -3,11 +3,11 @@
 import time
 import server/store
 import ./access { Caller }
-import ./duties { Answer, duties_for }
+import ./duties { Answer, duties_for, may_be_issued }
 import ./footprints
 import ./inboxes { Inboxes }
 import ./lines { Lines }
-import ./moves { Move }
+import ./moves { Move, what_stands }
 import ./policy { Policy }
 import ./refusal { Refusal }
 import ./requests { Request }
@@ -204,30 +204,72 @@ pub fn Purchases.hand_over(edit self, policy: Policy, id: RequestId, name: Name,
   @save(policy, id, request, now)
 }
 
-// Gives a request the tickets that a sweep worked out. If the request has changed since, it was
-// routed then. If the policy has, another sweep will follow, and dropping the move would let
-// frequent changes put it off for good. But buyers are never offered what isn't approved now.
-pub fn Purchases.reroute(edit self, policy: Policy, move: Move) {
+// Gives a request the tickets that a sweep worked out, as far as they may be issued now. If the
+// request has changed since, it was routed then. If the policy has, another sweep will follow, and
+// dropping the whole move would let frequent changes put it off for good.
+pub fn Purchases.reroute(edit self, policy: Policy, move: Move, now: Moment) {
   claim identical(@requests, old @requests)
   claim if (old self).is_in_order() { @is_in_order() }
   claim @inboxes.follow_from(old @inboxes, move.request, move.duties)
-  claim if @requests.row(move.request) is some(request)
-      and move.seen.purchases.requests.row(move.request) == some(request)
-      and (request.has_every_approval(policy) or not move.duties.has(:buy(request.lines))) {
-    @inboxes.are_assigned(move.request, move.duties)
-  } else {
+  claim if @requests.row(move.request) != move.seen.purchases.requests.row(move.request) {
     identical(self, old self)
   }
 
-  is_still_good = @requests.read(move.request, request => {
-    move.seen.purchases.requests.read(move.request, seen => seen == request) == some(true)
-      and (not move.duties.any(duty => duty is :buy(_)) or request.is_approved(policy))
-  })
+  // **Authority.** A new ticket is one that was planned, and that may be issued now.
+  claim @has_issued_rightly_since(old self, policy, now)
+  claim every id: TicketId {
+    if @inboxes.tickets.row(id) is some(ticket) and (old @inboxes).tickets.row(id) is none {
+      move.duties.has(ticket.duty)
+    }
+  }
 
-  if is_still_good != some(true) { return }
-  prove not move.duties.is_empty()
-  @inboxes.assign(move.request, move.duties)
+  // **Progress.** Each such ticket is issued, whatever has become of the request's others.
+  claim if @requests.row(move.request) is some(request)
+      and move.seen.purchases.requests.row(move.request) == some(request) {
+    every duty in move.duties {
+      if may_be_issued(duty, request, policy, now) { @inboxes.has_ticket(move.request, duty) }
+    }
+  }
+
+  // The whole move is made if they all may be, as they may if the route is still the same.
+  claim if @requests.row(move.request) is some(request)
+      and move.seen.purchases.requests.row(move.request) == some(request)
+      and (move.duties == duties_for(request, policy, now)
+        or every duty in move.duties { may_be_issued(duty, request, policy, now) }) {
+    @inboxes.are_assigned(move.request, move.duties)
+  }
+
+  held = @inboxes.duties_about(move.request)
+  prove not move.duties.is_empty() and move.duties.has(move.duties[0])
+  duties = @requests.read(move.request, request => {
+    if move.seen.purchases.requests.read(move.request, seen => seen == request) == some(true) {
+      what_stands(move.duties, held, request, policy, now)
+    } else {
+      []
+    }
+  }) else return
+
+  if duties.is_empty() { return }  // It keeps the tickets that it has, or it would be lost.
+  @inboxes.assign(move.request, duties)
+  prove @inboxes.has_ticket(move.request, duties[0])
   prove @inboxes.has_any_about(move.request)
+}
+
+// Whether each ticket that's new is about an open request, and may be issued now.
+pub spec fn Purchases.has_issued_rightly_since(
+  self,
+  before: Purchases,
+  policy: Policy,
+  now: Moment,
+) -> Bool {
+  every id: TicketId {
+    if @inboxes.tickets.row(id) is some(ticket) and before.inboxes.tickets.row(id) != some(ticket) {
+      @requests.row(ticket.request) is some(request)
+        and request.status is :open
+        and may_be_issued(ticket.duty, request, policy, now)
+        and if ticket.duty is :buy(lines) { lines == request.lines }
+    }
+  }
 }
 
 fn check_funds(policy: Policy, lines: Lines) {

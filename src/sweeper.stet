@@ -12,12 +12,16 @@ import ./values { RequestId }
 
 const retry_after = 5s
 const clock_check_interval = 1s
+const store_clock_tick = 1ms  // A change's time is rounded down to this.
 
 // Runs until it's canceled.
 pub fn run() {
   var was_stuck = false
   while tasks.yield_now() {
     var sweep = Sweep(database.state(), Clock.now())
+
+    // Until the store's time has caught up, an absence that has just begun gives no authority.
+    _ = tasks.sleep(store_clock_tick)
     stuck = go_through(edit sweep)
     if stuck > 0 and not was_stuck {
       Log.line("the new tickets of {stuck} requests can't be saved yet, and will be tried again")
@@ -63,8 +67,9 @@ fn move_tickets(batch: [RequestId]) {
     before = copy state
     for move in planned {
       invariant state.purchases.inboxes.has_only_new_or_same(before.purchases.inboxes)
+      invariant state.purchases.has_issued_rightly_since(before.purchases, state.policy, tx.now)
 
-      state.purchases.reroute(state.policy, move)
+      state.purchases.reroute(state.policy, move, tx.now)
     }
 
     room.check(memory, :sweep, before, state)

@@ -152,6 +152,33 @@ test "changes that leave a route as it is don't keep a ticket from its stand-in"
   expect u.holders() == "sam" and u.inbox("dee") == []
 }
 
+test "when one fund's new signer loses the right, the request's other funds move on" {
+  for (change, holders) in [
+    ("AWAY gus NONE", "sam gus"),          // Gus may still be asked, so he keeps his ticket.
+    ("FUND gift donor:0.00:gail", "sam"),  // He may not, so it goes as it would have.
+  ] {
+    var u = campus.new()
+    expect u.send("ann", "SUBMIT r1 nsf 5.00 Pen | gift 5.00 Ink") == "OK 1"
+    for line in ["STANDINS pat sam", "STANDINS gus tess"] { u.set(line) }
+
+    u.send_away(["pat", "gus"])
+    planned = u.plan_a_batch()
+    u.set(change)
+    u.make_moves(planned)
+    expect u.holders() == holders and u.inbox("gus").all(ticket => ticket.starts_with("2 sign "))
+  }
+}
+
+test "a ticket may go for a while to someone lawful who's no longer the first choice" {
+  (before, planned) = with_pen_on_its_way(is_overseen: false)
+  var u = copy before
+  u.set("STANDINS pat tess sam")
+  u.make_moves(planned)
+  expect u.holders() == "sam"
+  u.sweep()
+  expect u.holders() == "tess"
+}
+
 // Up to two absences, each of which begins and ends on the hour, from an hour ago on.
 fn some_absences(now: Moment) -> Text {
   hour = Moment.from_seconds(now.seconds() / 3600 * 3600)

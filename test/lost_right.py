@@ -108,6 +108,21 @@ def check_same_route(wide):
         assert " chain=pat,sam " in sam.read() and whole_inbox(tokens["pat"]) == []
 
 
+def check_start_within_a_millisecond():
+    """The store's time is in whole milliseconds, so for a moment it's behind such an absence's start."""
+    with Server("millisecond"):
+        tokens = add_staff()
+        office = Client(tokens["office"])
+        Client(tokens["ann"]).ok("SUBMIT pen nsf 5.00 Pen")
+        for _ in range(10):
+            start = datetime.now(timezone.utc) + timedelta(seconds=0.05)
+            start = start.replace(microsecond=start.microsecond // 1000 * 1000 + 1)
+            office.ok(f"AWAY pat {start.isoformat()}/9999-01-01T00:00:00Z")
+            sleep_until(start)
+            wait_until(30, lambda: whole_inbox(tokens["sam"]))
+
+
 if __name__ == "__main__":
+    check_start_within_a_millisecond()
     check_lost_right("stand-in", wide=2, seconds=0.5)
     check_lost_right("clock", wide=2, seconds=0.5)
