@@ -95,7 +95,8 @@
   can't be answered, though its holder can read the request until it does.
 - If a sweep can't issue the `sign` ticket that it planned, the request's other funds still move. That
   list keeps the tickets that it may still have, and may have none until it's routed again. A request
-  that would be left with no ticket keeps its old ones.
+  that would be left with no ticket keeps its old ones. It's routed again at once, by itself, and if
+  that chain lapses too then it waits for the next sweep.
 - A ticket is issued at the moment when its change has its turn in the store, to the millisecond. An
   absence that ends while that change is being routed or written has the ticket moved afterwards.
 - A `stalled` ticket gets a new number when the total that it gives changes. One that the first

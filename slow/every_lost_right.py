@@ -8,9 +8,10 @@ import os
 import sys
 
 sys.path.insert(0, os.path.join(os.path.dirname(__file__), "..", "test"))
-from lost_right import CHANGES, check_lost_right, check_same_route
+from lost_right import CHANGES, check_changing_route, check_lost_right, check_same_route
 
 for name in CHANGES:
     check_lost_right(name, wide=9, seconds=2)
 
 check_same_route(wide=9)
+check_changing_route(wide=9)

@@ -122,7 +122,7 @@ pub fn Campus.plan_a_batch(edit self) -> List<Move> {
 
 pub fn Campus.make_moves(edit self, planned: [Move]) {
   var draft = copy @state
-  for move in planned { draft.purchases.reroute(draft.policy, move, @now) }
+  for move in planned { _ = draft.purchases.reroute(draft.policy, move, @now) }
 
   @save(draft)
 }

@@ -206,8 +206,9 @@ pub fn Purchases.hand_over(edit self, policy: Policy, id: RequestId, name: Name,
 
 // Gives a request the tickets that a sweep worked out, as far as they may be issued now. If the
 // request has changed since, it was routed then. If the policy has, another sweep will follow, and
-// dropping the whole move would let frequent changes put it off for good.
-pub fn Purchases.reroute(edit self, policy: Policy, move: Move, now: Moment) {
+// dropping the whole move would let frequent changes put it off for good. Returns whether all of
+// it was made.
+pub fn Purchases.reroute(edit self, policy: Policy, move: Move, now: Moment) -> Bool {
   claim identical(@requests, old @requests)
   claim if (old self).is_in_order() { @is_in_order() }
   claim @inboxes.follow_from(old @inboxes, move.request, move.duties)
@@ -247,12 +248,13 @@ pub fn Purchases.reroute(edit self, policy: Policy, move: Move, now: Moment) {
     } else {
       []
     }
-  }) else return
+  }) else return false
 
-  if duties.is_empty() { return }  // It keeps the tickets that it has, or it would be lost.
+  if duties.is_empty() { return false }  // It keeps the tickets that it has, or it would be lost.
   @inboxes.assign(move.request, duties)
   prove @inboxes.has_ticket(move.request, duties[0])
   prove @inboxes.has_any_about(move.request)
+  duties == move.duties
 }
 
 // Whether each ticket that's new is about an open request, and may be issued now.

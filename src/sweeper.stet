@@ -41,38 +41,42 @@ fn go_through(edit sweep: Sweep) -> Int {
   while tasks.yield_now() {
     batch = sweep.next_batch(database.state(), Clock.now())
     if batch.is_empty() { break }
-    if try_to_move(batch) { continue }
-    for id in batch {
-      if not try_to_move([id]) { stuck += 1 }
+
+    // A request that's tried alone has its own room, and far less time for its plan to lapse.
+    left = try_to_move(batch) else batch
+    for id in left {
+      if try_to_move([id]) is none { stuck += 1 }
     }
   }
 
   stuck
 }
 
-// Returns false if there was no room, the disk failed or the work was stopped.
-fn try_to_move(batch: [RequestId]) -> Bool {
-  tasks.isolated(() => move_tickets(batch)) catch _ { return false }
-  true
+// Returns none if there was no room, the disk failed or the work was stopped.
+fn try_to_move(batch: [RequestId]) -> List<RequestId>? {
+  tasks.isolated(() => move_tickets(batch)) catch _ { return none }
 }
 
-fn move_tickets(batch: [RequestId]) {
+// Returns the requests whose plans lapsed before they could be saved.
+fn move_tickets(batch: [RequestId]) -> List<RequestId> {
   (seen, now) = (database.state(), Clock.now())
-  planned = cores.compute(() => batch.filter_map(id => moves.plan(seen, id, now))) else return
-  if planned.is_empty() { return }
+  planned = cores.compute(() => batch.filter_map(id => moves.plan(seen, id, now))) else return []
+  if planned.is_empty() { return [] }
 
   memory = room.measure()
   database.change(rules.no_caller(), (state, tx) => {
     tx.allow_when_full()
     before = copy state
+    var lapsed = List<RequestId>()
     for move in planned {
       invariant state.purchases.inboxes.has_only_new_or_same(before.purchases.inboxes)
       invariant state.purchases.has_issued_rightly_since(before.purchases, state.policy, tx.now)
 
-      state.purchases.reroute(state.policy, move, tx.now)
+      if not state.purchases.reroute(state.policy, move, tx.now) { lapsed.push(move.request) }
     }
 
     room.check(memory, :sweep, before, state)
+    lapsed
   })
 }
 

@@ -108,6 +108,25 @@ def check_same_route(wide):
         assert " chain=pat,sam " in sam.read() and whole_inbox(tokens["pat"]) == []
 
 
+def check_changing_route(wide):
+    """Pat's stand-in is replaced far more often than the wide requests can be routed. The pen still moves."""
+    with Server("changing-route"):
+        tokens, _, _ = send_everyone_away(wide)
+        office, is_over = Client(tokens["office"]), threading.Event()
+
+        def next_line(n):
+            return f"PERSON q{n} chem 5.00" if n % 2 else f"STANDINS pat q{n - 1}"
+
+        with ThreadPoolExecutor(1) as pool:
+            writing = pool.submit(keep_writing, tokens["office"], next_line, 0.05, is_over)
+            try:
+                wait_until(120, lambda: any("chain=pat,q" in row for row in tickets_of(office, wide + 1).values()))
+            finally:
+                is_over.set()
+
+        writing.result()
+
+
 def check_start_within_a_millisecond():
     """The store's time is in whole milliseconds, so for a moment it's behind such an absence's start."""
     with Server("millisecond"):
@@ -126,3 +145,4 @@ if __name__ == "__main__":
     check_start_within_a_millisecond()
     check_lost_right("stand-in", wide=2, seconds=0.5)
     check_lost_right("clock", wide=2, seconds=0.5)
+    check_changing_route(wide=2)
