@@ -261,6 +261,33 @@ test "a stand-in gets no ticket after a change that was still being saved when t
   })
 }
 
+test "a request that's being amended as an absence begins still reaches the stand-in" {
+  with_campus(["ann", "sam"], () => {
+    expect send("ann", "SUBMIT r1 nsf 5.00 Pen") == "OK 1"
+    accept("office", "STANDINS pat sam")
+    accept("office", "AWAY pat 2027-03-01T09:00:10Z/2027-03-08T00:00:00Z")
+    wait(7s)
+    set_disk_fault(:slow(4s))
+    accept("ann", "AMEND 1 nsf 5.00 Blue pen")
+    set_disk_fault(:ok)
+    wait(1m)
+    expect inbox("sam") is [ticket] and ticket.ends_with(" Blue pen")
+  })
+}
+
+test "a request that's being submitted as an absence begins still reaches the stand-in" {
+  with_campus(["ann", "sam"], () => {
+    accept("office", "STANDINS pat sam")
+    accept("office", "AWAY pat 2027-03-01T09:00:10Z/2027-03-08T00:00:00Z")
+    wait(7s)
+    set_disk_fault(:slow(4s))
+    expect send("ann", "SUBMIT r1 nsf 5.00 Pen") == "OK 1"
+    set_disk_fault(:ok)
+    wait(1m)
+    expect inbox("sam") is [ticket] and ticket.contains(" chain=pat,sam ")
+  })
+}
+
 test "a ticket goes back to the stand-in when a clock that ran past the absence is put right" {
   with_campus(["ann", "sam"], () => {
     expect send("office", "STANDINS pat sam") == "OK"
