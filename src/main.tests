@@ -288,6 +288,44 @@ test "a request that's being submitted as an absence begins still reaches the st
   })
 }
 
+// Request 1 is waiting for Gil, after whom it needs Pat, and request 2 has been rejected.
+test "whatever is being saved as an absence begins or ends, whoever is here soon has the ticket" (
+  _seed: u8,
+) {
+  with_campus(["ann", "pat", "sam"], () => {
+    for line in [
+      "PERSON gil grants 5000.00",
+      "FUND two a:0.00:gil b:0.00:pat",
+      "STANDINS pat sam",
+    ] {
+      accept("office", line)
+    }
+
+    _ = sign_in("gil")
+    for n in 1..=2 { expect send("ann", "SUBMIT r{n} two 5.00 Pen") == "OK {n}" }
+
+    accept("gil", "REJECT 2 No")
+    (absence, holder, other) = sim.one_of([
+      ("2027-03-01T09:00:10Z/2027-03-08T00:00:00Z", "sam", "pat"),
+      ("2027-03-01T00:00:00Z/2027-03-01T09:00:10Z", "pat", "sam"),
+    ])
+    accept("office", "AWAY pat {absence}")
+    (who, line) = sim.one_of([
+      ("ann", "SUBMIT r3 nsf 5.00 Pen"),
+      ("ann", "AMEND 1 nsf 5.00 Pen"),
+      ("ann", "AMEND 2 nsf 5.00 Pen"),
+      ("gil", "APPROVE 1"),
+    ])
+
+    wait(4s + 1ms * Sim.below(5_000))
+    set_disk_fault(:slow(1ms * (1 + Sim.below(4_000))))
+    expect send(who, line).starts_with("OK")
+    set_disk_fault(:ok)
+    wait(10s)
+    expect inbox(holder).size == 1 and inbox(other) == []
+  })
+}
+
 test "a ticket goes back to the stand-in when a clock that ran past the absence is put right" {
   with_campus(["ann", "sam"], () => {
     expect send("office", "STANDINS pat sam") == "OK"
