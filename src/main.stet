@@ -60,7 +60,8 @@ fn main() {
 
   folder: Path = options.data?.path() else "data"
   with saved_state.Store = database.open_in(folder, saved_state.Options {}),
-      talk.Desk = mailbox.new() {
+      talk.Desk = mailbox.new(),
+      sweeper.LateCommands = sweeper.Tally {} {
     database.upkeep().run(() => serve(options.listen, settings))
   }
 }

@@ -14,10 +14,28 @@ const retry_after = 5s
 const clock_check_interval = 1s
 const store_clock_tick = 1ms  // A change's time is rounded down to this.
 
+// Counts the commands that a sweep may have missed. It's not in the store, so counting can't fail.
+pub shared port LateCommands = Tally { add, count }
+
+pub data Tally { total: Int = 0 }
+
+fn Tally.add(edit self) { @total += 1 }
+
+fn Tally.count(self) -> Int { @total }
+
+// Call this once a command is saved. A sweep sees only what's saved, so if an absence began or
+// ended while the command was under way, another has to follow.
+pub fn note_command(routed_at: Moment) {
+  now = Clock.now()
+  change = database.state().policy.next_absence_change(min(routed_at, now)) else return
+  if change <= max(routed_at, now) { LateCommands.add() }
+}
+
 // Runs until it's canceled.
 pub fn run() {
   var was_stuck = false
   while tasks.yield_now() {
+    late = LateCommands.count()
     var sweep = Sweep(database.state(), Clock.now())
 
     // Until the store's time has caught up, an absence that has just begun gives no authority.
@@ -30,7 +48,7 @@ pub fn run() {
     was_stuck = stuck > 0
     tasks.limit_waits(
       if was_stuck { retry_after } else { forever },
-      () => wait_until_outdated(sweep),
+      () => wait_until_outdated(sweep, late),
     )
   }
 }
@@ -81,9 +99,11 @@ fn move_tickets(batch: [RequestId]) -> List<RequestId> {
 }
 
 // Returns early if it's canceled or out of time.
-fn wait_until_outdated(sweep: Sweep) {
+fn wait_until_outdated(sweep: Sweep, late: Int) {
   asked = sweep.times_asked
-  while not tasks.is_canceled() and not sweep.is_outdated(database.state(), Clock.now()) {
+  while not tasks.is_canceled()
+      and LateCommands.count() == late
+      and not sweep.is_outdated(database.state(), Clock.now()) {
     news = database.watch(state => state.sweeps.times_asked() != asked) catch _ { return }
     left = sweep.good_until.map(change => change - Clock.now()) else forever
     _ = news.key.wait_until(min(left, clock_check_interval), () => news.is_due())

@@ -17,6 +17,7 @@ import ./queries
 import ./refusal { Refusal }
 import ./room
 import ./state { database }
+import ./sweeper
 
 const max_sign_in_size = 1 << 10
 const max_line_size = 64 << 10
@@ -226,14 +227,17 @@ pub fn serve_desk() {
 
 fn save(command: protocol.Command, credential: Credential) -> Text {
   memory = room.measure()
-  database.change(rules.no_caller(), (state, tx) => {
+  (reply, routed_at) = database.change(rules.no_caller(), (state, tx) => {
     caller = state.tokens.identify(credential)
     if caller is :office { tx.allow_when_full() }  // It may have a limit to cut.
     before = copy state
-    reply = commands.run(edit state, caller, command, tx.now)
+    answer = commands.run(edit state, caller, command, tx.now)
     room.check(memory, if caller is :office { :office } else { :people }, before, state)
-    reply
+    (answer, tx.now)
   })
+
+  sweeper.note_command(routed_at)
+  reply
 }
 
 fn reply_to(query: protocol.Query, credential: Credential) -> Text {
