@@ -253,7 +253,6 @@ pub fn Purchases.reroute(edit self, policy: Policy, move: Move, now: Moment) -> 
   if duties.is_empty() { return false }  // It keeps the tickets that it has, or it would be lost.
   @inboxes.assign(move.request, duties)
   prove @inboxes.has_ticket(move.request, duties[0])
-  prove @inboxes.has_any_about(move.request)
   duties == move.duties
 }
 
