@@ -33,7 +33,9 @@
 23. Other people's requests never keep mine from its stand-in for good, or keep the office from
     withdrawing it.
 24. Nobody is given a new ticket to sign a request, for a fund or for oversight, unless they have the
-    authority to sign it at that moment.
+    authority to sign it at that moment, by the lists, limits and absences as they then are. It's the
+    stage's turn, the chain starts with one of its signers, each later person is a listed stand-in for
+    the one before, who's away, it's nobody's own request, and every limit covers the amount.
 25. Changes that leave my request's route as it is never keep it from its stand-in for good.
 
 ## Other rules
@@ -93,6 +95,8 @@
 - Tickets move a moment after the lists change, an absence begins or ends, the clock is set back or
   the server starts, or longer if very many are open or slow to route. A ticket that should have moved
   can't be answered, though its holder can read the request until it does.
+- If things change during a sweep, a ticket may go for a while to someone lawful who's no longer the
+  first choice, and the office may be told of a stall that's just been mended.
 - If a sweep can't issue the `sign` ticket that it planned, the request's other funds still move. That
   list keeps the tickets that it may still have, and may have none until it's routed again. A request
   that would be left with no ticket keeps its old ones. It's routed again at once, by itself, and if
