@@ -1,56 +1,17 @@
 // These tests run the real main on a simulated network, disk and clock.
 import sim
 import tasks
+import time
 import server/scenarios {
   checkpoint, close, count_writes_containing, kill, move_clock, power_loss, send_sigterm,
   set_disk_fault, start, wait, write_bytes,
 }
 import ./campus
+import ./scenes/server {
+  accept, inbox, restart, send, send_afresh, set_up, sign_in, tickets_of, with_campus, with_server,
+}
 
 with scenarios
-
-const office_token = "0123456789abcdef0123456789abcdef"
-
-// Starts the server, with the office signed in on the connection "office".
-fn with_server(scenario: fn()) {
-  settings: List<Text> = ["--listen", "127.0.0.1:8090", "OFFICE_TOKEN={office_token}"]
-  scenarios.run(main, settings: settings, () => {
-    expect send("office", "AUTH {office_token}") == "OK office"
-    scenario()
-  })
-}
-
-// Sends a line on the named connection, which stays open, and returns what comes back.
-fn send(connection: Str, line: Str) -> Text {
-  write_bytes(connection, "{line}\n", 10s).bytes().utf8_lossy().trim_end()
-}
-
-// Has the office issue a token to this person, and signs them in on a connection of the same name.
-fn sign_in(name: Str) -> Text {
-  token: Text = send("office", "TOKEN {name}").trim_prefix("OK ")
-  expect send(name, "AUTH {token}") == "OK person {name}"
-  token
-}
-
-// Starts the server with Pat signing for the fund nsf, and these people signed in.
-fn with_campus(names: [Str], scenario: fn()) {
-  with_server(() => {
-    for line in [
-      "PERSON ann chemistry 0.00",
-      "PERSON bea purchasing 0.00 buyer",
-      "PERSON bo purchasing 0.00 buyer",
-      "PERSON pat chemistry 5000.00",
-      "PERSON sam chemistry 5000.00",
-      "FUND nsf lab:0.00:pat",
-    ] {
-      expect send("office", line) == "OK"
-    }
-
-    for name in names { _ = sign_in(name) }
-
-    scenario()
-  })
-}
 
 // ## Connections
 
@@ -90,7 +51,7 @@ test "a new token shuts out the old one, even on an open connection, and neither
 }
 
 test "a token has room for 32 connections, and gets a place back however one of them ends" {
-  with_campus([], () => {
+  with_campus([], _ => {
     pat = sign_in("pat")
     for n in 2..=32 {
       expect send("pat {n}", "AUTH {pat}\nWATCH") == "OK person pat\nOK"
@@ -145,7 +106,7 @@ test "a command that was written but not synced isn't said to have had no effect
 }
 
 test "a shutdown doesn't wait for an idle or a watching client" {
-  with_campus(["pat"], () => {
+  with_campus(["pat"], _ => {
     expect send("pat", "WATCH") == "OK"
     since = checkpoint()
     send_sigterm()
@@ -166,7 +127,7 @@ fn delivered(connection: Str) -> List<Int> {
 }
 
 test "a ticket is delivered when it arrives, and again until it's answered" {
-  with_campus(["pat", "bea"], () => {
+  with_campus(["pat", "bea"], _ => {
     ann = sign_in("ann")
     for who in ["pat", "bea"] { expect send(who, "WATCH") == "OK" }
 
@@ -188,7 +149,7 @@ test "a ticket is delivered when it arrives, and again until it's answered" {
 }
 
 test "a long inbox is delivered whole and in order, and again after a restart" {
-  with_campus(["ann"], () => {
+  with_campus(["ann"], _ => {
     pat = sign_in("pat")
     submissions = List.filled_by(120, n => "SUBMIT r{n} nsf 5.00 Pen")
     expect send("ann", submissions.join("\n")).ends_with("OK 120")
@@ -204,7 +165,7 @@ test "a long inbox is delivered whole and in order, and again after a restart" {
 }
 
 test "a stand-in who is watching gets the ticket when the absence begins" {
-  with_campus(["ann", "sam"], () => {
+  with_campus(["ann", "sam"], _ => {
     expect send("sam", "WATCH") == "OK"
     expect send("ann", "SUBMIT r1 nsf 5.00 Pen") == "OK 1"
     expect send("office", "STANDINS pat sam") == "OK"
@@ -216,7 +177,7 @@ test "a stand-in who is watching gets the ticket when the absence begins" {
 }
 
 test "a watcher whose token is replaced is cut off at once" {
-  with_campus(["pat"], () => {
+  with_campus(["pat"], _ => {
     expect send("pat", "WATCH") == "OK"
     expect send("office", "TOKEN pat").starts_with("OK")
     reply = write_bytes("pat", "", 1s)
@@ -226,8 +187,10 @@ test "a watcher whose token is replaced is cut off at once" {
 
 // ## Absences
 
+fn from_now(delay: Duration) -> Text { time.format(Clock.now() + delay) }
+
 test "tickets move by themselves when an absence begins, or ends while the server is down" {
-  with_campus(["ann", "sam"], () => {
+  with_campus(["ann", "sam"], _ => {
     pat = sign_in("pat")
     expect send("ann", "SUBMIT r1 nsf 5.00 Pen") == "OK 1"
     expect send("office", "STANDINS pat sam") == "OK"
@@ -246,12 +209,11 @@ test "tickets move by themselves when an absence begins, or ends while the serve
 }
 
 test "a stand-in gets no ticket after a change that was still being saved when the sweep began" {
-  with_campus(["ann", "sam"], () => {
+  with_campus(["ann", "sam"], _ => {
     expect send("ann", "SUBMIT r1 nsf 5.00 Pen") == "OK 1"
     accept("office", "STANDINS pat sam")
     accept("sam", "WATCH")
-    accept("office", "AWAY pat 2027-03-01T09:00:10Z/2027-03-08T00:00:00Z")
-    wait(7s)
+    accept("office", "AWAY pat {from_now(2s)}/2027-03-08T00:00:00Z")
     set_disk_fault(:slow(4s))
     accept("office", "STANDINS pat NONE")
     set_disk_fault(:ok)
@@ -262,11 +224,10 @@ test "a stand-in gets no ticket after a change that was still being saved when t
 }
 
 test "a request that's being amended as an absence begins still reaches the stand-in" {
-  with_campus(["ann", "sam"], () => {
+  with_campus(["ann", "sam"], _ => {
     expect send("ann", "SUBMIT r1 nsf 5.00 Pen") == "OK 1"
     accept("office", "STANDINS pat sam")
-    accept("office", "AWAY pat 2027-03-01T09:00:10Z/2027-03-08T00:00:00Z")
-    wait(7s)
+    accept("office", "AWAY pat {from_now(2s)}/2027-03-08T00:00:00Z")
     set_disk_fault(:slow(4s))
     accept("ann", "AMEND 1 nsf 5.00 Blue pen")
     set_disk_fault(:ok)
@@ -276,10 +237,9 @@ test "a request that's being amended as an absence begins still reaches the stan
 }
 
 test "a request that's being submitted as an absence begins still reaches the stand-in" {
-  with_campus(["ann", "sam"], () => {
+  with_campus(["ann", "sam"], _ => {
     accept("office", "STANDINS pat sam")
-    accept("office", "AWAY pat 2027-03-01T09:00:10Z/2027-03-08T00:00:00Z")
-    wait(7s)
+    accept("office", "AWAY pat {from_now(2s)}/2027-03-08T00:00:00Z")
     set_disk_fault(:slow(4s))
     expect send("ann", "SUBMIT r1 nsf 5.00 Pen") == "OK 1"
     set_disk_fault(:ok)
@@ -292,22 +252,14 @@ test "a request that's being submitted as an absence begins still reaches the st
 test "whatever is being saved as an absence begins or ends, whoever is here soon has the ticket" (
   _seed: u8,
 ) {
-  with_campus(["ann", "pat", "sam"], () => {
-    for line in [
-      "PERSON gil grants 5000.00",
-      "FUND two a:0.00:gil b:0.00:pat",
-      "STANDINS pat sam",
-    ] {
-      accept("office", line)
-    }
-
-    _ = sign_in("gil")
+  with_campus(["ann", "pat", "sam", "gil"], _ => {
+    set_up(["FUND two a:0.00:gil b:0.00:pat", "STANDINS pat sam"])
     for n in 1..=2 { expect send("ann", "SUBMIT r{n} two 5.00 Pen") == "OK {n}" }
 
     accept("gil", "REJECT 2 No")
     (absence, holder, other) = sim.one_of([
-      ("2027-03-01T09:00:10Z/2027-03-08T00:00:00Z", "sam", "pat"),
-      ("2027-03-01T00:00:00Z/2027-03-01T09:00:10Z", "pat", "sam"),
+      ("{from_now(4s)}/2027-03-08T00:00:00Z", "sam", "pat"),
+      ("2027-03-01T00:00:00Z/{from_now(4s)}", "pat", "sam"),
     ])
     accept("office", "AWAY pat {absence}")
     (who, line) = sim.one_of([
@@ -317,7 +269,7 @@ test "whatever is being saved as an absence begins or ends, whoever is here soon
       ("gil", "APPROVE 1"),
     ])
 
-    wait(4s + 1ms * Sim.below(5_000))
+    wait(1ms * Sim.below(5_000))
     set_disk_fault(:slow(1ms * (1 + Sim.below(4_000))))
     expect send(who, line).starts_with("OK")
     set_disk_fault(:ok)
@@ -327,7 +279,7 @@ test "whatever is being saved as an absence begins or ends, whoever is here soon
 }
 
 test "a ticket goes back to the stand-in when a clock that ran past the absence is put right" {
-  with_campus(["ann", "sam"], () => {
+  with_campus(["ann", "sam"], _ => {
     expect send("office", "STANDINS pat sam") == "OK"
     expect send("office", "AWAY pat 2027-03-01T00:00:00Z/2027-03-08T00:00:00Z") == "OK"
     expect send("ann", "SUBMIT r1 nsf 5.00 Pen") == "OK 1"
@@ -346,7 +298,7 @@ test "a ticket goes back to the stand-in when a clock that ran past the absence 
 test "however the date changes, running or stopped, whoever is here soon has the ticket" (
   _seed: u8,
 ) {
-  with_campus(["ann"], () => {
+  with_campus(["ann"], _ => {
     (pat, sam) = (sign_in("pat"), sign_in("sam"))
     absences = "2027-03-02T00:00:00Z/2027-03-03T00:00:00Z 2027-03-04T00:00:00Z/2027-03-05T00:00:00Z"
     for line in ["STANDINS pat sam", "AWAY pat {absences}"] { expect send("office", line) == "OK" }
@@ -368,24 +320,6 @@ test "however the date changes, running or stopped, whoever is here soon has the
 }
 
 // ## One purchase's history
-
-// Returns the tickets in someone's inbox, once any sweep has had time to run.
-fn inbox(who: Str) -> List<Text> {
-  wait(1s)
-  send(who, "INBOX").lines()[1..].map(line => Text(line))
-}
-
-fn accept(who: Str, line: Str) { expect send(who, line) == "OK" }
-
-// Kills the server and starts it again, and signs the office and these people back in.
-fn restart(tokens: Map<Text, Text>) {
-  for connection in tokens.keys() + ["office"] { close(connection) }
-
-  kill()
-  start([])
-  expect send("office", "AUTH {office_token}") == "OK office"
-  for name, token in tokens { expect send(name, "AUTH {token}") == "OK person {name}" }
-}
 
 // Grants rejects Ann's laser, and she tries to get round that. It ends with Gil away, ticket 15 in
 // Sam's inbox and everyone signed in.
@@ -541,11 +475,6 @@ fn with_overseers(scenario: fn(Map<Text, Text>)) {
 
     scenario(Map.of(overseen_people, name => (name, sign_in(name))))
   })
-}
-
-// Returns these people's tickets and the office's, each after its holder's name.
-fn tickets_of(people: List<Text>) -> List<Text> {
-  (people + ["office"]).flat_map(who => inbox(who).map(line => "{who}: {line}"))
 }
 
 fn all_tickets() -> List<Text> { tickets_of(overseen_people) }
@@ -956,16 +885,16 @@ test "a buyer's requests include those that they took, for as long as they're a 
 // ## Races and failures
 
 test "when two buyers take a request at once, one gets it" {
-  with_campus(["ann", "pat", "bea", "bo"], () => {
+  with_campus(["ann", "pat", "bea", "bob"], _ => {
     expect send("ann", "SUBMIT r1 nsf 5.00 Pen") == "OK 1"
     expect send("pat", "APPROVE 1") == "OK"
-    replies = simulate(only: [], () => tasks.map(["bea", "bo"], buyer => send(buyer, "TAKE 2")))
+    replies = simulate(only: [], () => tasks.map(["bea", "bob"], buyer => send(buyer, "TAKE 2")))
     expect replies.sorted() == ["ERR gone", "OK"]
   })
 }
 
 test "an approval that races an amendment never covers the new amount" {
-  with_campus(["ann", "pat", "bea"], () => {
+  with_campus(["ann", "pat", "bea"], _ => {
     expect send("ann", "SUBMIT r1 nsf 5.00 Pen") == "OK 1"
     (_, amended) = simulate(only: [], () => {
       tasks.all(() => send("pat", "APPROVE 1"), () => send("ann", "AMEND 1 nsf 500.00 Pen"))
@@ -978,7 +907,7 @@ test "an approval that races an amendment never covers the new amount" {
 }
 
 test "a request that's amended as a buyer takes it goes one way or the other" {
-  with_campus(["ann", "pat", "bea"], () => {
+  with_campus(["ann", "pat", "bea"], _ => {
     expect send("ann", "SUBMIT r1 nsf 5.00 Pen") == "OK 1"
     expect send("pat", "APPROVE 1") == "OK"
     replies = simulate(only: [], () => {
@@ -990,7 +919,7 @@ test "a request that's amended as a buyer takes it goes one way or the other" {
 }
 
 test "a request that's taken as an oversight list is set goes one way or the other" {
-  with_campus(["ann", "pat", "sam", "bea"], () => {
+  with_campus(["ann", "pat", "sam", "bea"], _ => {
     expect send("ann", "SUBMIT r1 nsf 5.00 Pen") == "OK 1"
     expect send("pat", "APPROVE 1") == "OK"
     (taken, listed) = simulate(only: [], () => {
@@ -1004,7 +933,7 @@ test "a request that's taken as an oversight list is set goes one way or the oth
 }
 
 test "an approval that races a handover to its approver never counts" {
-  with_campus(["ann", "pat", "bea"], () => {
+  with_campus(["ann", "pat", "bea"], _ => {
     expect send("ann", "SUBMIT r1 nsf 5.00 Pen") == "OK 1"
     replies = simulate(only: [], () => {
       tasks.all(() => send("pat", "APPROVE 1"), () => send("office", "HANDOVER 1 pat"))
@@ -1017,13 +946,13 @@ test "an approval that races a handover to its approver never counts" {
 }
 
 test "a request that's amended as it's handed over goes one way or the other" {
-  with_campus(["ann", "pat"], () => {
+  with_campus(["ann", "pat"], _ => {
     expect send("ann", "SUBMIT r1 nsf 5.00 Pen") == "OK 1"
     (amended, handed) = simulate(only: [], () => {
       tasks.all(() => send("ann", "AMEND 1 nsf 7.00 Ink"), () => send("office", "HANDOVER 1 sam"))
     })
 
-    asked = "sign request=1 by=sam department=chemistry fund=nsf stage=lab chain=pat"
+    asked = "sign request=1 by=sam department=chem fund=nsf stage=lab chain=pat"
     expect handed == "OK"
     expect (amended, inbox("pat").join("\n"))
       == if amended == "OK" {
@@ -1035,7 +964,7 @@ test "a request that's amended as it's handed over goes one way or the other" {
 }
 
 test "a request that's taken as it's handed over goes one way or the other" {
-  with_campus(["ann", "pat", "bea"], () => {
+  with_campus(["ann", "pat", "bea"], _ => {
     expect send("ann", "SUBMIT r1 nsf 5.00 Pen") == "OK 1"
     expect send("pat", "APPROVE 1") == "OK"
     (taken, handed) = simulate(only: [], () => {
@@ -1047,7 +976,7 @@ test "a request that's taken as it's handed over goes one way or the other" {
 }
 
 test "a sweep that races an amendment, a withdrawal and an approval leaves the right tickets" {
-  with_campus(["ann", "pat", "sam", "bea"], () => {
+  with_campus(["ann", "pat", "sam", "bea"], _ => {
     accept("office", "STANDINS pat sam")
     for n in 1..=3 { expect send("ann", "SUBMIT r{n} nsf 5.00 Pen") == "OK {n}" }
 
@@ -1072,16 +1001,8 @@ test "a sweep that races an amendment, a withdrawal and an approval leaves the r
   })
 }
 
-// Sends a line on a new connection, since a crash closes those that were open.
-fn send_afresh(token: Str, line: Str) -> Text {
-  expect send("afresh", "AUTH {token}").starts_with("OK")
-  reply = send("afresh", line)
-  close("afresh")
-  reply
-}
-
 test "whatever fails, a request that's sent again is made once" {
-  with_campus([], () => {
+  with_campus([], _ => {
     ann = sign_in("ann")
     pat = sign_in("pat")
     reply = simulate(() => send("ann", "SUBMIT r1 nsf 5.00 Pen"))
@@ -1093,7 +1014,7 @@ test "whatever fails, a request that's sent again is made once" {
 }
 
 test "whatever fails, a request is in just one inbox, and a confirmed approval is kept" {
-  with_campus(["ann"], () => {
+  with_campus(["ann"], _ => {
     pat = sign_in("pat")
     bea = sign_in("bea")
     expect send("ann", "SUBMIT r1 nsf 5.00 Pen") == "OK 1"
@@ -1106,7 +1027,7 @@ test "whatever fails, a request is in just one inbox, and a confirmed approval i
 }
 
 test "whatever fails, tickets follow a change of policy that was saved" {
-  with_campus(["ann"], () => {
+  with_campus(["ann"], _ => {
     sam = sign_in("sam")
     expect send("ann", "SUBMIT r1 nsf 5.00 Pen") == "OK 1"
     reply = simulate(() => send("office", "FUND nsf lab:0.00:sam"))
@@ -1119,7 +1040,7 @@ test "whatever fails, tickets follow a change of policy that was saved" {
 }
 
 test "whatever fails, an oversight list that was saved takes a request from the buyers" {
-  with_campus(["ann", "pat"], () => {
+  with_campus(["ann", "pat"], _ => {
     (sam, bea) = (sign_in("sam"), sign_in("bea"))
     expect send("ann", "SUBMIT r1 nsf 5.00 Pen") == "OK 1"
     expect send("pat", "APPROVE 1") == "OK"
@@ -1134,7 +1055,7 @@ test "whatever fails, an oversight list that was saved takes a request from the 
 }
 
 test "whatever fails, a handover is saved whole or not at all, and a retry makes no new request" {
-  with_campus([], () => {
+  with_campus([], _ => {
     (ann, sam, pat) = (sign_in("ann"), sign_in("sam"), sign_in("pat"))
     expect send("ann", "SUBMIT r1 nsf 5.00 Pen") == "OK 1"
     reply = simulate(() => send("office", "HANDOVER 1 sam"))
