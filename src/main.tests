@@ -319,168 +319,6 @@ test "however the date changes, running or stopped, whoever is here soon has the
   })
 }
 
-// ## Oversight
-
-const overseen_people: List<Text> = ["ann", "pat", "dee", "sam", "pru", "bob"]
-const laser_lines = "nsf 9000.00 Laser | gift 9000.00 Optics | state 9000.00 Table"
-
-// Starts the server with Pat signing for three funds, Dee overseeing chem and Pru the campus.
-// The scenario is given everyone's token.
-fn with_overseers(scenario: fn(Map<Text, Text>)) {
-  with_server(() => {
-    for line in [
-      "PERSON ann chem 0.00",
-      "PERSON pat chem 10000.00",
-      "PERSON dee sci 50000.00",
-      "PERSON sam sci 20000.00",
-      "PERSON pru admin 100000.00",
-      "PERSON bob po 0.00 buyer",
-      "FUND nsf lab:0.00:pat",
-      "FUND gift lab:0.00:pat",
-      "FUND state lab:0.00:pat",
-      "STANDINS dee sam",
-      "OVERSIGHT chem dean:10000.00:dee",
-      "OVERSIGHT * provost:25000.00:pru",
-    ] {
-      accept("office", line)
-    }
-
-    scenario(Map.of(overseen_people, name => (name, sign_in(name))))
-  })
-}
-
-fn all_tickets() -> List<Text> { tickets_of(overseen_people) }
-
-fn oversee_split_laser() {
-  about = "request=1 by=ann department=chem"
-  (dean, laser) = ("{about} oversight=chem stage=dean", "total=27000.00 | {laser_lines}")
-
-  // The dean is asked once every fund has finished.
-  expect send("ann", "SUBMIT laser {laser_lines}") == "OK 1"
-  for ticket in 1..=2 { accept("pat", "APPROVE {ticket}") }
-
-  expect inbox("dee") == []
-  accept("pat", "APPROVE 3")
-  expect all_tickets() == ["dee: 4 sign {dean} chain=dee {laser}"]
-
-  // Her stand-in's limit has to cover the whole total.
-  accept("office", "AWAY dee 2020-01-01T00:00:00Z/2099-01-01T00:00:00Z")
-  expect all_tickets()
-    == ["dee: 4 sign {dean} chain=dee {laser}", "office: 5 stalled {dean} total=27000.00"]
-  accept("office", "PERSON sam sci 27000.00")
-  expect all_tickets() == ["sam: 6 sign {dean} chain=dee,sam {laser}"]
-  expect send("dee", "APPROVE 4") == "ERR gone"
-
-  accept("sam", "APPROVE 6")
-  expect all_tickets() == ["pru: 7 sign {about} oversight=* stage=provost chain=pru {laser}"]
-  accept("pru", "APPROVE 7")
-  expect all_tickets() == ["bob: 8 buy {about} {laser}"]
-}
-
-fn amend_overseen_laser() {
-  about = "request=1 by=ann department=chem"
-
-  // Removing, reordering and putting back lines keeps both approvals, and changing one doesn't.
-  fewer = "gift 9000.00 Optics | nsf 9000.00 Laser"
-  accept("ann", "AMEND 1 {fewer}")
-  expect all_tickets() == ["bob: 9 buy {about} total=18000.00 | {fewer}"]
-  accept("ann", "AMEND 1 {laser_lines}")
-  expect all_tickets() == ["bob: 10 buy {about} total=27000.00 | {laser_lines}"]
-
-  cheaper = "nsf 9000.00 Laser | gift 9000.00 Optics | state 8999.99 Table"
-  accept("ann", "AMEND 1 {cheaper}")
-  expect all_tickets()
-    == ["pat: 11 sign {about} fund=state stage=lab chain=pat total=8999.99 | state 8999.99 Table"]
-  accept("pat", "APPROVE 11")
-  expect all_tickets()
-    == ["sam: 12 sign {about} oversight=chem stage=dean chain=dee,sam total=26999.99 | {cheaper}"]
-
-  // The provost rejects it, and is asked again far below her threshold.
-  provost = "oversight=* stage=provost chain=pru"
-  accept("sam", "APPROVE 12")
-  accept("pru", "REJECT 13 Lease it instead")
-  expect all_tickets() == ["ann: 14 revise {about} {provost} | Lease it instead"]
-  accept("ann", "AMEND 1 nsf 9000.00 Laser")
-  asked = "15 sign {about} {provost} rejected_by=pru total=9000.00 | nsf 9000.00 Laser"
-  expect all_tickets() == ["pru: {asked}"]
-
-  shown = send("dee", "SHOW REQUEST 1")
-  expect shown.lines()
-      .map(row => row.split(' ').filter(word => not word.starts_with("at=")).join(" "))
-    == [
-      "OK 8",
-      "1 pending by=ann department=chem reference=laser total=9000.00",
-      "line nsf 9000.00 Laser",
-      "approval fund=nsf stage=lab chain=pat valid=yes",
-      "approval fund=gift stage=lab chain=pat valid=yes",
-      "approval fund=state stage=lab chain=pat valid=yes",
-      "approval oversight=chem stage=dean chain=dee,sam valid=yes",
-      "rejection {provost} | Lease it instead",
-      "ticket {asked}",
-    ]
-  expect shown.contains(" chain=dee,sam at=2027-03-01T")
-  accept("pru", "APPROVE 15")
-  accept("bob", "TAKE 16")
-}
-
-fn oversee_requester_who_moves() {
-  // A cent below the threshold, the dean has no part in it.
-  (below, lines) =
-    ("nsf 5000.00 Scope | gift 4999.99 Stand", "nsf 5000.00 Scope | gift 5000.00 Stand")
-  expect send("ann", "SUBMIT scope {below}") == "OK 2"
-  for ticket in 17..=18 { accept("pat", "APPROVE {ticket}") }
-
-  expect all_tickets() == ["bob: 19 buy request=2 by=ann department=chem total=9999.99 | {below}"]
-  expect send("dee", "SHOW REQUEST 2") == "ERR forbidden"
-
-  // That request stays under chem's list, and her next comes under math's.
-  (about, scope) = ("request=3 by=ann department=math", "total=10000.00 | {lines}")
-  accept("office", "PERSON ann math 50000.00")
-  accept("ann", "AMEND 2 {lines}")
-  accept("pat", "APPROVE 20")
-  expect all_tickets() == [
-    "sam: 21 sign request=2 by=ann department=chem oversight=chem stage=dean chain=dee,sam {scope}",
-  ]
-  accept("ann", "WITHDRAW 2")
-  expect send("ann", "SUBMIT scope2 {lines}") == "OK 3"
-  for ticket in 22..=23 { accept("pat", "APPROVE {ticket}") }
-
-  expect all_tickets() == ["bob: 24 buy {about} {scope}"]
-
-  // A new list takes it out of the buyers' queue, and so does a cut in its signer's limit.
-  chair = "{about} oversight=math stage=chair"
-  accept("office", "OVERSIGHT math chair:0.00:ann,pat")
-  expect send("bob", "TAKE 24") == "ERR gone"
-  expect all_tickets() == ["pat: 25 sign {chair} chain=pat {scope}"]
-  accept("pat", "APPROVE 25")
-  expect all_tickets() == ["bob: 26 buy {about} {scope}"]
-  accept("office", "PERSON pat chem 9999.99")
-  expect all_tickets() == ["office: 27 stalled {chair} total=10000.00"]
-  accept("office", "OVERSIGHT math NONE")
-  expect all_tickets() == ["bob: 28 buy {about} {scope}"]
-}
-
-fn refuse_bad_oversight() {
-  expect send("ann", "OVERSIGHT chem NONE") == "ERR forbidden"
-  expect send("ann", "SUBMIT x * 1.00 Tape") == "ERR syntax"
-  expect send("office", "OVERSIGHT") == "ERR syntax"
-  expect send("office", "OVERSIGHT chem a:0.00:dee a:1.00:pru") == "ERR syntax"
-  expect send("office", "OVERSIGHT chem dean:0.00:zed") == "ERR no_person"
-  accept("office", "FUND chem dean:0.00:pat")
-  expect ["chem", "*", "math"].map(scope => send("ann", "SHOW OVERSIGHT {scope}"))
-    == ["OK chem dean:10000.00:dee", "OK * provost:25000.00:pru", "OK math"]
-}
-
-test "requests are overseen whole, through absences, a restart, amendments and new lists" {
-  with_overseers(tokens => {
-    oversee_split_laser()
-    restart(tokens)
-    amend_overseen_laser()
-    oversee_requester_who_moves()
-    refuse_bad_oversight()
-  })
-}
-
 // ## Handovers
 
 const colleagues: List<Text> = ["ann", "cy", "eve", "pat", "gil", "dee", "bob"]

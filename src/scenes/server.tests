@@ -92,3 +92,6 @@ pub fn inbox(who: Str) -> List<Text> {
 pub fn tickets_of(people: List<Text>) -> List<Text> {
   (people + ["office"]).flat_map(who => inbox(who).map(line => "{who}: {line}"))
 }
+
+// Returns the tickets of everyone who's signed in, each after its holder's name.
+pub fn all_tickets(tokens: Tokens) -> List<Text> { tickets_of(tokens.keys()) }
