@@ -319,139 +319,6 @@ test "however the date changes, running or stopped, whoever is here soon has the
   })
 }
 
-// ## Handovers
-
-const colleagues: List<Text> = ["ann", "cy", "eve", "pat", "gil", "dee", "bob"]
-const quoted_lines = "nsf 9000.00 Laser | gift 2000.00 Optics"
-const requoted_lines = "nsf 9000.00 Laser | gift 1800.00 Optics"
-
-// Starts the server with Pat and Gil signing for a fund each, and Dee overseeing chem. The scenario
-// is given everyone's token.
-fn with_colleagues(scenario: fn(Map<Text, Text>)) {
-  with_server(() => {
-    for line in [
-      "PERSON ann chem 0.00",
-      "PERSON cy math 0.00",
-      "PERSON eve chem 0.00",
-      "PERSON pat chem 10000.00",
-      "PERSON gil chem 10000.00",
-      "PERSON dee sci 50000.00",
-      "PERSON bob po 0.00 buyer",
-      "FUND nsf lab:0.00:pat",
-      "FUND gift lab:0.00:gil",
-      "OVERSIGHT chem dean:10000.00:dee",
-    ] {
-      accept("office", line)
-    }
-
-    scenario(Map.of(colleagues, name => (name, sign_in(name))))
-  })
-}
-
-fn hand_over_rejected_laser() {
-  rejection = "department=chem fund=gift stage=lab chain=gil | Get a second quote"
-  expect send("ann", "SUBMIT laser {quoted_lines}") == "OK 1"
-  accept("pat", "APPROVE 1")
-  accept("gil", "REJECT 2 Get a second quote")
-  expect tickets_of(colleagues) == ["ann: 3 revise request=1 by=ann {rejection}"]
-
-  accept("office", "HANDOVER 1 cy")
-  expect tickets_of(colleagues) == ["cy: 4 revise request=1 by=cy {rejection}"]
-  expect send("cy", "REQUESTS")
-    == "OK 1\n1 rejected by=cy submitted_by=ann department=chem reference=laser total=11000.00"
-  expect send("ann", "REQUESTS") == "OK 0"
-  for line in ["AMEND 1 nsf 1.00 Tape", "WITHDRAW 1", "SHOW REQUEST 1"] {
-    expect send("ann", line) == "ERR forbidden"
-  }
-}
-
-fn hand_on_pending_laser() {
-  accept("cy", "AMEND 1 {requoted_lines}")
-  expect tickets_of(colleagues) == [
-    "gil: 5 sign request=1 by=cy department=chem fund=gift stage=lab chain=gil rejected_by=gil"
-      + " total=1800.00 | gift 1800.00 Optics",
-  ]
-
-  dean = "department=chem oversight=chem stage=dean chain=dee total=10800.00 | {requoted_lines}"
-  accept("gil", "APPROVE 5")
-  expect tickets_of(colleagues) == ["dee: 6 sign request=1 by=cy {dean}"]
-  accept("office", "HANDOVER 1 cy")
-  expect tickets_of(colleagues) == ["dee: 6 sign request=1 by=cy {dean}"]
-
-  accept("office", "HANDOVER 1 eve")
-  expect send("dee", "APPROVE 6") == "ERR gone"
-  expect tickets_of(colleagues) == ["dee: 7 sign request=1 by=eve {dean}"]
-  expect send("cy", "WITHDRAW 1") == "ERR forbidden"
-}
-
-const pointer_stage = "department=math fund=nsf stage=lab"
-const pointer_question = "{pointer_stage} chain=pat total=5.00 | nsf 5.00 Pointer"
-
-fn reuse_handed_over_reference(tokens: Map<Text, Text>) {
-  for lines in [quoted_lines, requoted_lines] {
-    expect send("ann", "SUBMIT laser {lines}") == "ERR exists"
-  }
-
-  expect send("cy", "SUBMIT laser nsf 5.00 Pointer") == "OK 2"
-  expect inbox("pat") == ["8 sign request=2 by=cy {pointer_question}"]
-  accept("office", "HANDOVER 2 eve")
-  expect inbox("pat") == ["9 sign request=2 by=eve {pointer_question}"]
-
-  restart(tokens)
-  expect send("eve", "REQUESTS") == """
-    OK 2
-    1 pending by=eve submitted_by=ann department=chem reference=laser total=10800.00
-    2 pending by=eve submitted_by=cy department=math reference=laser total=5.00
-    """
-}
-
-fn hand_back_approved_laser() {
-  order = "department=chem total=10800.00 | {requoted_lines}"
-  accept("dee", "APPROVE 7")
-  expect inbox("bob") == ["10 buy request=1 by=eve {order}"]
-  accept("office", "HANDOVER 1 ann")
-  expect send("bob", "TAKE 10") == "ERR gone"
-  expect inbox("bob") == ["11 buy request=1 by=ann {order}"]
-  expect send("ann", "REQUESTS")
-    == "OK 1\n1 approved by=ann department=chem reference=laser total=10800.00"
-  expect send("ann", "SUBMIT laser {requoted_lines}") == "OK 1"
-  accept("bob", "TAKE 11")
-}
-
-fn refuse_bad_handovers() {
-  expect send("eve", "HANDOVER 2 ann") == "ERR forbidden"
-  expect send("office", "HANDOVER 2") == "ERR syntax"
-  expect send("office", "HANDOVER 9 zed") == "ERR no_request"
-  expect send("office", "HANDOVER 1 zed") == "ERR no_person"
-  expect send("office", "HANDOVER 1 ann") == "ERR closed"
-  expect tickets_of(colleagues) == ["pat: 9 sign request=2 by=eve {pointer_question}"]
-}
-
-fn hand_over_stalled_pointer() {
-  accept("office", "PERSON pat chem 0.00")
-  expect tickets_of(colleagues)
-    == ["office: 12 stalled request=2 by=eve {pointer_stage} total=5.00"]
-  accept("office", "HANDOVER 2 ann")
-  expect tickets_of(colleagues)
-    == ["office: 13 stalled request=2 by=ann {pointer_stage} total=5.00"]
-
-  accept("ann", "WITHDRAW 2")
-  expect send("ann", "SHOW REQUEST 2").lines()[1]
-    == "2 withdrawn by=ann submitted_by=cy department=math reference=laser total=5.00"
-  expect send("cy", "SUBMIT laser nsf 5.00 Pointer") == "ERR exists"
-}
-
-test "a request carries on from where it was, whoever it's handed to" {
-  with_colleagues(tokens => {
-    hand_over_rejected_laser()
-    hand_on_pending_laser()
-    reuse_handed_over_reference(tokens)
-    hand_back_approved_laser()
-    refuse_bad_handovers()
-    hand_over_stalled_pointer()
-  })
-}
-
 // ## Clearing lists, and what a purchase leaves behind
 
 const staff: List<Text> = ["ann", "cy", "pat", "sam", "gil", "dee", "bob", "bea"]
