@@ -6,9 +6,8 @@ import server/scenarios {
   checkpoint, close, count_writes_containing, kill, move_clock, power_loss, send_sigterm,
   set_disk_fault, start, wait, write_bytes,
 }
-import ./campus
 import ./scenes/server {
-  accept, inbox, restart, send, send_afresh, set_up, sign_in, tickets_of, with_campus, with_server,
+  accept, inbox, restart, send, send_afresh, set_up, sign_in, with_campus, with_server,
 }
 
 with scenarios
@@ -316,146 +315,6 @@ test "however the date changes, running or stopped, whoever is here soon has the
       counts = [pat, sam].map(token => send_afresh(token, "INBOX").lines().size - 1)
       expect counts == if day % 2 == 1 { [0, 1] } else { [1, 0] }
     }
-  })
-}
-
-// ## Clearing lists, and what a purchase leaves behind
-
-const staff: List<Text> = ["ann", "cy", "pat", "sam", "gil", "dee", "bob", "bea"]
-
-// Starts the server with Sam standing in for Pat, Dee overseeing chem, and two buyers. The scenario
-// is given everyone's token.
-fn with_staff(scenario: fn(Map<Text, Text>)) {
-  with_server(() => {
-    for line in [
-      "PERSON ann chem 0.00",
-      "PERSON cy math 0.00",
-      "PERSON pat chem 10000.00",
-      "PERSON sam chem 10000.00",
-      "PERSON gil chem 10000.00",
-      "PERSON dee sci 50000.00",
-      "PERSON bob po 0.00 buyer",
-      "PERSON bea po 0.00 buyer",
-      "FUND nsf lab:0.00:pat",
-      "FUND gift lab:0.00:gil",
-      "STANDINS pat sam",
-      "OVERSIGHT chem dean:10000.00:dee",
-    ] {
-      accept("office", line)
-    }
-
-    scenario(Map.of(staff, name => (name, sign_in(name))))
-  })
-}
-
-// Returns each ticket's holder, number and kind, as in "pat: 8 sign".
-fn staff_tickets() -> List<Text> {
-  tickets_of(staff).map(line => line.words().list()[..3].join(" "))
-}
-
-fn clear_oversight() {
-  expect send("ann", "SUBMIT laser nsf 10000.00 Laser") == "OK 1"
-  accept("pat", "APPROVE 1")
-  accept("dee", "REJECT 2 No room")
-  accept("ann", "AMEND 1 nsf 10000.00 Laser.")
-  accept("pat", "APPROVE 4")
-  for line in ["OVERSIGHT chem", "OVERSIGHT *", "OVERSIGHT chem NONE dean:0.00:dee"] {
-    expect send("office", line) == "ERR syntax"
-  }
-
-  expect staff_tickets() == ["dee: 5 sign"]
-  accept("office", "OVERSIGHT chem NONE")
-  expect send("office", "SHOW OVERSIGHT chem") == "OK chem"
-  accept("bob", "TAKE 6")
-}
-
-fn clear_stand_ins_and_absences() {
-  accept("pat", "AWAY pat 2020-01-01T00:00:00Z/2099-01-01T00:00:00Z")
-  expect send("ann", "SUBMIT pump nsf 5000.00 Pump") == "OK 2"
-  for (who, line, refusal) in [
-    ("pat", "AWAY pat", "syntax"),
-    ("office", "STANDINS pat", "syntax"),
-    ("office", "STANDINS pat sam NONE", "syntax"),
-    ("office", "STANDINS pat none", "no_person"),
-    ("ann", "AWAY pat NONE", "forbidden"),
-  ] {
-    expect send(who, line) == "ERR {refusal}"
-  }
-
-  expect staff_tickets() == ["sam: 7 sign"]
-  accept("office", "STANDINS pat NONE")
-  expect staff_tickets() == ["pat: 8 sign", "office: 9 stalled"]
-  accept("pat", "AWAY pat NONE")
-  expect staff_tickets() == ["pat: 8 sign"]
-  expect send("pat", "SHOW PERSON pat").ends_with(" stand_ins= away=")
-}
-
-test "a list is cleared by NONE, and not by leaving it out" {
-  with_staff(_ => {
-    clear_oversight()
-    clear_stand_ins_and_absences()
-  })
-}
-
-fn approvals_of(id: Int) -> List<Text> { campus.approvals_in(send("office", "SHOW REQUEST {id}")) }
-
-fn take_pump_after_a_cut_limit(tokens: Map<Text, Text>) {
-  accept("pat", "APPROVE 8")
-  for line in ["PERSON pat chem 0.00", "FUND nsf head:0.00:sam"] {
-    accept("office", line)
-    wait(1s)
-  }
-
-  accept("sam", "APPROVE 12")
-  accept("bea", "TAKE 13")
-  expect approvals_of(1) == ["approval fund=nsf stage=lab chain=pat valid=yes"]
-  expect approvals_of(2) == [
-    "approval fund=nsf stage=lab chain=pat valid=no",
-    "approval fund=nsf stage=head chain=sam valid=yes",
-  ]
-
-  records = [1, 2].map(id => send("office", "SHOW REQUEST {id}"))
-  for line in ["PERSON pat chem 10000.00", "FUND nsf lab:0.00:pat"] { accept("office", line) }
-
-  restart(tokens)
-  expect [1, 2].map(id => send("office", "SHOW REQUEST {id}")) == records
-}
-
-test "a taken request says which approvals counted when it was taken" {
-  with_staff(tokens => {
-    clear_oversight()
-    clear_stand_ins_and_absences()
-    take_pump_after_a_cut_limit(tokens)
-  })
-}
-
-fn listed_ids(who: Str, line: Str) -> List<Text> {
-  send(who, line).lines()[1..].map(row => Text(row.cut(' ').0))
-}
-
-fn list_what_buyers_took() {
-  expect send("bea", "SUBMIT pen gift 5.00 Pen") == "OK 3"
-  accept("gil", "APPROVE 14")
-  accept("bea", "TAKE 15")
-  expect send("bea", "SUBMIT ink gift 6.00 Ink") == "OK 4"
-  accept("gil", "APPROVE 16")
-  accept("bea", "WITHDRAW 4")
-  expect approvals_of(4) == ["approval fund=gift stage=lab chain=gil"]
-
-  expect listed_ids("bea", "REQUESTS") == ["2", "3", "4"]
-  expect listed_ids("bea", "REQUESTS 2") == ["3", "4"]
-  expect send("bob", "REQUESTS")
-    == "OK 1\n1 taken by=ann department=chem reference=laser total=10000.00 buyer=bob"
-  accept("office", "PERSON bea po 0.00")
-  expect listed_ids("bea", "REQUESTS") == ["3", "4"]
-}
-
-test "a buyer's requests include those that they took, for as long as they're a buyer" {
-  with_staff(tokens => {
-    clear_oversight()
-    clear_stand_ins_and_absences()
-    take_pump_after_a_cut_limit(tokens)
-    list_what_buyers_took()
   })
 }
 

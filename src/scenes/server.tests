@@ -88,10 +88,7 @@ pub fn inbox(who: Str) -> List<Text> {
   send(who, "INBOX").lines()[1..].map(line => Text(line))
 }
 
-// Returns these people's tickets and the office's, each after its holder's name.
-pub fn tickets_of(people: List<Text>) -> List<Text> {
-  (people + ["office"]).flat_map(who => inbox(who).map(line => "{who}: {line}"))
+// Returns the tickets of the office and of everyone with a token, each after its holder's name.
+pub fn all_tickets(tokens: Tokens) -> List<Text> {
+  (tokens.keys() + ["office"]).flat_map(who => inbox(who).map(line => "{who}: {line}"))
 }
-
-// Returns the tickets of everyone who's signed in, each after its holder's name.
-pub fn all_tickets(tokens: Tokens) -> List<Text> { tickets_of(tokens.keys()) }
