@@ -106,6 +106,22 @@ def check_kill_and_redelivery():
         assert server.process.wait(10) == 0
 
 
+def check_half_closed():
+    """A client that shuts its sending half gets its reply, but a line that it didn't finish doesn't run."""
+    with Server("half-closed"):
+        tokens = add_staff()
+        for reference in ["cap", "tape"]:
+            Client(tokens["ann"]).ok(f"SUBMIT {reference} nsf 1.00 Thing")
+
+        for sent, reply in [(b"WITHDRAW 2\n", "OK\n"), (b"WITHDRAW 1", "")]:
+            ann = Client(tokens["ann"])
+            ann.socket.sendall(sent)
+            ann.socket.shutdown(socket.SHUT_WR)
+            assert ann.file.read() == reply
+
+        assert [row.split()[1] for row in Client(tokens["ann"]).listing("REQUESTS")] == ["pending", "withdrawn"]
+
+
 def unpack(archive):
     with tarfile.open(os.path.join(os.path.dirname(__file__), archive)) as saved:
         saved.extractall()
@@ -389,6 +405,7 @@ def check_leaky_client():
 if __name__ == "__main__":
     for check in [
         check_kill_and_redelivery,
+        check_half_closed,
         check_data_before_rejections,
         check_data_before_oversight,
         check_data_before_records,

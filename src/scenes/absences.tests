@@ -27,6 +27,23 @@ test "tickets move by themselves when an absence begins, or ends while the serve
   })
 }
 
+test "a stand-in keeps their tickets when one absence begins just as another ends" {
+  with_campus(["ann", "pat", "sam"], _ => {
+    for n in 1..=2 { expect send("ann", "SUBMIT r{n} nsf 5.00 Pen") == "OK {n}" }
+
+    join = from_now(5s)
+    set_up(["STANDINS pat sam", "AWAY pat 2020-01-01T00:00:00Z/{join} {join}/2099-01-01T00:00:00Z"])
+    held = inbox("sam")
+    expect held is [one, two]
+      and one.starts_with("3 sign request=1 ")
+      and two.starts_with("4 sign request=2 ")
+
+    wait(5s)
+    expect inbox("sam") == held and inbox("pat") == []
+    accept("sam", "APPROVE 3")
+  })
+}
+
 test "a stand-in gets no ticket after a change that was still being saved when the sweep began" {
   with_campus(["ann", "sam"], _ => {
     expect send("ann", "SUBMIT r1 nsf 5.00 Pen") == "OK 1"

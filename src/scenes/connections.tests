@@ -2,7 +2,7 @@
 import server/scenarios {
   checkpoint, close, count_writes_containing, send_sigterm, wait, write_bytes,
 }
-import ./server { send, sign_in, with_campus, with_server }
+import ./server { inbox, send, sign_in, with_campus, with_server }
 
 with scenarios
 
@@ -76,8 +76,52 @@ test "a bad argument keeps the connection open, and a line that isn't a command 
   })
 }
 
+test "signing in a second time closes the connection, and the next line doesn't run" {
+  with_campus(["ann", "pat"], tokens => {
+    expect send("ann", "SUBMIT pen nsf 5.00 Pen") == "OK 1"
+    reply = write_bytes("ann", "AUTH {tokens["pat"]}\nAPPROVE 1\n", 1s)
+    expect reply.bytes() == "ERR unknown\n" and reply.is_closed()
+    expect inbox("pat") is [ticket] and ticket.starts_with("1 sign ")
+  })
+}
+
 test "a line that's too long closes the connection" {
   with_server(() => { expect send("office", "x".repeat(70_000)) == "ERR too_long" })
+}
+
+test "a line may have 65,536 bytes before its newline, and no more" {
+  with_campus(["ann"], _ => {
+    expect send("ann", "SUBMIT pen nsf 5.00 Pen".pad_end(65_536)) == "OK 1"
+    reply = write_bytes("ann", "{"SUBMIT pad nsf 5.00 Pad".pad_end(65_537)}\n", 1s)
+    expect reply.bytes() == "ERR too_long\n" and reply.is_closed()
+    expect send("office", "REQUESTS")
+      == "OK 1\n1 pending by=ann department=chem reference=pen total=5.00"
+  })
+}
+
+test "short lines that follow a long one in the same write are answered after it" {
+  with_campus(["ann"], _ => {
+    long = "SUBMIT ink nsf 6.00 Ink".pad_end(5_000)
+    expect send("ann", "{long}\nSUBMIT cap nsf 7.00 Cap\nWITHDRAW 1") == "OK 1\nOK 2\nOK"
+  })
+}
+
+test "a carriage return before the newline isn't part of the line, or of the reply" {
+  with_campus(["ann"], _ => {
+    expect write_bytes("ann", "SUBMIT tape nsf 1.00 Tape\r\n", 1s).bytes() == "OK 1\n"
+    expect send("ann", "SHOW REQUEST 1").contains("\nline nsf 1.00 Tape\n")
+  })
+}
+
+test "a line that's never finished doesn't run, and its connection closes after 30 seconds" {
+  with_campus(["ann"], _ => {
+    expect send("ann", "SUBMIT cap nsf 7.00 Cap") == "OK 1"
+    early = write_bytes("ann", "WITHDRAW 1", 29s)
+    expect early.bytes().is_empty() and not early.is_closed()
+    late = write_bytes("ann", "", 2s)
+    expect late.bytes().is_empty() and late.is_closed()
+    expect send("office", "REQUESTS").contains("\n1 pending ")
+  })
 }
 
 test "a shutdown doesn't wait for an idle or a watching client" {

@@ -51,6 +51,18 @@ test "a long inbox is delivered whole and in order, and again after a restart" {
   })
 }
 
+test "a second WATCH has everything delivered again at once" {
+  with_campus(["ann", "pat"], _ => {
+    for n in 1..=2 { expect send("ann", "SUBMIT r{n} nsf 5.00 Pen") == "OK {n}" }
+
+    first = send("pat", "WATCH")
+    expect first.lines() is ["OK", one, two]
+      and one.starts_with("DELIVER 1 sign ")
+      and two.starts_with("DELIVER 2 sign ")
+    expect send("pat", "WATCH") == first
+  })
+}
+
 test "a stand-in who is watching gets the ticket when the absence begins" {
   with_campus(["ann", "sam"], _ => {
     expect send("sam", "WATCH") == "OK"
