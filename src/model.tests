@@ -42,6 +42,7 @@ data Model {
   is_away: Map<Who, Bool> = Map(),
   steps: Map<Panel, List<Step>> = Map.of(overseers, panel => (panel, [])),
   orders: List<Order> = [],
+  first_read: Map<Text, Text> = Map(),  // the line that each ticket's number was first seen with
 }
 
 // ## The model
@@ -301,6 +302,10 @@ fn Model.submit(edit self, edit u: Campus) {
   expect reply == "OK {@orders.size}"
 }
 
+fn Model.submit_if_all_closed(edit self, edit u: Campus) {
+  if @orders.all(order => order.progress is :closed) { @submit(edit u) }
+}
+
 // Adds a line, removes one, does both or does neither.
 fn Model.amend(edit self, edit u: Campus, index: Int) {
   edit order = @orders[index]
@@ -364,15 +369,24 @@ fn Model.answer(edit self, edit u: Campus, rejects_one_in: Int) {
 
 // ## Histories
 
-// `first_read` has the line that each ticket's number was first seen with.
-fn Model.compare(self, edit u: Campus, edit first_read: Map<Text, Text>) {
+// Adds a buyer, and gives everyone else one of these limits, some stand-ins and perhaps an absence.
+fn start_history(edit u: Campus, first_limits: [Int]) -> Model {
+  var model = Model {}
+  u.set("PERSON bea d 0.00 buyer")
+  for who in Who.all { model.set_limit(edit u, who, sim.one_of(first_limits)) }
+  for who in Who.all { model.change_absence(edit u, who) }
+
+  model
+}
+
+fn Model.compare(edit self, edit u: Campus) {
   u.sweep()
   tickets = @tickets()
   expect u.state.purchases.inboxes.tickets.size() == tickets.size
   for ticket in tickets {
     // A number always reads as it did the first time.
     line = line_of(edit u, ticket)
-    expect first_read.get_or_insert(number_in(line), line) == line
+    expect @first_read.get_or_insert(number_in(line), line) == line
   }
 
   for index, order in @orders {
@@ -409,10 +423,7 @@ fn Model.compare_listings(self, edit u: Campus) {
 }
 
 test "every inbox matches the model, whatever happens" (_seed: u8) {
-  var u = Campus {}, model = Model {}, first_read = Map<Text, Text>()
-  u.set("PERSON bea d 0.00 buyer")
-  for who in Who.all { model.change_limit(edit u, who) }
-  for who in Who.all { model.change_absence(edit u, who) }
+  var u = Campus {}, model = start_history(edit u, limits)
   for pot in Pot.all { model.change_fund(edit u, pot) }
 
   model.submit(edit u)
@@ -427,16 +438,13 @@ test "every inbox matches the model, whatever happens" (_seed: u8) {
       else => model.answer(edit u, rejects_one_in: 6)
     }
 
-    model.compare(edit u, edit first_read)
+    model.compare(edit u)
   }
 }
 
 // The histories above seldom take one request past a rejection and on to the buyers.
 test "no amendments get round a rejection" (_seed: u8) {
-  var u = Campus {}, model = Model {}, first_read = Map<Text, Text>()
-  u.set("PERSON bea d 0.00 buyer")
-  for who in Who.all { model.set_limit(edit u, who, 5000) }
-  for who in Who.all { model.change_absence(edit u, who) }
+  var u = Campus {}, model = start_history(edit u, [5000])
   usual: List<Step> = [
     Step { threshold: 0, signers: Who.all },
     Step { threshold: 1000, signers: Who.all },
@@ -445,7 +453,7 @@ test "no amendments get round a rejection" (_seed: u8) {
 
   model.submit(edit u)
   for _ in 0..40 {
-    if model.orders.all(order => order.progress is :closed) { model.submit(edit u) }
+    model.submit_if_all_closed(edit u)
     match Sim.below(12) {
       0 => model.change_absence(edit u, sim.one_of(Who.all))
       1 => model.set_steps(edit u, :fund(sim.one_of(Pot.all)), usual[..1 + Sim.below(2)])
@@ -453,16 +461,13 @@ test "no amendments get round a rejection" (_seed: u8) {
       else => model.answer(edit u, rejects_one_in: 3)
     }
 
-    model.compare(edit u, edit first_read)
+    model.compare(edit u)
   }
 }
 
 // Oversight comes last, so here the funds are quick to finish, and most steps are answers.
 test "no amendments, moves or new lists get round oversight" (_seed: u8) {
-  var u = Campus {}, model = Model {}, first_read = Map<Text, Text>()
-  u.set("PERSON bea d 0.00 buyer")
-  for who in Who.all { model.set_limit(edit u, who, sim.one_of([1000, 5000, 5000])) }
-  for who in Who.all { model.change_absence(edit u, who) }
+  var u = Campus {}, model = start_history(edit u, [1000, 5000, 5000])
   for pot in Pot.all {
     model.set_steps(edit u, :fund(pot), [Step { threshold: 0, signers: Who.all }])
   }
@@ -470,7 +475,7 @@ test "no amendments, moves or new lists get round oversight" (_seed: u8) {
   for panel in overseers { model.change_oversight(edit u, panel) }
 
   for _ in 0..50 {
-    if model.orders.all(order => order.progress is :closed) { model.submit(edit u) }
+    model.submit_if_all_closed(edit u)
     match Sim.below(16) {
       0 => model.change_limit(edit u, sim.one_of(Who.all))
       1 => model.change_absence(edit u, sim.one_of(Who.all))
@@ -479,22 +484,19 @@ test "no amendments, moves or new lists get round oversight" (_seed: u8) {
       else => model.answer(edit u, rejects_one_in: 6)
     }
 
-    model.compare(edit u, edit first_read)
+    model.compare(edit u)
   }
 }
 
 // Everyone signs at every stage, so a request is often handed to someone who has answered it.
 test "no handovers get round a rejection, or have someone sign their own request" (_seed: u8) {
-  var u = Campus {}, model = Model {}, first_read = Map<Text, Text>()
-  u.set("PERSON bea d 0.00 buyer")
-  for who in Who.all { model.set_limit(edit u, who, 5000) }
-  for who in Who.all { model.change_absence(edit u, who) }
+  var u = Campus {}, model = start_history(edit u, [5000])
   for panel in [Panel.fund(:x), Panel.fund(:y), Panel.department(:x)] {
     model.set_steps(edit u, panel, [Step { threshold: 0, signers: Who.all }])
   }
 
   for _ in 0..40 {
-    if model.orders.all(order => order.progress is :closed) { model.submit(edit u) }
+    model.submit_if_all_closed(edit u)
     match Sim.below(16) {
       0 => model.change_absence(edit u, sim.one_of(Who.all))
       1 => model.submit(edit u)
@@ -504,21 +506,18 @@ test "no handovers get round a rejection, or have someone sign their own request
       else => model.answer(edit u, rejects_one_in: 6)
     }
 
-    model.compare(edit u, edit first_read)
+    model.compare(edit u)
     model.compare_listings(edit u)
   }
 }
 
 // The histories above seldom take a request that has an approval that no longer counts.
 test "a taken request's approvals read as they did when it was taken" (_seed: u8) {
-  var u = Campus {}, model = Model {}, first_read = Map<Text, Text>()
-  u.set("PERSON bea d 0.00 buyer")
-  for who in Who.all { model.set_limit(edit u, who, 5000) }
-  for who in Who.all { model.change_absence(edit u, who) }
+  var u = Campus {}, model = start_history(edit u, [5000])
   for pot in Pot.all { model.change_fund(edit u, pot) }
 
   for _ in 0..40 {
-    if model.orders.all(order => order.progress is :closed) { model.submit(edit u) }
+    model.submit_if_all_closed(edit u)
     match Sim.below(12) {
       0 => model.change_limit(edit u, sim.one_of(Who.all))
       1 | 2 => model.change_fund(edit u, sim.one_of(Pot.all))
@@ -527,6 +526,6 @@ test "a taken request's approvals read as they did when it was taken" (_seed: u8
       else => model.answer(edit u, rejects_one_in: 20)
     }
 
-    model.compare(edit u, edit first_read)
+    model.compare(edit u)
   }
 }
