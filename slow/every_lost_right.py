@@ -8,7 +8,7 @@ import os
 import sys
 
 sys.path.insert(0, os.path.join(os.path.dirname(__file__), "..", "test"))
-from lost_right import CHANGES, check_changing_route, check_lost_right, check_same_route
+from support.slow_sweeps import CHANGES, check_changing_route, check_lost_right, check_same_route
 
 for name in CHANGES:
     check_lost_right(name, wide=9, seconds=2)

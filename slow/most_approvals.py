@@ -7,6 +7,6 @@ import os
 import sys
 
 sys.path.insert(0, os.path.join(os.path.dirname(__file__), "..", "test"))
-from run import check_largest_request
+from support.largest import check_largest_request
 
 check_largest_request(fund_stages=10)

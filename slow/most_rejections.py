@@ -7,7 +7,8 @@ import os
 import sys
 
 sys.path.insert(0, os.path.join(os.path.dirname(__file__), "..", "test"))
-from run import Server, submit_largest_request
+from support.harness import Server
+from support.largest import submit_largest_request
 
 with Server("data"):
     lines, ann, signer, bea = submit_largest_request(is_overseen=True)

@@ -8,7 +8,7 @@ import os
 import sys
 
 sys.path.insert(0, os.path.join(os.path.dirname(__file__), "..", "test"))
-from moves import check_slow_routing
+from support.slow_sweeps import check_slow_routing
 
 check_slow_routing(size=5000, requests=10, is_busy=False)
 check_slow_routing(size=50_000, requests=1, is_busy=True)

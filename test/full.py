@@ -3,8 +3,9 @@
 import multiprocessing
 from concurrent.futures import ThreadPoolExecutor
 
-import run
-from run import ALWAYS, Client, Server, add_person, add_staff, fill, large_lines
+from support import harness
+from support.campus import ALWAYS, add_person, add_staff, fill_memory, large_lines
+from support.harness import Client, Server
 
 
 def approve_large_request(tokens):
@@ -43,7 +44,7 @@ def check_office_can_stop_a_purchase():
         with Server(f"stop-{restarts}", STET_MEMORY="64M") as server:
             tokens = add_staff()
             approve_large_request(tokens)
-            fill(tokens["cy"], large_lines("gift"))
+            fill_memory(tokens["cy"], "gift")
             if restarts:
                 server.restart("64M")
 
@@ -54,14 +55,14 @@ def check_office_can_stop_a_purchase():
 
 
 def by_one_person(server, tokens):
-    fill(tokens["cy"], large_lines("gift"))
+    fill_memory(tokens["cy"], "gift")
 
 
 def by_many_at_once(server, tokens):
     office = Client(tokens["office"])
     crowd = [add_person(office, f"p{n}", "math 0.00") for n in range(100)]
     with ThreadPoolExecutor(len(crowd)) as pool:
-        list(pool.map(lambda token: fill(token, large_lines("gift")), crowd))
+        list(pool.map(lambda token: fill_memory(token, "gift"), crowd))
 
 
 def by_one_request(server, tokens):
@@ -76,13 +77,13 @@ def by_one_request(server, tokens):
             break
 
     assert reply == "ERR unavailable"
-    fill(tokens["cy"], large_lines("gift"))
+    fill_memory(tokens["cy"], "gift")
 
 
 def to_three_quarters(server, tokens):
     """Earlier releases let people use that much."""
     server.restart("80M")
-    fill(tokens["cy"], large_lines("gift"))
+    fill_memory(tokens["cy"], "gift")
     server.restart("64M")
 
 
@@ -168,7 +169,7 @@ def check_every_message(fill_store):
 
 
 def check_on_own_port(number, way):
-    run.PORT += number
+    harness.PORT += number
     check_every_message(way)
 
 

@@ -1,8 +1,9 @@
 #!/usr/bin/env python3
 """Hands over requests that the last release saved, the largest request, and one in a full store."""
-from run import (
-    ALWAYS, OFFICE_TOKEN, Client, Server, add_person, fill_memory, signed_in, submit_largest_request, unpack
-)
+from run import signed_in, unpack
+from support.campus import ALWAYS, add_person, fill_memory
+from support.harness import OFFICE_TOKEN, Client, Server
+from support.largest import submit_largest_request
 
 
 def check_data_before_handover():
@@ -80,7 +81,7 @@ def check_full_memory():
         ann = Client(add_person(office, "ann", "chemistry 0.00"))
         add_person(office, "gus", "arts 5000.00")
         office.ok("FUND bulk lab:0.00:gus")
-        fill_memory(office)
+        fill_memory(add_person(office, "eve", "arts 0.00"), "bulk")
         office.ok("HANDOVER 1 ann")
         assert ann.listing("REQUESTS") == [
             "1 pending by=ann submitted_by=eve department=arts reference=r0 total=100.00"

@@ -1,27 +1,10 @@
 #!/usr/bin/env python3
 """Checks that other people's large requests don't keep a small one from its stand-in."""
-import threading
 import time
-from concurrent.futures import ThreadPoolExecutor
-from datetime import datetime, timedelta, timezone
 
-from run import ALWAYS, Client, Server, add_person, add_staff, fill, large_lines
-
-
-def wait_until(seconds, is_done):
-    deadline = time.monotonic() + seconds
-    while not is_done():
-        assert time.monotonic() < deadline, f"not within {seconds} s"
-        time.sleep(0.1)
-
-
-def whole_inbox(token):
-    """Returns the start of each ticket's line."""
-    client, rows = Client(token), []
-    while page := client.listing(f"INBOX {rows[-1].split()[0] if rows else 0}"):
-        rows += [row[:200] for row in page]
-
-    return rows
+from support.campus import ALWAYS, add_person, add_staff, fill_memory, large_lines, whole_inbox
+from support.harness import Client, Server, wait_until
+from support.slow_sweeps import check_slow_routing
 
 
 def check_full_memory():
@@ -35,7 +18,7 @@ def check_full_memory():
 
         Client(tokens["ann"]).ok("SUBMIT pen nsf 5.00 Pen")
         assert whole_inbox(tokens["pat"])[0].startswith("201 sign ")
-        fill(tokens["cy"], large_lines("gift"))
+        fill_memory(tokens["cy"], "gift")
 
         office.ok("PERSON dee sci 50000.00")
         office.ok(f"AWAY pat {ALWAYS}")
@@ -68,7 +51,7 @@ def check_no_room_for_others(stalled_lines, each, filled_with="64M"):
         ann.ok("SUBMIT pen nsf 5.00 Pen")
         ann.ok(f"SUBMIT large {large_lines('nsf')}")
         last = int(ann.ok("SUBMIT tape small 5.00 Tape"))
-        filled = fill(tokens["cy"], large_lines("gift"))
+        filled = fill_memory(tokens["cy"], "gift")
         server.restart("64M")
 
         office = Client(tokens["office"])
@@ -85,75 +68,6 @@ def check_no_room_for_others(stalled_lines, each, filled_with="64M"):
             office.ok(f"WITHDRAW {request}")
 
         wait_until(60, lambda: len(whole_inbox(tokens["office"])) < waiting)
-
-
-def send_all(office, lines):
-    for start in range(0, len(lines), 100):
-        batch = lines[start : start + 100]
-        office.socket.sendall("".join(f"{line}\n" for line in batch).encode())
-        assert [office.read() for _ in batch] == ["OK"] * len(batch)
-
-
-def add_web_of_stand_ins(office, size):
-    """Adds people with 20 stand-ins each, and 100 funds with 20 signers each. Returns the people."""
-    people = [f"p{n}" for n in range(size)]
-
-    def twenty(n):
-        return [people[(20 * n + k) % size] for k in range(20)]
-
-    send_all(office, [f"PERSON {name} sci 50000.00" for name in people])
-    send_all(office, [f"STANDINS {name} {' '.join(twenty(n))}" for n, name in enumerate(people)])
-    send_all(office, [f"FUND f{n} lab:0.00:{','.join(twenty(n))}" for n in range(100)])
-    return people
-
-
-def keep_writing(token, line_for, pause, is_over):
-    client, count = Client(token), 0
-    while not is_over.wait(pause):
-        count += 1
-        sent = time.monotonic()
-        client.ok(line_for(count))
-        assert time.monotonic() - sent < 30
-
-
-def check_slow_routing(size, requests, is_busy, seconds=300):
-    """Everyone in the web goes away at once, while Cy keeps writing.
-
-    If it's busy, others write without a pause too, and each of their writes calls for a new sweep.
-    """
-    with Server(f"slow-{is_busy}"):
-        tokens = add_staff()
-        office, ann = Client(tokens["office"]), Client(tokens["ann"])
-        began = time.monotonic()
-        people = add_web_of_stand_ins(office, size)
-
-        # The absences take about half as long to send as the web did.
-        start = datetime.now(timezone.utc) + timedelta(seconds=2 + time.monotonic() - began)
-        absence = f"{start:%Y-%m-%dT%H:%M:%S.%f}Z/9999-01-01T00:00:00Z"
-        send_all(office, [f"AWAY {name} {absence}" for name in ["pat"] + people])
-        for n in range(requests):
-            ann.ok(f"SUBMIT wide{n} " + " | ".join(f"f{fund} 1.00 Tape" for fund in range(100)))
-
-        ann.ok("SUBMIT pen nsf 5.00 Pen")
-        time.sleep(max((start - datetime.now(timezone.utc)).total_seconds(), 0))
-
-        writers = [(tokens["cy"], lambda n: f"SUBMIT r{n} gift 5.00 Pen", 10)]
-        if is_busy:
-            writers += [(tokens["bob"], lambda n: f"AWAY bob {ALWAYS if n % 2 else 'NONE'}", 0)] * 8
-
-        def kinds():
-            return [row.split()[1] for row in whole_inbox(tokens["office"])]
-
-        is_over = threading.Event()
-        with ThreadPoolExecutor(len(writers)) as pool:
-            writing = [pool.submit(keep_writing, *writer, is_over) for writer in writers]
-            try:
-                wait_until(seconds, lambda: whole_inbox(tokens["sam"]) and kinds() == ["stalled"] * 100 * requests)
-            finally:
-                is_over.set()
-
-        for writer in writing:
-            writer.result()
 
 
 if __name__ == "__main__":

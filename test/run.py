@@ -1,93 +1,14 @@
 #!/usr/bin/env python3
-"""Checks what a simulation can't show: real sockets, signals, many clients and the largest inputs.
-
-The test runner starts this in an empty folder, and sets PROGRAM and PORT.
-"""
+"""Checks what a simulation can't show: real sockets, signals, many clients and the largest inputs."""
 import os
 import socket
-import subprocess
 import tarfile
 import time
 from concurrent.futures import ThreadPoolExecutor
 
-PORT = int(os.environ["PORT"])
-OFFICE_TOKEN = os.urandom(16).hex()
-ALWAYS = "2000-01-01T00:00:00Z/9999-01-01T00:00:00Z"
-
-
-class Client:
-    def __init__(self, token):
-        self.socket = socket.create_connection(("127.0.0.1", PORT), timeout=60)
-        self.file = self.socket.makefile("r", encoding="utf-8")
-        self.ok(f"AUTH {token}")
-
-    def read(self):
-        return self.file.readline().rstrip("\n")
-
-    def send(self, line):
-        self.socket.sendall(f"{line}\n".encode())
-        return self.read()
-
-    def ok(self, line):
-        """Sends a line that has to be accepted, and returns what follows the OK."""
-        reply = self.send(line)
-        assert reply.startswith("OK"), f"{line[:60]} got {reply!r}"
-        return reply[3:]
-
-    def listing(self, line):
-        return [self.read() for _ in range(int(self.ok(line)))]
-
-    def delivery(self):
-        """Waits for a pushed ticket, and returns its number."""
-        word, number, _ = self.read().split(" ", 2)
-        assert word == "DELIVER"
-        return number
-
-
-class Server:
-    def __init__(self, data, *flags, **settings):
-        self.settings = {**os.environ, "OFFICE_TOKEN": OFFICE_TOKEN, **settings}
-        self.command = [os.environ["PROGRAM"], "--listen", f"127.0.0.1:{PORT}", "--data", data, *flags]
-
-    def __enter__(self):
-        self.process = subprocess.Popen(self.command, env=self.settings, stdout=subprocess.PIPE)
-        assert self.process.stdout.readline().startswith(b"listening"), "it didn't start"
-        return self
-
-    def __exit__(self, *_):
-        self.process.kill()
-        self.process.wait()
-
-    def restart(self, memory):
-        self.__exit__()
-        self.settings["STET_MEMORY"] = memory
-        self.__enter__()
-
-
-def add_person(office, name, rest):
-    office.ok(f"PERSON {name} {rest}")
-    return office.ok(f"TOKEN {name}")
-
-
-def add_staff():
-    """Sets up Sam standing in for Pat, Dee overseeing chem, and two buyers. Returns their tokens."""
-    office = Client(OFFICE_TOKEN)
-    people = {
-        "ann": "chem 0.00",
-        "cy": "math 0.00",
-        "pat": "chem 10000.00",
-        "sam": "chem 10000.00",
-        "gil": "chem 10000.00",
-        "dee": "sci 50000.00",
-        "bob": "po 0.00 buyer",
-        "bea": "po 0.00 buyer",
-    }
-    tokens = {name: add_person(office, name, rest) for name, rest in people.items()}
-    office.ok("FUND nsf lab:0.00:pat")
-    office.ok("FUND gift lab:0.00:gil")
-    office.ok("STANDINS pat sam")
-    office.ok("OVERSIGHT chem dean:10000.00:dee")
-    return {"office": OFFICE_TOKEN, **tokens}
+from support.campus import ALWAYS, add_person, add_staff, fill_memory
+from support.harness import OFFICE_TOKEN, PORT, Client, Server
+from support.largest import check_largest_request, submit_largest_request
 
 
 def check_kill_and_redelivery():
@@ -228,54 +149,6 @@ def check_data_before_records():
         assert second.startswith("approval ") and second.endswith(" valid=yes")
 
 
-def submit_largest_request(fund_stages=10, is_overseen=False):
-    """The most lines, each on a fund with the most stages, signed at the end of the longest chain.
-
-    If it's overseen, both lists have the most stages too, and its total is the highest limit.
-    Returns its lines, and the clients of its requester, its signer and a buyer.
-    """
-    office = Client(OFFICE_TOKEN)
-    most = "1000000000000.00"
-    people = [f"{n:064}" for n in range(20)]
-    tokens = [add_person(office, name, f"chemistry {most}") for name in people]
-    for name, stand_in in zip(people, people[1:]):
-        office.ok(f"STANDINS {name} {' '.join([stand_in] + [people[0]] * 19)}")
-        office.ok(f"AWAY {name} {' '.join([ALWAYS] * 50)}")
-
-    funds = [f"{n:064}" for n in range(100)]
-    stages = [f"{n:064}:0.00:{','.join(people)}" for n in range(10)]
-    for fund in funds:
-        office.ok(f"FUND {fund} {' '.join(stages[:fund_stages])}")
-
-    if is_overseen:
-        for scope in ["chemistry", "*"]:
-            office.ok(f"OVERSIGHT {scope} {' '.join(stages)}")
-            assert office.ok(f"SHOW OVERSIGHT {scope}").split() == [scope] + stages
-
-    ann = Client(add_person(office, "ann", "chemistry 0.00"))
-    bea = Client(add_person(office, "bea", "purchasing 0.00 buyer"))
-    amount = "10000000000.00" if is_overseen else most
-    lines = [f"{fund} {amount} {'x' * 500}" for fund in funds]
-    ann.ok(f"SUBMIT r1 {' | '.join(lines)}")
-    return lines, ann, Client(tokens[-1]), bea
-
-
-def check_largest_request(fund_stages=3):
-    """With all 10 stages this takes a minute, so slow/most_approvals.py does that."""
-    with Server("largest"):
-        lines, ann, signer, bea = submit_largest_request(fund_stages)
-        while tickets := signer.listing("INBOX"):
-            for ticket in tickets:
-                signer.ok(f"APPROVE {ticket.split()[0]}")
-
-        assert len(ann.listing("SHOW REQUEST 1")) == 1 + 100 + 100 * fund_stages + 1
-        ann.ok(f"AMEND 1 {' | '.join(reversed(lines))}")
-        Client(OFFICE_TOKEN).ok("HANDOVER 1 bea")
-        [ticket] = bea.listing("INBOX")
-        assert " by=bea " in ticket and " total=100000000000000.00 " in ticket
-        bea.ok(f"TAKE {ticket.split()[0]}")
-
-
 def check_largest_oversight():
     """Each oversight stage rejects the largest request, and then approves it."""
     with Server("overseen"):
@@ -323,28 +196,6 @@ def check_many_clients():
         assert len({sam.delivery() for _ in ids}) == len(ids)
 
 
-def large_lines(fund):
-    return " | ".join([f"{fund} 1.00 {'x' * 500}"] * 100)
-
-
-def fill(token, lines, prefix="r"):
-    """Has one person submit requests, within their quota, until there's no room for more.
-
-    Returns how many were accepted.
-    """
-    client = Client(token)
-    for n in range(1000):
-        if (reply := client.send(f"SUBMIT {prefix}{n} {lines}")) == "ERR unavailable":
-            return n
-        assert reply.startswith("OK"), reply
-
-    assert False, "it never filled"
-
-
-def fill_memory(office):
-    return fill(add_person(office, "eve", "arts 0.00"), large_lines("bulk"))
-
-
 def check_full_memory():
     """When one person has filled the store, others can still read, and the office can still act."""
     with Server("full", STET_MEMORY="64M"):
@@ -365,7 +216,7 @@ def check_full_memory():
             ]
 
         before = small_replies()
-        count = fill_memory(office)
+        count = fill_memory(add_person(office, "eve", "arts 0.00"), "bulk")
         assert len(pat.listing("INBOX")) == 1
         assert small_replies() == before
         assert len(office.listing("REQUESTS")) == 20
@@ -410,7 +261,7 @@ if __name__ == "__main__":
         check_data_before_oversight,
         check_data_before_records,
         check_many_clients,
-        check_largest_request,
+        lambda: check_largest_request(fund_stages=3),
         check_largest_oversight,
         check_full_memory,
         check_leaky_client,
