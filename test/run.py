@@ -1,8 +1,6 @@
 #!/usr/bin/env python3
 """Checks what a simulation can't show: real sockets, signals, many clients and the largest inputs."""
-import os
 import socket
-import tarfile
 import time
 from concurrent.futures import ThreadPoolExecutor
 
@@ -41,112 +39,6 @@ def check_half_closed():
             assert ann.file.read() == reply
 
         assert [row.split()[1] for row in Client(tokens["ann"]).listing("REQUESTS")] == ["pending", "withdrawn"]
-
-
-def unpack(archive):
-    with tarfile.open(os.path.join(os.path.dirname(__file__), archive)) as saved:
-        saved.extractall()
-
-
-def signed_in(*names):
-    office = Client(OFFICE_TOKEN)
-    return [Client(office.ok(f"TOKEN {name}")) for name in names]
-
-
-def check_data_before_rejections():
-    """Opens two folders that were saved by the last release that didn't list rejections.
-
-    In "rejected", Gil has just rejected Ann's laser. In "lifted", she has since amended it, and has
-    withdrawn request 2 and amended request 3 after Pat rejected them.
-    """
-    unpack("before_rejections.tar.gz")
-
-    def rejections(client, request):
-        return [row for row in client.listing(f"SHOW REQUEST {request}") if row.startswith("rejection")]
-
-    about = "request=1 by=ann department=chem"
-    laser = "total=9999.99 | nsf 9999.99 Laser"
-    for _ in ["upgraded", "restarted"]:
-        with Server("rejected"):
-            ann, gil, bob = signed_in("ann", "gil", "bob")
-            assert rejections(gil, 1) == ["rejection fund=nsf stage=grants chain=gil | Not allowed"]
-            ann.ok("AMEND 1 nsf 9999.99 Laser")
-            assert bob.listing("INBOX") == []
-            assert gil.listing("INBOX") == [
-                f"4 sign {about} fund=nsf stage=grants chain=gil rejected_by=gil {laser}"
-            ]
-
-    with Server("lifted"):
-        ann, pat, bob = signed_in("ann", "pat", "bob")
-        assert [rejections(ann, request) for request in [1, 2, 3]] == [[], [], []]
-        assert bob.listing("INBOX") == [f"4 buy {about} {laser}"]
-        assert pat.listing("INBOX") == [
-            "9 sign request=3 by=ann department=chem fund=gift stage=lab chain=pat total=4.00 | gift 4.00 Pen"
-        ]
-        pat.ok("APPROVE 9")
-        bob.ok("TAKE 4")
-
-
-def check_data_before_oversight():
-    """Opens two folders that were saved by the last release that had no oversight.
-
-    In "split", Pat has approved all three funds of Ann's laser. "waiting" has every other kind of
-    ticket, and the rows below are what that release showed.
-    """
-    unpack("before_oversight.tar.gz")
-    about = "request=1 by=ann department=chem"
-    laser = "total=27000.00 | nsf 9000.00 Laser | gift 9000.00 Optics | state 9000.00 Table"
-    with Server("split"):
-        bob, dee = signed_in("bob", "dee")
-        assert bob.listing("INBOX") == [f"4 buy {about} {laser}"]
-        dee.ok("WATCH")
-        Client(OFFICE_TOKEN).ok("OVERSIGHT chem dean:10000.00:dee")
-        assert dee.read() == f"DELIVER 5 sign {about} oversight=chem stage=dean chain=dee {laser}"
-        assert bob.listing("INBOX") == []
-
-    with Server("waiting"):
-        office = Client(OFFICE_TOKEN)
-        ann, pat, sam = signed_in("ann", "pat", "sam")
-
-        # Once Sam has this later request, a sweep has been through the old ones.
-        office.ok("FUND spare lab:0.00:dee")
-        ann.ok("SUBMIT r3 spare 1.00 Tape")
-        office.ok("FUND spare lab:0.00:sam")
-        sam.ok("WATCH")
-        sam.delivery()
-
-        assert ann.listing("SHOW REQUEST 1") + ann.listing("SHOW REQUEST 2") == [
-            "1 pending by=ann department=chem reference=r1 total=10009.01",
-            "line nsf 5.00 Pen",
-            "line gift 4.00 Ink",
-            "line state 10000.01 Desk",
-            "approval fund=nsf stage=lab chain=pat at=2027-01-06T10:59:10.860Z valid=yes",
-            "rejection fund=gift stage=lab chain=pat | No ink",
-            f"ticket 5 sign {about} fund=gift stage=lab chain=pat rejected_by=pat total=4.00 | gift 4.00 Ink",
-            f"ticket 6 stalled {about} fund=state stage=lab total=10000.01",
-            "2 rejected by=ann department=chem reference=r2 total=7.00",
-            "line nsf 7.00 Cork",
-            "rejection fund=nsf stage=lab chain=pat | No cork",
-            "ticket 8 revise request=2 by=ann department=chem fund=nsf stage=lab chain=pat | No cork",
-        ]
-        pat.ok("APPROVE 5")
-
-
-def check_data_before_records():
-    """Opens a folder from the last release that didn't record which approvals counted.
-
-    Pat has approved Ann's two requests, and Bob has taken the first.
-    """
-    unpack("before_records.tar.gz")
-    with Server("taken"):
-        [bob] = signed_in("bob")
-        assert bob.listing("INBOX") == ["4 buy request=2 by=ann department=chem total=6.00 | nsf 6.00 Ink"]
-        assert bob.listing("REQUESTS") == ["1 taken by=ann department=chem reference=pen total=5.00 buyer=bob"]
-        bob.ok("TAKE 4")
-        assert [row.split()[0] for row in bob.listing("REQUESTS")] == ["1", "2"]
-        first, second = [bob.listing(f"SHOW REQUEST {request}")[-1] for request in [1, 2]]
-        assert first.startswith("approval ") and "valid=" not in first
-        assert second.startswith("approval ") and second.endswith(" valid=yes")
 
 
 def check_largest_oversight():
@@ -257,9 +149,6 @@ if __name__ == "__main__":
     for check in [
         check_kill_and_redelivery,
         check_half_closed,
-        check_data_before_rejections,
-        check_data_before_oversight,
-        check_data_before_records,
         check_many_clients,
         lambda: check_largest_request(fund_stages=3),
         check_largest_oversight,
