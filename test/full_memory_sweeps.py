@@ -1,13 +1,13 @@
 #!/usr/bin/env python3
-"""Checks that other people's large requests don't keep a small one from its stand-in."""
+"""Checks that when memory is full, other people's large requests don't keep one from its stand-in."""
 import time
 
 from support.campus import ALWAYS, add_person, add_staff, fill_memory, large_lines, whole_inbox
 from support.harness import Client, Server, wait_until
-from support.slow_sweeps import check_slow_routing
 
 
-def check_full_memory():
+def check_small_request_moves():
+    """Ann's pen goes to the stand-in, though 200 large requests ahead of it have no room to move."""
     with Server("full", STET_MEMORY="64M") as server:
         tokens = add_staff()
         office, cy = Client(tokens["office"]), Client(tokens["cy"])
@@ -71,8 +71,7 @@ def check_no_room_for_others(stalled_lines, each, filled_with="64M"):
 
 
 if __name__ == "__main__":
-    check_full_memory()
+    check_small_request_moves()
     check_no_room_for_others(large_lines("bulk"), each=60)
     check_no_room_for_others(large_lines("bulk"), each=60, filled_with="80M")
     check_no_room_for_others(" | ".join([f"bulk 1.00 {'x' * 500}"] * 7), each=1000)
-    check_slow_routing(size=5000, requests=2, is_busy=True)

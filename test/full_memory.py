@@ -1,11 +1,64 @@
 #!/usr/bin/env python3
-"""Checks what still works when people have filled the server's memory."""
+"""Checks which commands and queries still work when people have filled the server's memory."""
 import multiprocessing
 from concurrent.futures import ThreadPoolExecutor
 
 from support import harness
 from support.campus import ALWAYS, add_person, add_staff, fill_memory, large_lines
-from support.harness import Client, Server
+from support.harness import OFFICE_TOKEN, Client, Server
+
+
+def check_others_carry_on():
+    """When one person has filled the store, others can still read, and the office can still act."""
+    with Server("carry-on", STET_MEMORY="64M"):
+        office = Client(OFFICE_TOKEN)
+        ann = Client(add_person(office, "ann", "chemistry 0.00"))
+        pat = Client(add_person(office, "pat", "chemistry 5000.00"))
+        gus = Client(add_person(office, "gus", "arts 5000.00"))
+        office.ok("FUND nsf lab:0.00:pat")
+        office.ok("FUND bulk lab:0.00:gus")
+        ann.ok("SUBMIT r1 nsf 5.00 Pen")
+
+        def small_replies():
+            listings = [(client, line) for client in [ann, pat] for line in ["INBOX", "REQUESTS"]]
+            listings += [(office, "INBOX")] + [(client, "SHOW REQUEST 1") for client in [ann, pat, office]]
+            return [client.listing(line) for client, line in listings] + [
+                office.ok("SHOW PERSON pat"),
+                ann.ok("SHOW FUND nsf"),
+            ]
+
+        before = small_replies()
+        count = fill_memory(add_person(office, "eve", "arts 0.00"), "bulk")
+        assert len(pat.listing("INBOX")) == 1
+        assert small_replies() == before
+        assert len(office.listing("REQUESTS")) == 20
+
+        # Deliveries need no room to spare, however large the tickets are.
+        gus.ok("WATCH")
+        assert [int(gus.delivery()) for _ in range(count)] == list(range(2, 2 + count))
+
+        # Pat's limit is cut, so the ticket has to move, to somebody who's new.
+        sam = Client(add_person(office, "sam", "chemistry 5000.00"))
+        for line in ["PERSON pat chemistry 0.00", "STANDINS pat sam", "FUND nsf lab:0.00:pat,sam"]:
+            office.ok(line)
+
+        assert pat.send("APPROVE 1") == "ERR gone"
+        sam.ok("WATCH")
+        assert int(sam.delivery()) > count + 1
+
+
+def check_office_can_hand_over():
+    """The office can still hand a request over when one person has filled the store."""
+    with Server("hand-over", STET_MEMORY="64M"):
+        office = Client(OFFICE_TOKEN)
+        ann = Client(add_person(office, "ann", "chemistry 0.00"))
+        add_person(office, "gus", "arts 5000.00")
+        office.ok("FUND bulk lab:0.00:gus")
+        fill_memory(add_person(office, "eve", "arts 0.00"), "bulk")
+        office.ok("HANDOVER 1 ann")
+        assert ann.listing("REQUESTS") == [
+            "1 pending by=ann submitted_by=eve department=arts reference=r0 total=100.00"
+        ]
 
 
 def approve_large_request(tokens):
@@ -174,6 +227,8 @@ def check_on_own_port(number, way):
 
 
 if __name__ == "__main__":
+    check_others_carry_on()
+    check_office_can_hand_over()
     check_office_can_stop_a_purchase()
 
     # A large reply waits 30 s for memory before it gets ERR busy, so these run side by side.

@@ -1,10 +1,10 @@
 #!/usr/bin/env python3
-"""Checks that someone who loses the right to sign during a slow sweep isn't given the request."""
+"""Checks that a sweep ends, and asks only those who may sign, when real time passes as it runs."""
 from datetime import datetime, timedelta, timezone
 
 from support.campus import add_staff, whole_inbox
 from support.harness import Client, Server, sleep_until, wait_until
-from support.slow_sweeps import check_changing_route, check_lost_right
+from support.slow_sweeps import check_changing_route, check_lost_right, check_slow_routing
 
 
 def check_start_within_a_millisecond():
@@ -26,3 +26,4 @@ if __name__ == "__main__":
     check_lost_right("stand-in", wide=2, seconds=0.5)
     check_lost_right("clock", wide=2, seconds=0.5)
     check_changing_route(wide=2)
+    check_slow_routing(size=5000, requests=2, is_busy=True)
