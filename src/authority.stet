@@ -1,7 +1,7 @@
 // Who may change what. Each rule starts from a difference in the stored data, and names the only
 // command and caller that could have made it. `commands.run` is proved to keep them all.
 import ./access { Caller }
-import ./duties { may_be_asked }
+import ./duties { is_current_question }
 import ./inboxes { Ticket }
 import ./policy { Person }
 import ./protocol { Command }
@@ -110,11 +110,11 @@ pub spec fn Act.may_change_status(self, after: State, id: RequestId) -> Bool {
     // record says which approvals were valid.
     :taken(buyer) => @caller == :person(buyer)
       and @caller.is_buyer(@before.policy)
-      and @command is :answer(number, :order)
+      and @command is :answer(number, :take)
       and @before.purchases.inboxes.tickets.row(number)
         == some(Ticket { request: id, duty: :buy(later.lines) })
       and earlier.status is :open
-      and later.has_every_approval(@before.policy)
+      and later.is_approved_spec(@before.policy)
       and later.is_judged_by(later.valid_when_taken, @before.policy)
   }
 }
@@ -201,5 +201,5 @@ spec fn Act.answers(
     and @before.purchases.inboxes.tickets.row(number)
       == some(Ticket { request: id, duty: :sign(question) })
     and request.status is :open
-    and may_be_asked(question, request, @before.policy, @now)
+    and is_current_question(question, request, @before.policy, @now)
 }

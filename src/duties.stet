@@ -1,4 +1,5 @@
-// Works out what a request is waiting for, and from whom.
+// Works out what a request is waiting for, and from whom. A name that ends in `_spec` is the spec
+// of the function that has the rest of that name, and the two must stay apart.
 import server/store
 import ./lines { Lines, StageList, funds_of, total_under }
 import ./policy { Policy, Stage }
@@ -29,7 +30,7 @@ pub type Duty =
   | buy(Lines)
   | stalled(fund: Name, stage: Name)  // Earlier releases saved this, and no new ticket has it.
 
-pub type Answer = approve | reject(reason: Description) | order
+pub type Answer = approve | reject(reason: Description) | take
 
 pub type Inbox = person(Name) | buyers | office
 
@@ -54,7 +55,7 @@ pub fn Duty.list(self) -> StageList? {
 pub fn duties_for(request: Request, policy: Policy, now: Moment) -> List<Duty> {
   // **The buyers' queue** gets a request exactly when it's open and has every approval it needs.
   claim result.has(:buy(request.lines))
-    == (request.status is :open and request.has_every_approval(policy))
+    == (request.status is :open and request.is_approved_spec(policy))
   claim every duty in result {
     if duty is :buy(lines) { lines == request.lines }
   }
@@ -62,11 +63,11 @@ pub fn duties_for(request: Request, policy: Policy, now: Moment) -> List<Duty> {
   // **Approvers** are asked only what they may sign, and only when it's their stage's turn. One
   // who's away is asked only if nobody who's here could sign.
   claim every duty in result {
-    if duty is :sign(question) { may_be_asked(question, request, policy, now) }
+    if duty is :sign(question) { is_current_question(question, request, policy, now) }
   }
 
   claim every duty in result {
-    if duty is :sign(question) { has_authority(question, request, policy, now) }
+    if duty is :sign(question) { has_authority_spec(question, request, policy, now) }
   }
 
   // **Overseers** are shown just the request's lines, and never their own or too large a total.
@@ -87,7 +88,7 @@ pub fn duties_for(request: Request, policy: Policy, now: Moment) -> List<Duty> {
   claim every duty in result {
     match duty {
       :sign(Question { list, .. }) | :unstall(Stall { list, .. }) =>
-        request.has_reached(policy, list)
+        request.has_reached_spec(policy, list)
       else => true
     }
   }
@@ -103,7 +104,7 @@ pub fn duties_for(request: Request, policy: Policy, now: Moment) -> List<Duty> {
 
   claim every scope: Scope {
     if request.status is :open
-        and request.has_reached(policy, :oversight(scope))
+        and request.has_reached_spec(policy, :oversight(scope))
         and not request.has_approval_from(policy, :oversight(scope)) {
       any duty in result {
         is_about(duty, :oversight(scope)) and can_be_done(duty, request, policy, now)
@@ -144,7 +145,7 @@ fn duties_for_list(request: Request, policy: Policy, list: StageList, now: Momen
   claim every duty in result { is_about(duty, list) }
   claim result.is_empty() or any duty in result { can_be_done(duty, request, policy, now) }
   claim every duty in result {
-    if duty is :sign(question) { may_be_asked(question, request, policy, now) }
+    if duty is :sign(question) { is_current_question(question, request, policy, now) }
   }
 
   claim every duty in result {
@@ -165,28 +166,28 @@ fn duties_for_list(request: Request, policy: Policy, list: StageList, now: Momen
 // Whether a duty that was worked out earlier, for the same request, may get a new ticket now. It
 // does no harm to tell the office of a stall that's just been mended.
 pub fn may_issue(duty: Duty, request: Request, policy: Policy, now: Moment) -> Bool {
-  claim result == may_be_issued(duty, request, policy, now)
+  claim result == may_issue_spec(duty, request, policy, now)
 
   match duty {
-    :sign(question) => may_ask(question, request, policy, now)
+    :sign(question) => has_authority(question, request, policy, now)
     :buy(_) => request.is_approved(policy)
     :unstall(_) | :stalled(_, _) | :revise(_, _) => true
   }
 }
 
-pub spec fn may_be_issued(duty: Duty, request: Request, policy: Policy, now: Moment) -> Bool {
-  (if duty is :sign(question) { has_authority(question, request, policy, now) })
-    and if duty is :buy(_) { request.has_every_approval(policy) }
+pub spec fn may_issue_spec(duty: Duty, request: Request, policy: Policy, now: Moment) -> Bool {
+  (if duty is :sign(question) { has_authority_spec(question, request, policy, now) })
+    and if duty is :buy(_) { request.is_approved_spec(policy) }
 }
 
 // Whether a new ticket may put this question now. Its chain needn't be the first choice, so this
 // takes no search.
-pub fn may_ask(question: Question, request: Request, policy: Policy, now: Moment) -> Bool {
-  claim result == has_authority(question, request, policy, now)
+pub fn has_authority(question: Question, request: Request, policy: Policy, now: Moment) -> Bool {
+  claim result == has_authority_spec(question, request, policy, now)
 
   Question { list, chain, .. } = question
   request.status is :open
-    and request.has_come_to(policy, list)
+    and request.has_reached(policy, list)
     and request.next_stage(policy, list) is some(stage)
     and stage.name == question.stage
     and stage.signers.has(chain[0])
@@ -196,20 +197,23 @@ pub fn may_ask(question: Question, request: Request, policy: Policy, now: Moment
 // **The right to sign.** It's the stage's turn, and the chain starts with one of its signers. Each
 // later person stands in for the one before, who's away. It's nobody's own request, and every limit
 // covers the amount.
-pub spec fn has_authority(
+pub spec fn has_authority_spec(
   question: Question,
   request: Request,
   policy: Policy,
   now: Moment,
 ) -> Bool {
   request.status is :open
-    and request.has_reached(policy, question.list)
+    and request.has_reached_spec(policy, question.list)
     and stage_in_turn(request, policy, question.list, question.stage) is some(stage)
     and stage.signers.has(question.chain[0])
     and routing.is_lawful(question.chain, request, policy, question.list, now)
 }
 
-pub spec fn may_be_asked(
+// Whether the question may be answered as it stands. It shows the current lines and the last
+// rejecter, its chain is lawful for the stage in turn, and it waits with someone who's away only if
+// nobody who's here could sign.
+pub spec fn is_current_question(
   question: Question,
   request: Request,
   policy: Policy,

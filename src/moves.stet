@@ -1,5 +1,5 @@
 // Works out a request's new tickets from a snapshot, so that no writer has to wait for routing.
-import ./duties { Duty, duties_for, may_be_issued, may_issue }
+import ./duties { Duty, duties_for, may_issue_spec, may_issue }
 import ./policy { Policy }
 import ./requests { Request }
 import ./state { State }
@@ -49,11 +49,11 @@ pub fn what_stands(
   now: Moment,
 ) -> List<Duty> {
   claim every duty in planned {
-    result.has(duty) == (held.has(duty) or may_be_issued(duty, request, policy, now))
+    result.has(duty) == (held.has(duty) or may_issue_spec(duty, request, policy, now))
   }
 
   claim every duty in result { planned.has(duty) or held.has(duty) }
-  claim if (every duty in planned { may_be_issued(duty, request, policy, now) }) {
+  claim if (every duty in planned { may_issue_spec(duty, request, policy, now) }) {
     every duty in result { planned.has(duty) }
   }
 

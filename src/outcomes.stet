@@ -30,7 +30,7 @@ pub spec fn is_proper(act: Act) -> Bool {
 // Whether the ticket is the caller's, and asks for this kind of answer.
 pub spec fn may_answer(act: Act, ticket: Ticket, answer: Answer) -> Bool {
   act.caller.is_addressed_by(ticket, act.before.policy)
-    and (answer, ticket.duty) is (:approve | :reject(_), :sign(_)) | (:order, :buy(_))
+    and (answer, ticket.duty) is (:approve | :reject(_), :sign(_)) | (:take, :buy(_))
 }
 
 // Whether the stored data now shows what the command asked for.
@@ -56,7 +56,7 @@ pub spec fn is_done(act: Act, after: State) -> Bool {
           and every approval in request.approvals {
             approval.question.list != question.list or approval.question.stage != question.stage
           }
-        (:order, :buy(_)) => request.status is :taken(buyer) and act.caller == :person(buyer)
+        (:take, :buy(_)) => request.status is :taken(buyer) and act.caller == :person(buyer)
         else => false
       }
     :set_absences(name, absences) => act.before.policy.people.row(name) is some(person)

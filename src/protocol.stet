@@ -57,7 +57,7 @@ pub fn parse(line: [u8]) -> Message {
     "WITHDRAW" => :command(:withdraw(RequestId(parse_number(arguments))))
     "APPROVE" => :command(:answer(TicketId(parse_number(arguments)), :approve))
     "REJECT" => :command(parse_reject(arguments))
-    "TAKE" => :command(:answer(TicketId(parse_number(arguments)), :order))
+    "TAKE" => :command(:answer(TicketId(parse_number(arguments)), :take))
     "INBOX" => :query(:inbox(TicketId(parse_position(arguments))))
     "REQUESTS" => :query(:requests(RequestId(parse_position(arguments))))
     "SHOW" => :query(parse_show(arguments))

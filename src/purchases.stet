@@ -3,7 +3,7 @@
 import time
 import server/store
 import ./access { Caller }
-import ./duties { Answer, duties_for, may_be_issued }
+import ./duties { Answer, duties_for, may_issue_spec }
 import ./footprints
 import ./inboxes { Inboxes }
 import ./lines { Lines }
@@ -155,7 +155,7 @@ pub fn Purchases.answer(
   match (answer, ticket.duty) {
     (:approve, :sign(question)) => request.approve(question, proof_only(policy), now)
     (:reject(reason), :sign(question)) => request.reject(question, reason)
-    (:order, :buy(_)) => request.hand_to(name, policy)
+    (:take, :buy(_)) => request.take(name, policy)
     else => fail Refusal.forbidden
   }
 
@@ -228,7 +228,7 @@ pub fn Purchases.reroute(edit self, policy: Policy, move: Move, now: Moment) -> 
   claim if @requests.row(move.request) is some(request)
       and move.seen.purchases.requests.row(move.request) == some(request) {
     every duty in move.duties {
-      if may_be_issued(duty, request, policy, now) { @inboxes.has_ticket(move.request, duty) }
+      if may_issue_spec(duty, request, policy, now) { @inboxes.has_ticket(move.request, duty) }
     }
   }
 
@@ -236,7 +236,7 @@ pub fn Purchases.reroute(edit self, policy: Policy, move: Move, now: Moment) -> 
   claim if @requests.row(move.request) is some(request)
       and move.seen.purchases.requests.row(move.request) == some(request)
       and (move.duties == duties_for(request, policy, now)
-        or every duty in move.duties { may_be_issued(duty, request, policy, now) }) {
+        or every duty in move.duties { may_issue_spec(duty, request, policy, now) }) {
     @inboxes.are_assigned(move.request, move.duties)
   }
 
@@ -267,7 +267,7 @@ pub spec fn Purchases.has_issued_rightly_since(
     if @inboxes.tickets.row(id) is some(ticket) and before.inboxes.tickets.row(id) != some(ticket) {
       @requests.row(ticket.request) is some(request)
         and request.status is :open
-        and may_be_issued(ticket.duty, request, policy, now)
+        and may_issue_spec(ticket.duty, request, policy, now)
         and if ticket.duty is :buy(lines) { lines == request.lines }
     }
   }

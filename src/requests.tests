@@ -19,11 +19,11 @@ test "a fund's stages go in order, and a threshold counts all of its lines" {
   expect request.next_stage(policy, :fund("nsf"))?.name == "grants"
 
   request.sign("nsf", "grants", ["gail"])
-  expect request.hand_to("bea", policy) fails :gone
+  expect request.take("bea", policy) fails :gone
 
   request.sign("gift", "donor", ["gus"])
-  request.hand_to("bea", policy)
-  expect request.hand_to("bo", policy) fails :gone
+  request.take("bea", policy)
+  expect request.take("bo", policy) fails :gone
 }
 
 test "an approval counts only from the stage's signer, and within every limit in its chain" {

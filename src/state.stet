@@ -2,7 +2,7 @@
 import server/saved_state
 import server/store
 import ./access { Tokens }
-import ./duties { may_ask }
+import ./duties { has_authority }
 import ./inboxes { Ticket }
 import ./policy { Policy }
 import ./purchases { Purchases }
@@ -81,8 +81,10 @@ fn offers_only_approved(before: State, after: State) -> Bool {
 fn asks_only_with_authority(before: State, after: State, now: Moment) -> Bool {
   after.purchases.inboxes.tickets.all_changes(before.purchases.inboxes.tickets, (_, _, ticket) => {
     some(Ticket { request: id, duty: :sign(question) }) = ticket else return true
-    after.purchases.requests.read(id, request => may_ask(question, request, after.policy, now))
-      else false
+    after.purchases.requests.read(
+      id,
+      request => has_authority(question, request, after.policy, now),
+    ) else false
   })
 }
 

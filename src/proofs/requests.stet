@@ -3,11 +3,11 @@ part of requests
 
 // The harm that the rule is there to prevent, whatever stages and thresholds the office has set.
 pub proof fn nothing_is_bought_unseen(request: Request, policy: Policy, line: Line) {
-  require request.has_approval_for_every_line(policy), request.lines.has(line)
+  require request.is_approved_by_funds_spec(policy), request.lines.has(line)
 
   claim any approval in request.approvals {
     approval.question.lines.has(line)
-      and not request.belongs_to(approval.question.approver())
+      and not request.is_own_spec(approval.question.approver())
       and policy.people.row(approval.question.approver()) is some(approver)
       and line.amount <= approver.limit
   }
@@ -21,7 +21,7 @@ pub proof fn nothing_rejected_is_bought(
   rejection: Rejection,
   line: Line,
 ) {
-  require request.has_approval_for_every_line(policy), request.rejections.has(rejection)
+  require request.is_approved_by_funds_spec(policy), request.rejections.has(rejection)
   require request.lines.has(line), rejection.question.list == :fund(line.fund)
   require policy.funds.row(line.fund) is some(fund)
     and any stage in fund.stages { stage.name == rejection.question.stage }
@@ -40,7 +40,7 @@ pub proof fn nothing_is_bought_without_oversight(
   scope: Scope,
   stage: Stage,
 ) {
-  require request.has_every_approval(policy), scope == request.department or scope == "*"
+  require request.is_approved_spec(policy), scope == request.department or scope == "*"
   require policy.oversight.row(scope) is some(oversight) and oversight.stages.has(stage)
   require stage.threshold <= request.lines.sum(line => line.amount)
     or request.was_rejected_at(:oversight(scope), stage.name)
@@ -74,7 +74,7 @@ pub fn amending_elsewhere_keeps_approval(
   list: StageList,
   stage: Stage,
 ) -> ProofOnly<Bool> fails nothing {
-  proved require request.has_approval_at(policy, list, stage)
+  proved require request.has_approval_at_spec(policy, list, stage)
   proved require every line in lines {
     if line.is_under(list) { lines.count_of(line) <= request.lines.count_of(line) }
   }
@@ -95,7 +95,7 @@ pub fn amending_elsewhere_keeps_approval(
     if approval.question.list == list { amended.is_shown_by(approval.question) }
   }
 
-  proof_only(amended.has_approval_at(policy, list, stage))
+  proof_only(amended.has_approval_at_spec(policy, list, stage))
 }
 
 proof fn fewer_lines_draw_less(list: StageList, fewer: [Line], more: [Line]) {

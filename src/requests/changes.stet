@@ -11,7 +11,9 @@ pub fn Request.approve(edit self, take question: Question, policy: ProofOnly<Pol
   claim @approvals
     == (old self).approvals_apart_from(old question)
       + [Approval { question: old question, at: now }]
-  claim @is_same_request(old self) and @lines == old @lines and @status == old @status
+  claim @is_same_submission_and_requester(old self)
+    and @lines == old @lines
+    and @status == old @status
 
   // An earlier approval of this stage can be here if it stopped being valid.
   @approvals.retain(earlier => not earlier.question.is_same_stage(question))
@@ -24,7 +26,7 @@ pub fn Request.reject(edit self, take question: Question, reason: Description) {
   claim @rejections
     == (old self).rejections_apart_from(old question)
       + [Rejection { question: old question, reason }]
-  claim @is_same_request(old self) and @lines == old @lines
+  claim @is_same_submission_and_requester(old self) and @lines == old @lines
 
   // Otherwise an approval that had stopped being valid could come back and overrule this.
   @approvals.retain(earlier => not earlier.question.is_same_stage(question))
@@ -46,7 +48,7 @@ pub fn Request.amend(edit self, take lines: Lines) {
     @status == if old lines == old @lines { old @status } else { :open }
   }
 
-  claim @is_same_request(old self)
+  claim @is_same_submission_and_requester(old self)
   claim every name: Name {
     @amenders.has(name)
       == ((old @amenders).has(name) or (name == @requester and @lines != old @lines))
@@ -81,7 +83,9 @@ pub fn Request.amend(edit self, take lines: Lines) {
 pub fn Request.withdraw(edit self) {
   claim fails == (old @status is :taken(_) | :withdrawn)
   claim if succeeds { @status is :withdrawn }
-  claim @is_same_request(old self) and @lines == old @lines and @approvals == old @approvals
+  claim @is_same_submission_and_requester(old self)
+    and @lines == old @lines
+    and @approvals == old @approvals
 
   @check_not_closed()
   @status = :withdrawn
@@ -106,11 +110,13 @@ pub fn Request.check_not_closed(self) {
 }
 
 // Gives the request to a buyer, after which nothing about it changes.
-pub fn Request.hand_to(edit self, buyer: Name, policy: Policy) {
-  claim succeeds == (old @status is :open and (old self).has_every_approval(policy))
-  claim if succeeds { @status == :taken(buyer) and @has_every_approval(policy) }
+pub fn Request.take(edit self, buyer: Name, policy: Policy) {
+  claim succeeds == (old @status is :open and (old self).is_approved_spec(policy))
+  claim if succeeds { @status == :taken(buyer) and @is_approved_spec(policy) }
   claim if succeeds { @is_judged_by(@valid_when_taken, policy) }
-  claim @is_same_request(old self) and @lines == old @lines and @approvals == old @approvals
+  claim @is_same_submission_and_requester(old self)
+    and @lines == old @lines
+    and @approvals == old @approvals
 
   if @status is not :open or not @is_approved(policy) { fail Refusal.gone }
   @valid_when_taken = @validity(policy)

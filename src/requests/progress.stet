@@ -10,13 +10,13 @@ pub fn Request.next_stage(self, policy: Policy, list: StageList) -> Stage? {
   amount = total_under(list, @lines)
   policy.stages_of(list).first_where(stage => {
     (stage.threshold <= amount or @rejected_by(list, stage.name) is not none)
-      and not @has_passed(policy, list, stage)
+      and not @has_approval_at(policy, list, stage)
   })
 }
 
 // An approval is judged by the policy as it is now, and not as it was when it was given.
-fn Request.has_passed(self, policy: Policy, list: StageList, stage: Stage) -> Bool {
-  claim result == @has_approval_at(policy, list, stage)
+fn Request.has_approval_at(self, policy: Policy, list: StageList, stage: Stage) -> Bool {
+  claim result == @has_approval_at_spec(policy, list, stage)
 
   amount = total_under(list, @lines)
   @approvals.any(approval => {
@@ -32,7 +32,7 @@ fn Question.counts_at(self, stage: Stage, amount: Usd, policy: Policy) -> Bool {
 
 // Whether one of this request's approvals still counts.
 fn Request.is_valid(self, policy: Policy, approval: Approval) -> Bool {
-  claim if @approvals.has(approval) { result == @has_valid(approval, policy) }
+  claim if @approvals.has(approval) { result == @is_valid_spec(policy, approval) }
 
   question = approval.question
   amount = total_under(question.list, @lines)
@@ -53,7 +53,7 @@ pub fn Request.validity(self, policy: Policy) -> List<Bool>? {
 }
 
 pub fn Request.is_approved_by_funds(self, policy: Policy) -> Bool {
-  claim result == @has_approval_for_every_line(policy)
+  claim result == @is_approved_by_funds_spec(policy)
 
   funds_of(@lines).all(fund => @next_stage(policy, :fund(fund)) is none)
 }
@@ -65,8 +65,8 @@ pub fn Request.next_scope(self, policy: Policy) -> Scope? {
 }
 
 // Whether it's this list's turn, or has been.
-pub fn Request.has_come_to(self, policy: Policy, list: StageList) -> Bool {
-  claim result == @has_reached(policy, list)
+pub fn Request.has_reached(self, policy: Policy, list: StageList) -> Bool {
+  claim result == @has_reached_spec(policy, list)
 
   match list {
     :fund(name) => @lines.any(line => line.fund == name)
@@ -77,7 +77,7 @@ pub fn Request.has_come_to(self, policy: Policy, list: StageList) -> Bool {
 }
 
 pub fn Request.is_approved(self, policy: Policy) -> Bool {
-  claim result == @has_every_approval(policy)
+  claim result == @is_approved_spec(policy)
 
   @is_approved_by_funds(policy) and @next_scope(policy) is none
 }

@@ -1,32 +1,33 @@
 // The terms in which claims about a request are stated. They call none of the code that they check,
-// however alike they look, or one slip would change both.
+// however alike they look, or one slip would change both. A name that ends in `_spec` is the spec
+// of the function that has the rest of that name.
 part of requests
 
 // ## The rule for the buyers' queue
 
-pub spec fn Request.has_every_approval(self, policy: Policy) -> Bool {
-  @has_approval_for_every_line(policy)
+pub spec fn Request.is_approved_spec(self, policy: Policy) -> Bool {
+  @is_approved_by_funds_spec(policy)
     and @has_approval_from(policy, :oversight(@department))
     and @has_approval_from(policy, :oversight("*"))
 }
 
 // Whether the request comes under this list, and every list that goes before it has finished.
-pub spec fn Request.has_reached(self, policy: Policy, list: StageList) -> Bool {
+pub spec fn Request.has_reached_spec(self, policy: Policy, list: StageList) -> Bool {
   match list {
     :fund(name) => any line in @lines { line.fund == name }
-    :oversight(scope) => @has_approval_for_every_line(policy)
+    :oversight(scope) => @is_approved_by_funds_spec(policy)
       and (scope == @department
         or (scope == "*" and @has_approval_from(policy, :oversight(@department))))
   }
 }
 
-pub spec fn Request.has_approval_for_every_line(self, policy: Policy) -> Bool {
+pub spec fn Request.is_approved_by_funds_spec(self, policy: Policy) -> Bool {
   every line in @lines { @has_approval_from(policy, :fund(line.fund)) }
 }
 
 pub spec fn Request.has_approval_from(self, policy: Policy, list: StageList) -> Bool {
   policy.listed_stages(list) is some(stages) and every stage in stages {
-    if @needs(list, stage) { @has_approval_at(policy, list, stage) }
+    if @needs(list, stage) { @has_approval_at_spec(policy, list, stage) }
   }
 }
 
@@ -34,11 +35,11 @@ pub spec fn Request.has_approval_from(self, policy: Policy, list: StageList) -> 
 // before it has one.
 pub spec fn Request.is_waiting_at(self, policy: Policy, list: StageList, stage: Stage) -> Bool {
   @needs(list, stage)
-    and not @has_approval_at(policy, list, stage)
+    and not @has_approval_at_spec(policy, list, stage)
     and policy.listed_stages(list) is some(stages)
     and any at in 0..stages.size {
       stages[at] == stage and every earlier in stages[..at] {
-        if @needs(list, earlier) { @has_approval_at(policy, list, earlier) }
+        if @needs(list, earlier) { @has_approval_at_spec(policy, list, earlier) }
       }
     }
 }
@@ -66,7 +67,12 @@ pub spec fn Rejection.is_at(self, list: StageList, stage: Name) -> Bool {
   @question.list == list and @question.stage == stage
 }
 
-pub spec fn Request.has_approval_at(self, policy: Policy, list: StageList, stage: Stage) -> Bool {
+pub spec fn Request.has_approval_at_spec(
+  self,
+  policy: Policy,
+  list: StageList,
+  stage: Stage,
+) -> Bool {
   any approval in @approvals {
     approval.question.list == list
       and approval.question.stage == stage.name
@@ -77,7 +83,7 @@ pub spec fn Request.has_approval_at(self, policy: Policy, list: StageList, stage
 }
 
 // Whether its stage is still listed, with its signer, and everyone in its chain may sign it.
-pub spec fn Request.has_valid(self, approval: Approval, policy: Policy) -> Bool {
+pub spec fn Request.is_valid_spec(self, policy: Policy, approval: Approval) -> Bool {
   Question { list, stage: name, chain, .. } = approval.question
   policy.listed_stages(list) is some(stages)
     and (any stage in stages { stage.name == name and stage.signers.has(chain[0]) })
@@ -89,7 +95,7 @@ pub spec fn Request.has_valid(self, approval: Approval, policy: Policy) -> Bool 
 pub spec fn Request.is_judged_by(self, validity: List<Bool>?, policy: Policy) -> Bool {
   validity is some(marks)
     and marks.size == @approvals.size
-    and every at in 0..marks.size { marks[at] == @has_valid(@approvals[at], policy) }
+    and every at in 0..marks.size { marks[at] == @is_valid_spec(policy, @approvals[at]) }
 }
 
 // Whether the question has each line under its list, as it now stands and as many times.
@@ -102,13 +108,13 @@ pub spec fn Request.is_shown_by(self, question: Question) -> Bool {
 }
 
 // Whether this person is its requester, or submitted or amended it.
-pub spec fn Request.belongs_to(self, name: Name) -> Bool {
+pub spec fn Request.is_own_spec(self, name: Name) -> Bool {
   name == @requester or @first_requester == some(name) or @amenders.has(name)
 }
 
 // Whether it isn't this person's own, and they have a limit that covers the list's lines together.
 pub spec fn Request.may_be_signed_by(self, name: Name, list: StageList, policy: Policy) -> Bool {
-  not @belongs_to(name)
+  not @is_own_spec(name)
     and policy.people.row(name) is some(person)
     and @total_for(list) <= person.limit
 }
@@ -120,7 +126,7 @@ pub spec fn Request.total_for(self, list: StageList) -> Usd {
 // Whether it's none of these people's own, and each has a limit that covers the whole total.
 pub spec fn Request.may_be_overseen_by(self, chain: Chain, policy: Policy) -> Bool {
   every name in chain {
-    not @belongs_to(name)
+    not @is_own_spec(name)
       and policy.people.row(name) is some(person)
       and @lines.sum(line => line.amount) <= person.limit
   }
@@ -147,7 +153,6 @@ pub spec fn Request.is_same_submission(self, other: Request) -> Bool {
     and @submitted == other.submitted
 }
 
-// Whether they have the same requester too.
-pub spec fn Request.is_same_request(self, other: Request) -> Bool {
+pub spec fn Request.is_same_submission_and_requester(self, other: Request) -> Bool {
   @is_same_submission(other) and @requester == other.requester
 }
