@@ -104,7 +104,7 @@ pub spec fn Caller.is_addressed_by(self, ticket: Ticket, policy: Policy) -> Bool
     :sign(question) => self == :person(question.chain[question.chain.size - 1])
     :revise(requester, _) => self == :person(requester)
     :buy(_) => @is_buyer(policy)
-    :unstall(_) | :stalled(_, _) => self is :office
+    :stall(_) | :old_stall(_, _) => self is :office
   }
 }
 

@@ -25,10 +25,16 @@ pub StallV1 is store.Row
 
 pub type Duty =
   | sign(Question)
-  | unstall(Stall)
+  | stall(Stall)
   | revise(requester: Name, rejection: Rejection)
   | buy(Lines)
-  | stalled(fund: Name, stage: Name)  // Earlier releases saved this, and no new ticket has it.
+  | old_stall(fund: Name, stage: Name)  // The first release saved this. No new ticket has it.
+
+// The two kinds of stall keep the names that they've always been saved under.
+pub Duty is store.Row {
+  stall as "unstall"
+  old_stall as "stalled"
+}
 
 pub type Answer = approve | reject(reason: Description) | take
 
@@ -37,7 +43,7 @@ pub type Inbox = person(Name) | buyers | office
 pub fn Duty.inbox(self) -> Inbox {
   match self {
     :sign(question) => :person(question.approver())
-    :unstall(_) | :stalled(_, _) => :office
+    :stall(_) | :old_stall(_, _) => :office
     :revise(requester, _) => :person(requester)
     :buy(_) => :buyers
   }
@@ -46,8 +52,8 @@ pub fn Duty.inbox(self) -> Inbox {
 // Returns whose stage it's about, if it's about one.
 pub fn Duty.list(self) -> StageList? {
   match self {
-    :sign(Question { list, .. }) | :unstall(Stall { list, .. }) => list
-    :stalled(fund, _) => StageList.fund(fund)
+    :sign(Question { list, .. }) | :stall(Stall { list, .. }) => list
+    :old_stall(fund, _) => StageList.fund(fund)
     :revise(_, _) | :buy(_) => none
   }
 }
@@ -79,15 +85,15 @@ pub fn duties_for(request: Request, policy: Policy, now: Moment) -> List<Duty> {
 
   // **The office** hears only of a stage whose turn it is, and that nobody who's here could sign.
   claim every duty in result {
-    if duty is :unstall(stall) { is_stalled(stall, request, policy, now) }
+    if duty is :stall(stall) { is_stalled(stall, request, policy, now) }
   }
 
-  claim every duty in result { duty is not :stalled(_, _) }
+  claim every duty in result { duty is not :old_stall(_, _) }
 
   // Neither hears of a list that the request doesn't come under, or hasn't yet reached.
   claim every duty in result {
     match duty {
-      :sign(Question { list, .. }) | :unstall(Stall { list, .. }) =>
+      :sign(Question { list, .. }) | :stall(Stall { list, .. }) =>
         request.has_reached_spec(policy, list)
       else => true
     }
@@ -139,7 +145,7 @@ pub fn duties_for(request: Request, policy: Policy, now: Moment) -> List<Duty> {
 fn duties_for_list(request: Request, policy: Policy, list: StageList, now: Moment) -> List<Duty> {
   claim result.is_empty() == request.has_approval_from(policy, list)
   claim every duty in result {
-    if duty is :unstall(stall) { is_stalled(stall, request, policy, now) }
+    if duty is :stall(stall) { is_stalled(stall, request, policy, now) }
   }
 
   claim every duty in result { is_about(duty, list) }
@@ -158,8 +164,8 @@ fn duties_for_list(request: Request, policy: Policy, list: StageList, now: Momen
   stall = Stall { list, stage: stage.name, total: total_under(list, request.lines) }
   match routing.route(request, policy, list, stage, now) {
     :present(chain) => [:sign(request.question(list, stage.name, chain))]
-    :absent(chain) => [:sign(request.question(list, stage.name, chain)), :unstall(stall)]
-    :nobody => [:unstall(stall)]
+    :absent(chain) => [:sign(request.question(list, stage.name, chain)), :stall(stall)]
+    :nobody => [:stall(stall)]
   }
 }
 
@@ -171,7 +177,7 @@ pub fn may_issue(duty: Duty, request: Request, policy: Policy, now: Moment) -> B
   match duty {
     :sign(question) => has_authority(question, request, policy, now)
     :buy(_) => request.is_approved(policy)
-    :unstall(_) | :stalled(_, _) | :revise(_, _) => true
+    :stall(_) | :old_stall(_, _) | :revise(_, _) => true
   }
 }
 
@@ -231,7 +237,7 @@ pub spec fn is_current_question(
 
 spec fn is_about(duty: Duty, list: StageList) -> Bool {
   (duty is :sign(question) and question.list == list)
-    or (duty is :unstall(stall) and stall.list == list)
+    or (duty is :stall(stall) and stall.list == list)
 }
 
 spec fn can_be_done(duty: Duty, request: Request, policy: Policy, now: Moment) -> Bool {

@@ -21,7 +21,7 @@ pub fn of_ticket(ticket: Ticket) -> Int {
     :sign(question) => of_question(question)
     :revise(_, given) => of_question(given.question)
     :buy(lines) => of_lines(lines)
-    :unstall(_) | :stalled(_, _) => 0
+    :stall(_) | :old_stall(_, _) => 0
   }
 }
 

@@ -1,8 +1,6 @@
 import ./duties { Stall }
 
-fn stalled_at(stage: values.Name) -> Duty {
-  :unstall(Stall { list: :fund("nsf"), stage, total: 1 })
-}
+fn stalled_at(stage: values.Name) -> Duty { :stall(Stall { list: :fund("nsf"), stage, total: 1 }) }
 
 test "replacing a ticket takes a new number, and an edit under the old one is noticed" {
   var before = Inboxes.new()

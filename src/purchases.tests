@@ -83,7 +83,7 @@ test "an open request can't be lost, and a closed one can't come back" {
     request = purchases.request(1)
     purchases.requests.put(3, Request("ann", "chemistry", "r3", request.lines, request.submitted))
     purchases.inboxes.assign(3, [
-      :unstall(duties.Stall { list: :fund("nsf"), stage: "lab", total: 1 }),
+      :stall(duties.Stall { list: :fund("nsf"), stage: "lab", total: 1 }),
     ])
   })
 }
@@ -92,7 +92,7 @@ test "a stalled ticket that an earlier release saved reads as before, until it's
   var u = campus.new()
   about = "stalled request=1 by=gus department=alumni fund=gift stage=donor"
   expect u.send("gus", "SUBMIT own gift 100.00 Pen") == "OK 1"
-  u.state.purchases.inboxes.assign(1, [:stalled("gift", "donor")])
+  u.state.purchases.inboxes.assign(1, [:old_stall("gift", "donor")])
   expect u.inbox("office") == ["2 {about} total=100.00"]
 
   expect u.send("gus", "AMEND 1 gift 200.01 Pen") == "OK"

@@ -75,12 +75,12 @@ pub fn ticket(id: TicketId, ticket: Ticket, request: Request) -> Text {
   about = "request={ticket.request} by={request.requester} department={request.department}"
   match ticket.duty {
     :sign(asked) => "{id} sign {about} {question(asked)}{rejected_by(asked)} {priced(asked.lines)}"
-    :unstall(held) => "{id} stalled {about} {stall(held)}"
+    :stall(held) => "{id} stalled {about} {stall(held)}"
     :revise(_, given) => "{id} revise {about} {rejection(given)}"
     :buy(items) => "{id} buy {about} {priced(items)}"
 
     // This total can't change either, since any change to the request replaces such a ticket.
-    :stalled(fund, stage) => {
+    :old_stall(fund, stage) => {
       total = total_under(:fund(fund), request.lines)
       "{id} stalled {about} {stall(Stall { list: :fund(fund), stage, total })}"
     }
@@ -91,7 +91,7 @@ pub fn ticket(id: TicketId, ticket: Ticket, request: Request) -> Text {
 // handover changes the requester, so it replaces every ticket.
 pub proof fn ticket_reads_the_same(id: TicketId, held: Ticket, earlier: Request, later: Request) {
   require earlier.requester == later.requester, earlier.department == later.department
-  require held.duty is not :stalled(_, _)
+  require held.duty is not :old_stall(_, _)
 
   claim ticket(id, held, earlier) == ticket(id, held, later)
 }
