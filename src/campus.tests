@@ -10,10 +10,12 @@ import ./state { State }
 import ./sweeps { Sweep }
 import ./values { Name }
 
+const late_commands = 0  // Here a command takes no time.
+
 pub data Campus {
   state: State = State {},
   now: Moment = time.parse("2027-03-01T09:00:00Z") else panic("it's a time"),
-  last_sweep: Sweep = Sweep(State {}, Moment.epoch()),
+  last_sweep: Sweep = Sweep(State {}, late_commands, Moment.epoch()),
   is_sweeping: Bool = false,
 }
 
@@ -108,13 +110,15 @@ pub fn Campus.sweep(edit self) {
   while @is_sweep_due() { @sweep_a_batch() }
 }
 
-pub fn Campus.is_sweep_due(self) -> Bool { @is_sweeping or @last_sweep.is_outdated(@state, @now) }
+pub fn Campus.is_sweep_due(self) -> Bool {
+  @is_sweeping or @last_sweep.is_outdated(@state, late_commands, @now)
+}
 
 pub fn Campus.sweep_a_batch(edit self) { @make_moves(@plan_a_batch()) }
 
 pub fn Campus.plan_a_batch(edit self) -> List<Move> {
-  if not @is_sweeping { @last_sweep = Sweep(@state, @now) }
-  batch = @last_sweep.next_batch(@state, @now)
+  if not @is_sweeping { @last_sweep = Sweep(@state, late_commands, @now) }
+  batch = @last_sweep.next_batch(@state, late_commands, @now)
   @is_sweeping = not batch.is_empty()
   seen = Frozen.of(copy @state)
   batch.filter_map(id => moves.plan(seen, id, @now))

@@ -108,7 +108,7 @@ pub fn run(edit state: State, caller: Caller, command: Command, now: Moment) -> 
     :set_absences(name, absences) => {
       caller.check_is_office_or(name)
       state.policy.set_absences(name, absences)
-      state.sweeps.ask_for_one()
+      state.policy_changes.add()
     }
     :submit(reference, lines) => {
       id = state.purchases.submit(state.policy, caller.person_name(), reference, lines, now)
@@ -139,6 +139,6 @@ fn run_for_office(edit state: State, command: OfficeCommand, now: Moment) -> Tex
     }
   }
 
-  state.sweeps.ask_for_one()
+  state.policy_changes.add()
   "OK"
 }

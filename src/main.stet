@@ -13,6 +13,7 @@ import server/saved_state
 import ./privacy
 import ./state { database }
 import ./sweeper
+import ./sweeps
 import ./talk
 
 // Only a command or a sweep saves anything. The other exceptions read the store, open it and do its
@@ -61,7 +62,7 @@ fn main() {
   folder: Path = options.data?.path() else "data"
   with saved_state.Store = database.open_in(folder, saved_state.Options {}),
       talk.Desk = mailbox.new(),
-      sweeper.LateCommands = sweeper.Tally {} {
+      sweeps.LateCommands = sweeps.Tally {} {
     database.upkeep().run(() => serve(options.listen, settings))
   }
 }

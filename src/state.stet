@@ -6,17 +6,17 @@ import ./duties { has_authority }
 import ./inboxes { Ticket }
 import ./policy { Policy }
 import ./purchases { Purchases }
-import ./sweeps { Sweeps }
+import ./sweeps { PolicyChanges }
 import ./values { RequestId }
 
 pub data State {
   policy: Policy = Policy.new(),
   tokens: Tokens = Tokens.new(),
   purchases: Purchases = Purchases.new(),
-  sweeps: Sweeps = Sweeps.new(),
+  policy_changes: PolicyChanges = PolicyChanges.new(),
 }
 
-pub State is store.Tables
+pub State is store.Tables { policy_changes as "sweeps" }
 
 pub const database = saved_state.Database<State>.new()
 

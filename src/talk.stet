@@ -17,7 +17,7 @@ import ./queries
 import ./refusal { Refusal }
 import ./room
 import ./state { database }
-import ./sweeper
+import ./sweeps
 
 const max_sign_in_size = 1 << 10
 const max_line_size = 64 << 10
@@ -236,7 +236,7 @@ fn save(command: protocol.Command, credential: Credential) -> Text {
     (answer, tx.now)
   })
 
-  sweeper.note_command(routed_at)
+  sweeps.count_if_late(routed_at)
   reply
 }
 
