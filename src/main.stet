@@ -10,6 +10,7 @@ import server/config
 import server/listener
 import server/mailbox
 import server/saved_state
+import ./low_memory
 import ./privacy
 import ./state { database }
 import ./sweeper
@@ -20,7 +21,7 @@ import ./talk
 // own upkeep.
 claim never uses saved_state.Store except [
   talk.Session.respond,
-  talk.serve_desk,
+  low_memory.retry_office_commands,
   sweeper.run,
   saved_state.Database.state,
   saved_state.Database.watch,
@@ -44,7 +45,7 @@ fn serve(address: net.Address, settings: talk.Settings) {
     port => Console.line("listening on {address.line_with_port(port)}"),
     connection => talk.handle_connection(edit connection, settings),
     talk.send_goodbye,
-    background: () => { _ = tasks.all(sweeper.run, talk.serve_desk) },
+    background: () => { _ = tasks.all(sweeper.run, low_memory.retry_office_commands) },
   )
   if not has_listened { tasks.quit(1) }
 }
@@ -61,7 +62,7 @@ fn main() {
 
   folder: Path = options.data?.path() else "data"
   with saved_state.Store = database.open_in(folder, saved_state.Options {}),
-      talk.Desk = mailbox.new(),
+      low_memory.OfficeRetries = mailbox.new(),
       sweeps.LateCommands = sweeps.Tally {} {
     database.upkeep().run(() => serve(options.listen, settings))
   }
