@@ -7,14 +7,18 @@ import ./state { State }
 
 pub type Share = people | office | sweep
 
-// How much of the memory limit may be in use once a change has added this many bytes. The store has
-// limits of its own, which usually stop the office first: 75%, or 77% for a small change. A sweep
-// may go further the less it adds, so larger tickets can't take the room that a stand-in's name
-// needs.
+// The office usually stops before it gets here, since the store itself refuses a change once 75% is
+// in use, or 77% for a small one. Those are README.md's figures. Unlike them, this one also counts
+// the room that's kept for withdrawing the largest request, so it only matters if that's over 8%.
+const ceiling_percent = 85
+
+// How much of the memory limit may be taken by what's in use, what a change adds and the room
+// that's kept for a withdrawal. A sweep may go further the less it adds, so larger tickets can't
+// take the room that a stand-in's name needs.
 table percent_for(share: Share, added: i128) -> Int {
   :people | _              => 60
-  :office | _              => 85
-  :sweep  | 1..=256        => 85
+  :office | _              => ceiling_percent
+  :sweep  | 1..=256        => ceiling_percent
   :sweep  | 257..=2_048    => 70
   :sweep  | 2_049..=16_384 => 65
   :sweep  | _              => 60
