@@ -4,7 +4,7 @@ import os
 import tarfile
 
 from support.campus import add_person
-from support.harness import OFFICE_TOKEN, Client, Server
+from support.harness import OFFICE_TOKEN, Client, Server, wait_until
 
 
 def unpack(archive):
@@ -27,6 +27,15 @@ def wait_for_sweep():
     watcher = Client(signer)
     watcher.ok("WATCH")
     watcher.delivery()
+
+
+def check_data_before_stall_totals():
+    """Opens a folder from the first release, whose stalled tickets had no total. Ann's desk has ticket 1."""
+    unpack("before_stall_totals.tar.gz")
+    stall = "stalled request=1 by=ann department=chem fund=nsf stage=lab total=100.00"
+    with Server("stalled"):
+        office = Client(OFFICE_TOKEN)
+        wait_until(30, lambda: office.listing("INBOX") == [f"2 {stall}"])
 
 
 def check_data_before_rejections():
@@ -158,6 +167,7 @@ def check_data_before_records():
 
 
 if __name__ == "__main__":
+    check_data_before_stall_totals()
     check_data_before_rejections()
     check_data_before_oversight()
     check_data_before_handover()
