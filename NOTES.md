@@ -34,7 +34,7 @@ These hold for a fund's stages and for oversight stages alike.
 ### People
 - The office is trusted. It can't submit, approve or take a request, but it can issue anyone's token.
 - Nobody is ever removed. For someone who leaves, the office sets their limit to 0.00 and issues a
-  token that it keeps to itself.
+  token that it keeps to itself. Such a token also stops someone who's filling the memory.
 - A request may draw on any fund, whatever the requester's department.
 - One person may sign two stages of a request, and a buyer may take their own request.
 - A signing limit at a fund's stage ignores the request's other funds. So where no oversight stage is
@@ -66,9 +66,6 @@ These hold for a fund's stages and for oversight stages alike.
 - Someone who only held a request, and changed no line, may be asked to sign it once it's handed on.
 - `HANDOVER` gets `ERR no_request`, `ERR no_person` or `ERR closed`, in that order. Otherwise, handing
   a request to its present requester does nothing.
-- `SUBMIT` with a reference that's in use gets `ERR exists`, unless the lines are that request's
-  current ones and the sender is its requester. Then it does nothing, and gets that request's id, or
-  `ERR closed` if it's closed.
 - A request's reference, and its place in the daily quota, stay with the person who submitted it. So
   someone who's handed requests may have several with one reference, and can still use it themselves.
 
@@ -94,11 +91,3 @@ These hold for a fund's stages and for oversight stages alike.
 - A request that was saved before rejections were listed has one only if it was still rejected.
 - A request that was taken before validity was recorded has no `valid=` on its approvals.
 - A `stalled` ticket that the first release saved gets a new number just after the server starts.
-
-### Sizes
-- A person's token may have 32 connections open at once, and one more gets `ERR busy`. A new token
-  starts with none. The office has no such limit.
-- 64 bytes in a name, 500 in a description or a reason (with no `|` or control characters), and 64 KiB
-  in a message. 100 lines in a request, each from 0.01 to a trillion. 10 stages in a fund or an
-  oversight list, 20 people in a list or a chain, and 50 absences. A person may submit 1,000 requests
-  a day (UTC).
